@@ -1,3 +1,110 @@
 // Keeps the use in each billing window under a cap, by pausing and resuming flexible loads.
+//
+// Make a Limiter, pass each meter reading to `update`, and carry out the orders that it returns. It
+// reads no clock and does no I/O. Amounts are in the meter's units and rates in units per hour, so
+// a meter that counts watt-hours gives rates in watts.
 
 pub module
+
+import ./core/counter { Counter }
+import ./core/forecast { Forecast }
+import ./core/ledger { Ledger }
+import ./core/settings as config
+
+pub type Settings = config.Settings
+pub type BadSetting = config.BadSetting
+pub type Closed = ledger.Closed
+
+// Why a reading was refused.
+pub type BadReading = out_of_order | above_counter_max | went_back | too_much
+
+pub BadReading is Shown {
+  fn text(self) -> Text {
+    match self {
+      :out_of_order => "the reading isn't later than the last one"
+      :above_counter_max => "the total is above counter_max"
+      :went_back => "the total went down, and there's no counter_max for it to wrap at"
+      :too_much => "the total rose by more than a window can count"
+    }
+  }
+}
+
+// What follows from one reading.
+pub data Report {
+  // The windows that have ended since the last reading, oldest first.
+  closed: List<Closed>,
+  // The start of the open window, which the rest of the fields are about.
+  window_start: Moment,
+  // The units that have been counted in it.
+  used: Int,
+  // A guess at what it used before the first reading. It's 0 in every window but the first.
+  assumed: F64,
+  // Its total at the end, if no more loads are switched.
+  projected: F64,
+}
+
+pub type Limiter {
+  settings: Settings,
+  counter: Counter,
+  ledger: Ledger,
+  assumed: F64,
+  forecast: Forecast,
+}
+
+// Starts from a first reading. Pass `used_so_far` if you know what the open window has used
+// already. Otherwise it's assumed to have kept exactly to the pace that the cap and margin allow.
+pub fn Limiter.new(settings: Settings, at: Moment, total: u64, used_so_far: Int? = none) -> Limiter
+    fails BadSetting {
+  settings.validate()
+  used = used_so_far else 0
+  if used < 0 {
+    fail BadSetting { name: "used_so_far", must: "not be negative" }
+  }
+
+  meter = Counter.new(settings.counter_max, total) catch _ {
+    fail BadSetting { name: "total", must: "not be above counter_max" }
+  }
+
+  window = Ledger.new(settings.window, settings.origin, at, used)
+    else fail BadSetting { name: "at", must: "be in a window that starts at a valid Moment" }
+
+  unseen = if used_so_far is none { at - window.start } else { 0s }
+  Limiter {
+    settings,
+    counter: meter,
+    ledger: window,
+    assumed: F64(settings.cap - settings.margin) * F64(unseen.micros())
+      / F64(window.length.micros()),
+    forecast: Forecast.new(settings.smoothing),
+  }
+}
+
+// Takes in the total that the meter showed at a time. If the reading is refused nothing changes, so
+// the next good one counts everything since the last good one.
+pub fn Limiter.update(edit self, at: Moment, total: u64) -> Report fails BadReading {
+  from = @ledger.at
+  if at <= from { fail :out_of_order }
+  var meter = @counter
+  step = meter.advance(total) catch e {
+    fail match e {
+      :above_max => BadReading.above_counter_max
+      :went_back => BadReading.went_back
+    }
+  }
+
+  if step > u64(Int.max_value() - @ledger.used) { fail :too_much }
+
+  @counter = meter
+  closed = @ledger.record(at, Int(step))
+  if not closed.is_empty() { @assumed = 0.0 }
+  @forecast.observe(from, at, Int(step))
+
+  spent = F64(@ledger.used) + @assumed
+  Report {
+    closed,
+    window_start: @ledger.start,
+    used: @ledger.used,
+    assumed: @assumed,
+    projected: spent + @forecast.base_use(at, at + @ledger.left()),
+  }
+}

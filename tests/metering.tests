@@ -1,0 +1,69 @@
+import peaklimiter { BadSetting, Closed, Limiter, Settings }
+import ./helpers { after, is_near, tariff }
+
+test "a steady rate is projected to the end of the window" {
+  var limiter = Limiter.new(tariff, after(0s), 5000)
+  expect is_near(limiter.update(after(10s), 5020).projected, 1800.0)
+  report = limiter.update(after(10m), 6200)
+  expect report.used == 1200 and is_near(report.projected, 1800.0)
+}
+
+test "a change of rate comes through over the smoothing time" {
+  var limiter = Limiter.new(tariff, after(0s), 0)
+  _ = limiter.update(after(290s), 290)
+
+  // The rate goes from 1 to 4 units a second, and a third of that change shows.
+  expect is_near(limiter.update(after(300s), 330).projected, 330.0 + 2.0 * 600.0)
+}
+
+test "a wrap at the end of a window loses no units" {
+  var limiter = Limiter.new(Settings { ..tariff, counter_max: 9999 }, after(0s), 9000)
+  _ = limiter.update(after(14m), 9990)
+  report = limiter.update(after(16m), 30)
+  expect report.closed == [Closed { start: after(0s), count: 1, used: 1010 }]
+  expect report.used == 20 and report.window_start == after(15m)
+}
+
+test "what a window used before the first reading is assumed, but never counted" {
+  var limiter = Limiter.new(tariff, after(5m), 0)
+  first = limiter.update(after(6m), 60)
+  expect first.used == 60 and is_near(first.assumed, 800.0) and is_near(first.projected, 1400.0)
+  next = limiter.update(after(15m), 600)
+  expect next.closed[0].used == 600 and next.assumed == 0.0
+}
+
+test "what a window is known to have used is counted" {
+  var limiter = Limiter.new(tariff, after(5m), 0, used_so_far: 100)
+  report = limiter.update(after(6m), 60)
+  expect report.used == 160 and report.assumed == 0.0
+}
+
+test "a refused reading loses nothing" {
+  var limiter = Limiter.new(tariff, after(0s), 100)
+  expect limiter.update(after(0s), 110) fails :out_of_order
+  expect limiter.update(after(-1s), 110) fails :out_of_order
+  expect limiter.update(after(20s), 99) fails :went_back
+  expect limiter.update(after(20s), u64.max_value()) fails :too_much
+  expect limiter.update(after(10s), 130).used == 30
+
+  var wrapping = Limiter.new(Settings { ..tariff, counter_max: 999 }, after(0s), 100)
+  expect wrapping.update(after(10s), 1000) fails :above_counter_max
+}
+
+fn complaint(settings: Settings, at: Moment = after(0s), used_so_far: Int? = none) -> Text? {
+  _ = Limiter.new(settings, at, 100, used_so_far) catch e { return e.name }
+  none
+}
+
+test "a setting that makes no sense is named" {
+  expect complaint(tariff) is none
+  expect complaint(Settings { ..tariff, window: 0s }) == "window"
+  expect complaint(Settings { ..tariff, cap: -1 }) == "cap"
+  expect complaint(Settings { ..tariff, margin: each(-1, 2501) }) == "margin"
+  expect complaint(Settings { ..tariff, interval: each(0s, 16m) }) == "interval"
+  expect complaint(Settings { ..tariff, smoothing: 0s }) == "smoothing"
+  expect complaint(Settings { ..tariff, counter_max: 99 }) == "total"
+  expect complaint(tariff, used_so_far: -1) == "used_so_far"
+  expect complaint(tariff, after(-1h * 1_000_000_000)) == "at"
+  expect "{BadSetting { name: "window", must: "be positive" }}" == "window must be positive"
+}
