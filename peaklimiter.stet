@@ -12,6 +12,7 @@ import ./core/ledger { Ledger }
 import ./core/settings as config
 
 pub type Settings = config.Settings
+pub type Load = config.Load
 pub type BadSetting = config.BadSetting
 pub type Closed = ledger.Closed
 
@@ -53,9 +54,15 @@ pub type Limiter {
 
 // Starts from a first reading. Pass `used_so_far` if you know what the open window has used
 // already. Otherwise it's assumed to have kept exactly to the pace that the cap and margin allow.
-pub fn Limiter.new(settings: Settings, at: Moment, total: u64, used_so_far: Int? = none) -> Limiter
-    fails BadSetting {
+pub fn Limiter.new(
+  settings: Settings,
+  loads: [Load],
+  at: Moment,
+  total: u64,
+  used_so_far: Int? = none,
+) -> Limiter fails BadSetting {
   settings.validate()
+  config.validate_loads(loads)
   used = used_so_far else 0
   if used < 0 {
     fail BadSetting { name: "used_so_far", must: "not be negative" }
@@ -75,7 +82,7 @@ pub fn Limiter.new(settings: Settings, at: Moment, total: u64, used_so_far: Int?
     ledger: window,
     assumed: F64(settings.cap - settings.margin) * F64(unseen.micros())
       / F64(window.length.micros()),
-    forecast: Forecast.new(settings.smoothing),
+    forecast: Forecast.new(settings.smoothing, loads, at),
   }
 }
 
@@ -105,6 +112,6 @@ pub fn Limiter.update(edit self, at: Moment, total: u64) -> Report fails BadRead
     window_start: @ledger.start,
     used: @ledger.used,
     assumed: @assumed,
-    projected: spent + @forecast.base_use(at, at + @ledger.left()),
+    projected: spent + @forecast.total_use(at, at + @ledger.left()),
   }
 }

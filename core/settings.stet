@@ -1,4 +1,4 @@
-// What the caller says about the tariff and the meter.
+// What the caller says about the tariff, the meter and the loads.
 
 // Amounts are in the meter's own units, such as watt-hours or bytes.
 pub data Settings {
@@ -37,4 +37,59 @@ pub fn Settings.validate(self) fails BadSetting {
   }
 
   if @smoothing <= 0s { fail BadSetting { name: "smoothing", must: "be positive" } }
+}
+
+// Something that can be paused. Rates are in the meter's units per hour.
+pub data Load {
+  // What orders call it.
+  name: Text,
+  // Loads with lower numbers are paused first. Among equals, the one listed first is.
+  priority: Int,
+  // Its rate while it runs.
+  draw: F64,
+  min_on: Duration = 0s,
+  min_off: Duration = 0s,
+  // What it draws on top of that, on average, for `rebound_time` after it's resumed. It's negative
+  // for a load that starts slowly.
+  rebound: F64 = 0.0,
+  rebound_time: Duration = 5m,
+  // How long an order takes to show on the meter.
+  delay: Duration = 0s,
+  is_paused: Bool = false,
+  // When it was last switched. If that's unknown, its minimum time runs from the first reading.
+  since: Moment? = none,
+}
+
+// A little above the fastest rate that readings can show, which is 2^63 units in a microsecond.
+const max_draw = 1e29
+
+pub fn Load.validate(self) fails BadSetting {
+  if not (0.0 <= @draw <= max_draw) {
+    fail BadSetting { name: "{@name}.draw", must: "be from 0 to 1e29" }
+  }
+
+  if not (0.0 <= @draw + @rebound <= max_draw) {
+    fail BadSetting { name: "{@name}.rebound", must: "leave the draw from 0 to 1e29" }
+  }
+
+  for (field, time) in [
+    ("min_on", @min_on),
+    ("min_off", @min_off),
+    ("rebound_time", @rebound_time),
+    ("delay", @delay),
+  ] {
+    if time < 0s {
+      fail BadSetting { name: "{@name}.{field}", must: "not be negative" }
+    }
+  }
+}
+
+pub fn validate_loads(loads: [Load]) fails BadSetting {
+  var names = Set<Text>()
+  for load in loads {
+    load.validate()
+    if not names.add(load.name) {
+      fail BadSetting { name: "{load.name}.name", must: "be unique" }
+    }
+  }
 }

@@ -1,15 +1,15 @@
-import peaklimiter { BadSetting, Closed, Limiter, Settings }
-import ./helpers { after, is_near, tariff }
+import peaklimiter { BadSetting, Closed, Limiter, Load, Settings }
+import ./helpers { after, heater, is_near, tariff }
 
 test "a steady rate is projected to the end of the window" {
-  var limiter = Limiter.new(tariff, after(0s), 5000)
+  var limiter = Limiter.new(tariff, [], after(0s), 5000)
   expect is_near(limiter.update(after(10s), 5020).projected, 1800.0)
   report = limiter.update(after(10m), 6200)
   expect report.used == 1200 and is_near(report.projected, 1800.0)
 }
 
 test "a change of rate comes through over the smoothing time" {
-  var limiter = Limiter.new(tariff, after(0s), 0)
+  var limiter = Limiter.new(tariff, [], after(0s), 0)
   _ = limiter.update(after(290s), 290)
 
   // The rate goes from 1 to 4 units a second, and a third of that change shows.
@@ -17,7 +17,7 @@ test "a change of rate comes through over the smoothing time" {
 }
 
 test "a wrap at the end of a window loses no units" {
-  var limiter = Limiter.new(Settings { ..tariff, counter_max: 9999 }, after(0s), 9000)
+  var limiter = Limiter.new(Settings { ..tariff, counter_max: 9999 }, [], after(0s), 9000)
   _ = limiter.update(after(14m), 9990)
   report = limiter.update(after(16m), 30)
   expect report.closed == [Closed { start: after(0s), count: 1, used: 1010 }]
@@ -25,7 +25,7 @@ test "a wrap at the end of a window loses no units" {
 }
 
 test "what a window used before the first reading is assumed, but never counted" {
-  var limiter = Limiter.new(tariff, after(5m), 0)
+  var limiter = Limiter.new(tariff, [], after(5m), 0)
   first = limiter.update(after(6m), 60)
   expect first.used == 60 and is_near(first.assumed, 800.0) and is_near(first.projected, 1400.0)
   next = limiter.update(after(15m), 600)
@@ -33,25 +33,25 @@ test "what a window used before the first reading is assumed, but never counted"
 }
 
 test "what a window is known to have used is counted" {
-  var limiter = Limiter.new(tariff, after(5m), 0, used_so_far: 100)
+  var limiter = Limiter.new(tariff, [], after(5m), 0, used_so_far: 100)
   report = limiter.update(after(6m), 60)
   expect report.used == 160 and report.assumed == 0.0
 }
 
 test "a refused reading loses nothing" {
-  var limiter = Limiter.new(tariff, after(0s), 100)
+  var limiter = Limiter.new(tariff, [], after(0s), 100)
   expect limiter.update(after(0s), 110) fails :out_of_order
   expect limiter.update(after(-1s), 110) fails :out_of_order
   expect limiter.update(after(20s), 99) fails :went_back
   expect limiter.update(after(20s), u64.max_value()) fails :too_much
   expect limiter.update(after(10s), 130).used == 30
 
-  var wrapping = Limiter.new(Settings { ..tariff, counter_max: 999 }, after(0s), 100)
+  var wrapping = Limiter.new(Settings { ..tariff, counter_max: 999 }, [], after(0s), 100)
   expect wrapping.update(after(10s), 1000) fails :above_counter_max
 }
 
 fn complaint(settings: Settings, at: Moment = after(0s), used_so_far: Int? = none) -> Text? {
-  _ = Limiter.new(settings, at, 100, used_so_far) catch e { return e.name }
+  _ = Limiter.new(settings, [], at, 100, used_so_far) catch e { return e.name }
   none
 }
 
@@ -66,4 +66,32 @@ test "a setting that makes no sense is named" {
   expect complaint(tariff, used_so_far: -1) == "used_so_far"
   expect complaint(tariff, after(-1h * 1_000_000_000)) == "at"
   expect "{BadSetting { name: "window", must: "be positive" }}" == "window must be positive"
+}
+
+fn load_complaint(loads: [Load]) -> Text? {
+  _ = Limiter.new(tariff, loads, after(0s), 0) catch e { return e.name }
+  none
+}
+
+test "a load that makes no sense is named" {
+  bad_rate = each(-3601.0, F64.infinity(), 0.0 / 0.0)
+  expect load_complaint([heater]) is none
+  expect load_complaint([heater, heater]) == "heater.name"
+  expect load_complaint([Load { ..heater, draw: bad_rate }]) == "heater.draw"
+  expect load_complaint([Load { ..heater, rebound: bad_rate }]) == "heater.rebound"
+  expect load_complaint([Load { ..heater, min_on: -1s }]) == "heater.min_on"
+  expect load_complaint([Load { ..heater, min_off: -1s }]) == "heater.min_off"
+  expect load_complaint([Load { ..heater, rebound_time: -1s }]) == "heater.rebound_time"
+  expect load_complaint([Load { ..heater, delay: -1s }]) == "heater.delay"
+}
+
+test "a rebound is projected to end" {
+  rebounding = Load { ..heater, rebound: 3600.0, since: after(0s) }
+  var limiter = Limiter.new(tariff, [rebounding], after(0s), 0)
+  expect is_near(limiter.update(after(10s), 30).projected, 3.0 * 300.0 + 2.0 * 600.0)
+}
+
+test "a load that's idle isn't projected to use anything" {
+  var limiter = Limiter.new(tariff, [heater], after(0s), 0)
+  expect is_near(limiter.update(after(10s), 0).projected, 0.0)
 }

@@ -1,0 +1,52 @@
+// What one load draws over time. Rates are in units per hour.
+
+import ./settings { Load }
+
+// The load draws `resumed` for the first `rebound_time` of a run, and `steady` after that.
+// `started` and `stopped` are the ends of its latest run as the meter sees them, `delay` after each
+// order.
+pub type Profile {
+  steady: F64,
+  resumed: F64,
+  pub readonly rebound_time: Duration,
+  pub readonly delay: Duration,
+  started: Moment,
+  stopped: Moment?,
+}
+
+pub fn Profile.new(load: Load, now: Moment) -> Profile {
+  // A load with no known history is taken to be past its rebound.
+  switched = if load.since is some(since) { since + load.delay } else { now - load.rebound_time }
+  Profile {
+    steady: load.draw,
+    resumed: load.draw + load.rebound,
+    rebound_time: load.rebound_time,
+    delay: load.delay,
+    started: switched,
+    stopped: if load.is_paused { switched } else { none },
+  }
+}
+
+pub fn hours(time: Duration) -> F64 { time.float_seconds() / 3600.0 }
+
+// The units that it uses between two times, if it gets no more orders.
+pub fn Profile.use(self, from: Moment, to: Moment) -> F64 {
+  @use_of_run(@started, from, min(to, @stopped else to))
+}
+
+// The units that it would use between two times, in a run that began at `started`.
+pub fn Profile.use_of_run(self, started: Moment, from: Moment, to: Moment) -> F64 {
+  settled = started + @rebound_time
+  rebounding = max(min(to, settled) - max(from, started), 0s)
+  steady = max(to - max(from, settled), 0s)
+  @resumed * hours(rebounding) + @steady * hours(steady)
+}
+
+pub fn Profile.note_switch(edit self, is_paused: Bool, now: Moment) {
+  if is_paused {
+    @stopped = now + @delay
+  } else {
+    @started = now + @delay
+    @stopped = none
+  }
+}
