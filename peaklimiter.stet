@@ -9,11 +9,15 @@ pub module
 import ./core/counter { Counter }
 import ./core/forecast { Forecast }
 import ./core/ledger { Ledger }
+import ./core/planner { Horizon }
 import ./core/settings as config
+import ./core/switches { Switch }
 
 pub type Settings = config.Settings
 pub type Load = config.Load
 pub type BadSetting = config.BadSetting
+pub type Order = switches.Order
+pub type Action = switches.Action
 pub type Closed = ledger.Closed
 
 // Why a reading was refused.
@@ -32,6 +36,8 @@ pub BadReading is Shown {
 
 // What follows from one reading.
 pub data Report {
+  // What to switch now, in this order. The limiter takes it that each one is carried out.
+  orders: List<Order>,
   // The windows that have ended since the last reading, oldest first.
   closed: List<Closed>,
   // The start of the open window, which the rest of the fields are about.
@@ -49,6 +55,8 @@ pub type Limiter {
   counter: Counter,
   ledger: Ledger,
   assumed: F64,
+  // These go from the lowest priority to the highest, as do the forecast's profiles.
+  switches: List<Switch>,
   forecast: Forecast,
 }
 
@@ -75,6 +83,7 @@ pub fn Limiter.new(
   window = Ledger.new(settings.window, settings.origin, at, used)
     else fail BadSetting { name: "at", must: "be in a window that starts at a valid Moment" }
 
+  ranked = loads.sorted_by(load => load.priority)
   unseen = if used_so_far is none { at - window.start } else { 0s }
   Limiter {
     settings,
@@ -82,7 +91,8 @@ pub fn Limiter.new(
     ledger: window,
     assumed: F64(settings.cap - settings.margin) * F64(unseen.micros())
       / F64(window.length.micros()),
-    forecast: Forecast.new(settings.smoothing, loads, at),
+    switches: ranked.map(load => Switch.new(load, at)),
+    forecast: Forecast.new(settings.smoothing, ranked, at),
   }
 }
 
@@ -107,11 +117,18 @@ pub fn Limiter.update(edit self, at: Moment, total: u64) -> Report fails BadRead
   @forecast.observe(from, at, Int(step))
 
   spent = F64(@ledger.used) + @assumed
+  end = at + @ledger.left()
+  horizon = Horizon { now: at, end, next_end: end + @ledger.length, interval: @settings.interval }
+  plan = planner.plan(@switches, @forecast, horizon, F64(@settings.cap - @settings.margin), spent)
+  orders = switches.apply(edit @switches, plan, at)
+  @forecast.note_switches(@switches, at)
+
   Report {
+    orders,
     closed,
     window_start: @ledger.start,
     used: @ledger.used,
     assumed: @assumed,
-    projected: spent + @forecast.total_use(at, at + @ledger.left()),
+    projected: spent + @forecast.total_use(at, end),
   }
 }

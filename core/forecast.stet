@@ -2,6 +2,7 @@
 
 import ./profile { Profile, hours }
 import ./settings { Load }
+import ./switches { Switch }
 
 // `flexible` is the rate that the profiles account for, and `base` is the rest of what's metered.
 // Each is averaged over about `smoothing`, of which the readings have covered `seen` so far.
@@ -46,4 +47,11 @@ pub fn Forecast.total_use(self, from: Moment, to: Moment) -> F64 {
 // less than the profiles add up to, this is the part of them that's real.
 fn Forecast.activity(self) -> F64 {
   if @base < 0.0 and @flexible > 0.0 { max(1.0 + @base / @flexible, 0.0) } else { 1.0 }
+}
+
+// Brings the profiles up to date with the orders that were just given.
+pub fn Forecast.note_switches(edit self, switches: [Switch], now: Moment) {
+  for i, switch in switches {
+    if switch.is_paused != @profiles[i].is_paused() { @profiles[i].note_switch(now) }
+  }
 }

@@ -42,8 +42,11 @@ pub fn Profile.use_of_run(self, started: Moment, from: Moment, to: Moment) -> F6
   @resumed * hours(rebounding) + @steady * hours(steady)
 }
 
-pub fn Profile.note_switch(edit self, is_paused: Bool, now: Moment) {
-  if is_paused {
+pub fn Profile.is_paused(self) -> Bool { @stopped is not none }
+
+// Notes an order to pause it if it's running, or else to resume it.
+pub fn Profile.note_switch(edit self, now: Moment) {
+  if @stopped is none {
     @stopped = now + @delay
   } else {
     @started = now + @delay

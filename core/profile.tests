@@ -8,10 +8,10 @@ fn heater() -> Load {
 test "a run starts with its rebound, and each switch shows after the delay" {
   var profile = Profile.new(Load { ..heater(), is_paused: true, delay: 1m }, minute(0))
   expect profile.use(minute(0), minute(60)) == 0.0
-  profile.note_switch(false, minute(10))
+  profile.note_switch(minute(10))
   expect profile.use(minute(10), minute(11)) == 0.0
   expect profile.use(minute(10), minute(20)).round() == 5.0 * 150.0 + 4.0 * 100.0
-  profile.note_switch(true, minute(20))
+  profile.note_switch(minute(20))
   expect profile.use(minute(20), minute(60)).round() == 100.0
 }
 

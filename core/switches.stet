@@ -1,5 +1,7 @@
 // Switches loads. Whatever a plan asks for, this module keeps to minimum times and to priorities.
 
+import ./settings { Load }
+
 pub type Action = pause | resume
 
 // Tells the caller to pause or resume the load with this name.
@@ -13,6 +15,17 @@ pub data Switch {
   min_off: Duration,
   is_paused: Bool,
   since: Moment,
+}
+
+pub fn Switch.new(load: Load, now: Moment) -> Switch {
+  Switch {
+    name: load.name,
+    priority: load.priority,
+    min_on: load.min_on,
+    min_off: load.min_off,
+    is_paused: load.is_paused,
+    since: load.since else now,
+  }
 }
 
 // How long the load has to stay as it is.

@@ -1,0 +1,109 @@
+// Decides which loads should run until the next reading.
+//
+// The units that a window has left are handed out from the highest priority down. Each load may run
+// while its next stretch fits in what remains, and the rest of its run is then set aside before any
+// lower load is looked at. So a load runs until its last safe reading, and never at the cost of a
+// higher one.
+
+import ./forecast { Forecast }
+import ./profile { Profile }
+import ./switches { Plan, Switch }
+
+// `end` is the end of the open window. The next one matters too, since a run can't always be
+// stopped at the boundary.
+pub data Horizon { now: Moment, end: Moment, next_end: Moment, interval: Duration }
+
+// The units that are still free in the open window and in the next. They go negative when more is
+// wanted than there is.
+type Room { horizon: Horizon, open: F64, next: F64 }
+
+// `use` gives a load's units between two times.
+fn Room.fits(self, from: Moment, to: Moment, use: fn(Moment, Moment) -> F64) -> Bool {
+  end = @horizon.end
+  (from >= end or use(from, min(to, end)) <= @open)
+    and (to <= end or use(max(from, end), min(to, @horizon.next_end)) <= @next)
+}
+
+// Whether a run would fit if it began with the next window.
+fn Room.fits_next_window(self, profile: Profile, run: Duration) -> Bool {
+  start = @horizon.end
+  @fits(start, start + run, (from, to) => profile.use_of_run(start, from, to))
+}
+
+fn Room.set_aside(edit self, from: Moment, to: Moment, use: fn(Moment, Moment) -> F64) {
+  end = @horizon.end
+  if from < end { @open -= use(from, min(to, end)) }
+  if to > end { @next -= use(max(from, end), min(to, @horizon.next_end)) }
+}
+
+// When an order would show on the meter, if it's given at the first reading that allows one.
+fn earliest_change(switch: Switch, delay: Duration, horizon: Horizon) -> Moment {
+  horizon.now + switch.held_for(horizon.now).round_up(horizon.interval) + delay
+}
+
+// The run that a resume has to have room for. The spare interval keeps a load that was just paused
+// from coming straight back on a flicker of the meter.
+fn shortest_run(switch: Switch, interval: Duration) -> Duration {
+  max(switch.min_on, interval).round_up(interval) + interval
+}
+
+// What's left of `target` if every load is paused as soon as it can be, and stays so.
+fn free_room(
+  switches: [Switch],
+  forecast: Forecast,
+  horizon: Horizon,
+  target: F64,
+  spent: F64,
+) -> Room {
+  var room = Room { horizon, open: target - spent, next: target }
+  room.set_aside(horizon.now, horizon.next_end, (from, to) => forecast.base_use(from, to))
+  for i, switch in switches {
+    stop = earliest_change(switch, forecast.profiles[i].delay, horizon)
+    room.set_aside(horizon.now, stop, (from, to) => forecast.load_use(i, from, to))
+  }
+
+  room
+}
+
+// `switches` go from the lowest priority to the highest. The open window has used `spent` of its
+// `target`.
+pub fn plan(
+  switches: [Switch],
+  forecast: Forecast,
+  horizon: Horizon,
+  target: F64,
+  spent: F64,
+) -> Plan {
+  var room = free_room(switches, forecast, horizon, target, spent)
+  var resume = Set<Int>(), is_one_waiting = false
+  for i, switch in reverse switches {
+    profile = forecast.profiles[i]
+    is_free = switch.held_for(horizon.now) == 0s
+    change = earliest_change(switch, profile.delay, horizon)
+    if not switch.is_paused {
+      next_chance = change + horizon.interval
+      can_wait = room.fits(change, next_chance, (from, to) => forecast.load_use(i, from, to))
+      if is_free and not can_wait { return Plan { shed: i + 1, resume } }
+      room.set_aside(change, horizon.next_end, (from, to) => forecast.load_use(i, from, to))
+      continue
+    }
+
+    // Loads come back in order of priority.
+    if is_one_waiting { continue }
+
+    run = shortest_run(switch, horizon.interval)
+    has_room = room.fits(change, change + run, (from, to) => profile.use_of_run(change, from, to))
+    if is_free and has_room {
+      resume.add(i)
+    } else if not room.fits_next_window(profile, run) {
+      continue  // Its turn may never come, so waiting for it would starve those below.
+    } else if is_free {
+      is_one_waiting = true
+      continue
+    }
+
+    room.set_aside(change, horizon.next_end, (from, to) => profile.use_of_run(change, from, to))
+  }
+
+  Plan { shed: 0, resume }
+}

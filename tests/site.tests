@@ -1,0 +1,61 @@
+// A simulated building, with a meter, that obeys a Limiter. It moves a second at a time.
+
+import peaklimiter { Action, Limiter, Load, Report, Settings }
+import ./helpers { after }
+
+pub data Event { at: Duration, load: Text, action: Action }
+
+// `loads` are what the loads really do, which the limiter may have been told wrongly. `base` is the
+// rate of everything else. `windows` has what each finished window used.
+pub data Site {
+  limiter: Limiter,
+  interval: Duration,
+  loads: List<Load>,
+  base: F64,
+  now: Duration = 0s,
+  // In units per hour times seconds, so that whole rates add up exactly.
+  metered: F64 = 0.0,
+  events: List<Event> = [],
+  windows: List<Int> = [],
+  reports: List<Report> = [],
+}
+
+pub fn Site.new(settings: Settings, loads: [Load], base: F64) -> Site {
+  limiter = Limiter.new(settings, loads, after(0s), 0)
+  Site { limiter, interval: settings.interval, loads: copy loads, base }
+}
+
+fn real_rate(load: Load, now: Moment) -> F64 {
+  since = load.since else return if load.is_paused { 0.0 } else { load.draw }
+  elapsed = now - since - load.delay
+  if load.is_paused == (elapsed >= 0s) { return 0.0 }
+  if 0s <= elapsed < load.rebound_time { load.draw + load.rebound } else { load.draw }
+}
+
+pub fn Site.run(edit self, time: Duration) {
+  for _ in 0..time.seconds() {
+    @metered += @base + @loads.sum(load => real_rate(load, after(@now)))
+    @now += 1s
+    if @now % @interval == 0s { @take_reading() }
+  }
+}
+
+fn Site.take_reading(edit self) {
+  total = (@metered / 3600.0).to_int() else panic("the total is finite")
+  now = @now
+  report = @limiter.update(after(now), u64(total))
+  for order in report.orders {
+    @events.push(Event { at: now, load: order.load, action: order.action })
+    edit load = @loads.first_where(each => each.name == order.load) else panic("no such load")
+    load.is_paused = order.action == :pause
+    load.since = after(now)
+  }
+
+  for closed in report.closed { @windows.push(closed.used) }
+  @reports.push(report)
+}
+
+// The orders so far, as in "pause heater at 600s".
+pub fn Site.story(self) -> List<Text> {
+  @events.map(event => "{event.action} {event.load} at {event.at}")
+}
