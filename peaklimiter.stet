@@ -34,10 +34,31 @@ pub BadReading is Shown {
   }
 }
 
+pub type Warning =
+  // The open window is headed over the cap, even with every load paused as soon as it may be. This
+  // holds the lowest total that's still in reach.
+  | cannot_meet_cap(F64)
+  // The open window is over the cap, and has used this much.
+  | over_cap(Int)
+  // These windows have ended over the cap.
+  | closed_over_cap(Closed)
+
+pub Warning is Shown {
+  fn text(self) -> Text {
+    match self {
+      :cannot_meet_cap(least) => "the cap can't be met: the window will use {least.round()} at best"
+      :over_cap(used) => "the window is over the cap: it has used {used}"
+      :closed_over_cap(closed) => "{closed.count.with_noun("window", "windows")} from {closed.start} ended over the cap, at {closed.used}"
+    }
+  }
+}
+
 // What follows from one reading.
 pub data Report {
   // What to switch now, in this order. The limiter takes it that each one is carried out.
   orders: List<Order>,
+  // A warning about the open window is repeated for as long as it holds.
+  warnings: List<Warning>,
   // The windows that have ended since the last reading, oldest first.
   closed: List<Closed>,
   // The start of the open window, which the rest of the fields are about.
@@ -123,12 +144,26 @@ pub fn Limiter.update(edit self, at: Moment, total: u64) -> Report fails BadRead
   orders = switches.apply(edit @switches, plan, at)
   @forecast.note_switches(@switches, at)
 
+  least = spent + planner.least_use(@switches, @forecast, horizon)
   Report {
     orders,
+    warnings: warnings(@settings.cap, closed, @ledger.used, least),
     closed,
     window_start: @ledger.start,
     used: @ledger.used,
     assumed: @assumed,
     projected: spent + @forecast.total_use(at, end),
   }
+}
+
+fn warnings(cap: Int, closed: [Closed], used: Int, least: F64) -> List<Warning> {
+  var found = closed.filter(run => run.used > cap).map(run => Warning.closed_over_cap(run))
+  if used > cap {
+    found.push(:over_cap(used))
+  } else if least.round() > F64(cap) {
+    // Without the rounding, float error would warn of a window that's headed exactly for the cap.
+    found.push(:cannot_meet_cap(least))
+  }
+
+  found
 }

@@ -65,6 +65,11 @@ fn free_room(
   room
 }
 
+// The fewest units that the rest of the open window can use.
+pub fn least_use(switches: [Switch], forecast: Forecast, horizon: Horizon) -> F64 {
+  -free_room(switches, forecast, horizon, 0.0, 0.0).open
+}
+
 // `switches` go from the lowest priority to the highest. The open window has used `spent` of its
 // `target`.
 pub fn plan(
