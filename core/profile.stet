@@ -1,13 +1,16 @@
 // What one load draws over time. Rates are in units per hour.
 
+import ./estimate { Estimate }
 import ./settings { Load }
+
+pub type Phase = resumed | steady
 
 // The load draws `resumed` for the first `rebound_time` of a run, and `steady` after that.
 // `started` and `stopped` are the ends of its latest run as the meter sees them, `delay` after each
 // order.
 pub type Profile {
-  steady: F64,
-  resumed: F64,
+  steady: Estimate,
+  resumed: Estimate,
   pub readonly rebound_time: Duration,
   pub readonly delay: Duration,
   started: Moment,
@@ -18,8 +21,8 @@ pub fn Profile.new(load: Load, now: Moment) -> Profile {
   // A load with no known history is taken to be past its rebound.
   switched = if load.since is some(since) { since + load.delay } else { now - load.rebound_time }
   Profile {
-    steady: load.draw,
-    resumed: load.draw + load.rebound,
+    steady: Estimate(load.draw),
+    resumed: Estimate(load.draw + load.rebound),
     rebound_time: load.rebound_time,
     delay: load.delay,
     started: switched,
@@ -39,7 +42,7 @@ pub fn Profile.use_of_run(self, started: Moment, from: Moment, to: Moment) -> F6
   settled = started + @rebound_time
   rebounding = max(min(to, settled) - max(from, started), 0s)
   steady = max(to - max(from, settled), 0s)
-  @resumed * hours(rebounding) + @steady * hours(steady)
+  @resumed.value * hours(rebounding) + @steady.value * hours(steady)
 }
 
 pub fn Profile.is_paused(self) -> Bool { @stopped is not none }
@@ -52,4 +55,25 @@ pub fn Profile.note_switch(edit self, now: Moment) {
     @started = now + @delay
     @stopped = none
   }
+}
+
+pub fn Profile.rate(self, phase: Phase) -> F64 {
+  match phase {
+    :resumed => @resumed.value
+    :steady => @steady.value
+  }
+}
+
+// Takes in a measurement of one phase. Until the other has been measured too, it moves by as much.
+pub fn Profile.learn(edit self, phase: Phase, measured: F64) {
+  match phase {
+    :resumed => learn_from(edit @resumed, edit @steady, measured)
+    :steady => learn_from(edit @steady, edit @resumed, measured)
+  }
+}
+
+fn learn_from(edit own: Estimate, edit other: Estimate, measured: F64) {
+  before = own.value
+  own.add(measured)
+  other.shift_guess(own.value - before)
 }
