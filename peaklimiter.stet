@@ -113,7 +113,7 @@ pub fn Limiter.new(
     assumed: F64(settings.cap - settings.margin) * F64(unseen.micros())
       / F64(window.length.micros()),
     switches: ranked.map(load => Switch.new(load, at)),
-    forecast: Forecast.new(settings.smoothing, ranked, at),
+    forecast: Forecast.new(settings, ranked, at),
   }
 }
 
@@ -154,6 +154,27 @@ pub fn Limiter.update(edit self, at: Moment, total: u64) -> Report fails BadRead
     assumed: @assumed,
     projected: spent + @forecast.total_use(at, end),
   }
+}
+
+// The loads as they are now, from the lowest priority up, with the draw and rebound that have been
+// learned. Pass them to `new` after a restart, to keep those and the minimum times.
+pub fn Limiter.loads(self) -> List<Load> {
+  List.filled_by(@switches.size, i => {
+    switch = @switches[i]
+    profile = @forecast.profiles[i]
+    Load {
+      name: switch.name,
+      priority: switch.priority,
+      draw: profile.rate(:steady),
+      min_on: switch.min_on,
+      min_off: switch.min_off,
+      rebound: profile.rate(:resumed) - profile.rate(:steady),
+      rebound_time: profile.rebound_time,
+      delay: profile.delay,
+      is_paused: switch.is_paused,
+      since: switch.since,
+    }
+  })
 }
 
 fn warnings(cap: Int, closed: [Closed], used: Int, least: F64) -> List<Warning> {

@@ -1,36 +1,75 @@
 // Estimates how fast units are being used, and by what. Rates are in units per hour.
 
+import ./average { Average }
 import ./profile { Profile, hours }
-import ./settings { Load }
+import ./settings { Load, Settings }
 import ./switches { Switch }
+import ./trial { Step, Trial }
 
-// `flexible` is the rate that the profiles account for, and `base` is the rest of what's metered.
-// Each is averaged over about `smoothing`, of which the readings have covered `seen` so far.
+// Rates are averaged over about `smoothing`, of which the readings have covered `seen` so far. The
+// profiles account for `flexible` of the `metered` rate, and the rest is the base rate.
 pub type Forecast {
   smoothing: Duration,
+  interval: Duration,
   pub readonly profiles: List<Profile>,
-  flexible: F64 = 0.0,
-  base: F64 = 0.0,
+  metered: Average = Average {},
+  flexible: Average = Average {},
   seen: Duration = 0s,
+  trial: Trial? = none,
 }
 
-pub fn Forecast.new(smoothing: Duration, loads: [Load], now: Moment) -> Forecast {
-  Forecast { smoothing, profiles: loads.map(load => Profile.new(load, now)) }
+pub fn Forecast.new(settings: Settings, loads: [Load], now: Moment) -> Forecast {
+  Forecast {
+    smoothing: settings.smoothing,
+    interval: settings.interval,
+    profiles: loads.map(load => Profile.new(load, now)),
+  }
 }
 
 // Takes in the units that were metered between two readings.
 pub fn Forecast.observe(edit self, from: Moment, to: Moment, units: Int) {
-  elapsed = hours(to - from)
-  expected = @profiles.sum(each => each.use(from, to))
   @seen = min(@seen + (to - from), @smoothing)
-  weight = min(elapsed / hours(@seen), 1.0)
-  @flexible += weight * (expected / elapsed - @flexible)
-  @base += weight * ((F64(units) - expected) / elapsed - @base)
+  weight = min(hours(to - from) / hours(@seen), 1.0)
+  @metered.add(F64(units) / hours(to - from), weight)
+  for edit each in @profiles { each.observe(from, to, weight) }
+  @flexible = recent_rate(@profiles)
+
+  unexplained = F64(units) - @profiled_use(from, to)
+  edit open = @trial else return
+  open.observe(unexplained, to - from)
+  if to - open.ends_at > @interval * 2 {
+    @trial = none  // Readings were missed, and other use has had too long to change.
+  } else if to >= open.ends_at {
+    @finish_trial(to)
+  }
+}
+
+fn Forecast.finish_trial(edit self, now: Moment) {
+  finished = @trial.take() else return
+  for found in finished.measurements(now) { @profiles[found.load].learn(found.phase, found.rate) }
+  @flexible = recent_rate(@profiles)
+}
+
+fn recent_rate(profiles: [Profile]) -> Average {
+  var total = Average {}
+  for each in profiles { total = total.plus(each.recent_rate(), 1.0) }
+  total
+}
+
+fn Forecast.base(self) -> Average { @metered.plus(@flexible, -1.0) }
+
+fn Forecast.profiled_use(self, from: Moment, to: Moment) -> F64 {
+  @profiles.sum(each => each.use(from, to))
+}
+
+// Whether the last switch is too recent to have been measured.
+pub fn Forecast.is_settling(self, now: Moment) -> Bool {
+  @trial is some(open) and now < open.usable_at
 }
 
 // The units that can't be paused, between two times.
 pub fn Forecast.base_use(self, from: Moment, to: Moment) -> F64 {
-  max(@base, 0.0) * hours(to - from)
+  max(@base().value, 0.0) * hours(to - from)
 }
 
 // The units that a load uses between two times, if it gets no more orders.
@@ -40,18 +79,26 @@ pub fn Forecast.load_use(self, load: Size, from: Moment, to: Moment) -> F64 {
 
 // All the units that are expected between two times, if there are no more orders.
 pub fn Forecast.total_use(self, from: Moment, to: Moment) -> F64 {
-  @base_use(from, to) + @activity() * @profiles.sum(each => each.use(from, to))
+  @base_use(from, to) + @activity() * @profiled_use(from, to)
 }
 
 // A load that may run doesn't have to, as when its thermostat is satisfied. Where the meter shows
 // less than the profiles add up to, this is the part of them that's real.
 fn Forecast.activity(self) -> F64 {
-  if @base < 0.0 and @flexible > 0.0 { max(1.0 + @base / @flexible, 0.0) } else { 1.0 }
+  if @metered.value < @flexible.value { @metered.value / @flexible.value } else { 1.0 }
 }
 
-// Brings the profiles up to date with the orders that were just given.
+// Brings the profiles up to date with the orders that were just given, and starts to measure what
+// they do. That cuts short any trial that's under way.
 pub fn Forecast.note_switches(edit self, switches: [Switch], now: Moment) {
+  var switched = List<Size>()
   for i, switch in switches {
-    if switch.is_paused != @profiles[i].is_paused() { @profiles[i].note_switch(now) }
+    if switch.is_paused != @profiles[i].is_paused() { switched.push(i) }
   }
+
+  if switched.is_empty() { return }
+  @finish_trial(now)
+  steps = switched.map(i => Step.new(i, @profiles[i], now))
+  @trial = Trial.new(steps, @profiles, @base(), @smoothing)
+  for i in switched { @profiles[i].note_switch(now) }
 }

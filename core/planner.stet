@@ -80,7 +80,12 @@ pub fn plan(
   spent: F64,
 ) -> Plan {
   var room = free_room(switches, forecast, horizon, target, spent)
-  var resume = Set<Int>(), is_one_waiting = false
+  var resume = Set<Int>()
+
+  // A load that's larger than we think looks like a fall in other use when it's paused. If it came
+  // straight back, it would be switched at every reading and never be measured.
+  is_settling = forecast.is_settling(horizon.now)
+  var is_one_waiting = false
   for i, switch in reverse switches {
     profile = forecast.profiles[i]
     is_free = switch.held_for(horizon.now) == 0s
@@ -99,7 +104,7 @@ pub fn plan(
     run = shortest_run(switch, horizon.interval)
     has_room = room.fits(change, change + run, (from, to) => profile.use_of_run(change, from, to))
     if is_free and has_room {
-      resume.add(i)
+      if not is_settling { resume.add(i) }
     } else if not room.fits_next_window(profile, run) {
       continue  // Its turn may never come, so waiting for it would starve those below.
     } else if is_free {

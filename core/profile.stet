@@ -1,5 +1,6 @@
 // What one load draws over time. Rates are in units per hour.
 
+import ./average { Average }
 import ./estimate { Estimate }
 import ./settings { Load }
 
@@ -15,6 +16,10 @@ pub type Profile {
   pub readonly delay: Duration,
   started: Moment,
   stopped: Moment?,
+  // The part of recent time that it has spent in each phase. Averaging these and not its use lets a
+  // rate that's learned correct the past too.
+  time_resumed: Average = Average {},
+  time_steady: Average = Average {},
 }
 
 pub fn Profile.new(load: Load, now: Moment) -> Profile {
@@ -39,10 +44,25 @@ pub fn Profile.use(self, from: Moment, to: Moment) -> F64 {
 
 // The units that it would use between two times, in a run that began at `started`.
 pub fn Profile.use_of_run(self, started: Moment, from: Moment, to: Moment) -> F64 {
+  (resumed, steady) = @hours_by_phase(started, from, to)
+  @resumed.value * resumed + @steady.value * steady
+}
+
+fn Profile.hours_by_phase(self, started: Moment, from: Moment, to: Moment) -> (F64, F64) {
   settled = started + @rebound_time
-  rebounding = max(min(to, settled) - max(from, started), 0s)
-  steady = max(to - max(from, settled), 0s)
-  @resumed.value * hours(rebounding) + @steady.value * hours(steady)
+  (hours(max(min(to, settled) - max(from, started), 0s)), hours(max(to - max(from, settled), 0s)))
+}
+
+// Adds the time between two readings to its recent past.
+pub fn Profile.observe(edit self, from: Moment, to: Moment, weight: F64) {
+  (resumed, steady) = @hours_by_phase(@started, from, min(to, @stopped else to))
+  @time_resumed.add(resumed / hours(to - from), weight)
+  @time_steady.add(steady / hours(to - from), weight)
+}
+
+// Its rate over the recent past, by what's known of it now.
+pub fn Profile.recent_rate(self) -> Average {
+  Average {}.plus(@time_resumed, @resumed.value).plus(@time_steady, @steady.value)
 }
 
 pub fn Profile.is_paused(self) -> Bool { @stopped is not none }
@@ -55,6 +75,11 @@ pub fn Profile.note_switch(edit self, now: Moment) {
     @started = now + @delay
     @stopped = none
   }
+}
+
+// The phase that a running load is in at a time.
+pub fn Profile.phase_at(self, at: Moment) -> Phase {
+  if at - @started >= @rebound_time { :steady } else { :resumed }
 }
 
 pub fn Profile.rate(self, phase: Phase) -> F64 {

@@ -45,7 +45,9 @@ pub data Load {
   name: Text,
   // Loads with lower numbers are paused first. Among equals, the one listed first is.
   priority: Int,
-  // Its rate while it runs.
+  // Its rate while it runs. A guess will do, since this and `rebound` are measured as it's
+  // switched.
+  // Guess low if in doubt: a high guess puts the first pause off for too long.
   draw: F64,
   min_on: Duration = 0s,
   min_off: Duration = 0s,

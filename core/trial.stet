@@ -1,0 +1,95 @@
+// Measures loads by how the meter answers when they're switched.
+//
+// If the profiles are right, the base rate is the same after a switch as before it. Whatever it
+// seems to move by is put down to the loads that were switched.
+
+import ./average { Average }
+import ./profile { Phase, Profile, hours }
+
+// A load that was switched. `sign` is 1 for a resume and -1 for a pause, `rate` is the change
+// that's expected, and `shows_at` is when the meter should start to show it. `phase` is what that
+// measures.
+pub data Step { load: Size, sign: F64, rate: F64, shows_at: Moment, phase: Phase? }
+
+pub data Measurement { load: Size, phase: Phase, rate: F64 }
+
+// `baseline` is the base rate before the switch, and `surprise` is the units that have been metered
+// since, beyond what was expected. There's enough to go on from `usable_at`, and nothing more to
+// see after `ends_at`.
+pub type Trial {
+  steps: List<Step>,
+  baseline: Average,
+  surprise: F64 = 0.0,
+  pub readonly usable_at: Moment,
+  pub readonly ends_at: Moment,
+}
+
+// The most that the base rate may have been moving, as a part of the change that's measured.
+const max_drift = 0.1
+
+// Describes an order that's about to be given to a load.
+pub fn Step.new(load: Size, profile: Profile, now: Moment) -> Step {
+  shows_at = now + profile.delay
+  if profile.is_paused() {
+    phase: Phase = if profile.rebound_time > 0s { :resumed } else { :steady }
+    return Step { load, sign: 1.0, rate: profile.rate(phase), shows_at, phase }
+  }
+
+  // A pause partway through a rebound shows neither the rebound's average nor the steady rate.
+  phase = profile.phase_at(shows_at)
+  measures: Phase? = if phase == :steady { phase } else { none }
+  Step { load, sign: -1.0, rate: profile.rate(phase), shows_at, phase: measures }
+}
+
+// Starts to measure the loads that are switched at one reading, if there are any. Each has to be
+// watched for at least `smoothing`.
+pub fn Trial.new(
+  take steps: List<Step>,
+  profiles: [Profile],
+  baseline: Average,
+  smoothing: Duration,
+) -> Trial? {
+  usable_at = (try steps.map(step => step.shows_at).max()) + smoothing
+  first_settled = steps
+    .filter(step => step.phase == :resumed)
+    .map(step => step.shows_at + profiles[step.load].rebound_time)
+    .min()
+
+  Trial { steps, baseline, usable_at, ends_at: max(usable_at, first_settled else usable_at) }
+}
+
+// Takes in the units between two readings that no profile accounts for.
+pub fn Trial.observe(edit self, units: F64, time: Duration) {
+  @surprise += units - @baseline.value * hours(time)
+}
+
+// What the trial has shown by now, which is nothing if it can't be trusted.
+pub fn Trial.measurements(self, now: Moment) -> List<Measurement> {
+  if now < @usable_at { return [] }
+
+  // Loads that were switched together share the surprise in proportion to their sizes.
+  are_all_zero = @steps.all(step => step.rate == 0.0)
+  error = @surprise / @steps.sum(step => step.weight(are_all_zero) * hours(now - step.shows_at))
+
+  // A jump in other use is often what sets off a switch. The base rate hasn't caught up with it by
+  // then, and the rest of the jump would be taken for part of the load.
+  expected = @steps.sum(step => step.rate)
+  measured = @steps.sum(step => step.corrected(error, are_all_zero))
+  if @baseline.drift() > max_drift * max(expected, measured) { return [] }
+
+  @steps.filter_map(step => {
+    Measurement {
+      load: step.load,
+      phase: try step.phase,
+      rate: step.corrected(error, are_all_zero),
+    }
+  })
+}
+
+fn Step.weight(self, are_all_zero: Bool) -> F64 {
+  if are_all_zero { 1.0 } else { @rate }
+}
+
+fn Step.corrected(self, error: F64, are_all_zero: Bool) -> F64 {
+  @rate + @sign * error * @weight(are_all_zero)
+}

@@ -1,0 +1,92 @@
+// The meter counts whole units, so a rate that's measured over 30 seconds can be off by 120, and
+// the baseline that it's compared with by as much again. Most rates here are multiples of 360,
+// which are exact.
+
+import peaklimiter { Limiter, Load, Settings }
+import ./helpers { after, heater, is_near, tariff }
+import ./site { Site }
+
+fn learned(site: Site) -> Load { site.limiter.loads()[0] }
+
+test "a wrong guess is corrected by the first pause, and later windows end on target" {
+  var site = Site.new(tariff, [Load { ..heater, draw: each(0.0, 1800.0, 4320.0) }], 7200.0)
+  site.loads[0].draw = 3600.0
+  site.run(14m)
+  expect is_near(learned(site).draw, 3600.0, 1.0)
+  site.run(46m)
+  expect site.windows[1..].all(used => 2390 <= used <= 2400)
+}
+
+test "a rebound is learned from the first resume" {
+  rebound = each(1800.0, 0.0, -1080.0)
+  var site = Site.new(tariff, [heater], 7200.0)
+  site.loads[0].rebound = rebound
+  site.run(1h)
+  expect is_near(learned(site).draw, 3600.0, 1.0) and is_near(learned(site).rebound, rebound, 1.0)
+  expect site.windows[2..].all(used => 2390 <= used <= 2400)
+}
+
+test "a rebound that's shorter than expected is learned as the same number of units" {
+  var site = Site.new(tariff, [heater], 7200.0)
+  site.loads[0] = Load { ..heater, rebound: 1800.0, rebound_time: 1m }
+  site.run(1h)
+  expect is_near(learned(site).draw, 3600.0, 1.0) and is_near(learned(site).rebound, 360.0, 1.0)
+}
+
+test "a load that's slow to obey is measured in full" {
+  var site = Site.new(tariff, [Load { ..heater, draw: 1800.0, delay: 20s }], 7200.0)
+  site.loads[0].draw = 3600.0
+  site.run(1h)
+  expect is_near(learned(site).draw, 3600.0, 1.0) and is_near(learned(site).rebound, 0.0, 1.0)
+}
+
+test "loads that are paused together share what's measured" {
+  small = Load { name: "small", priority: 0, draw: 360.0 }
+  var site = Site.new(tariff, [small, Load { ..heater, draw: 1440.0 }], 10_800.0)
+  for edit load in site.loads { load.draw *= 2.0 }
+  site.run(1m)
+  expect site.limiter.loads().map(load => load.draw.round()) == [720.0, 2880.0]
+}
+
+test "a jump in other use that sets off a pause isn't taken for part of the load" {
+  var site = Site.new(tariff, [heater], 3600.0)
+  site.run(5m)
+  site.base = 18_000.0
+  site.run(5m)
+  expect site.events.size == 1 and learned(site).draw == 3600.0
+}
+
+test "a kettle that comes on just after a pause is outvoted" {
+  var site = Site.new(tariff, [heater], 7200.0)
+  site.run(45m)
+  while not site.loads[0].is_paused { site.run(10s) }
+  site.base += 2160.0
+  site.run(1m)
+  expect is_near(learned(site).draw, 3600.0, 1.0)
+}
+
+test "a load that changes is learned again" {
+  var site = Site.new(tariff, [heater], 7200.0)
+  site.run(2h)
+  site.loads[0].draw = 2880.0
+  site.run(1h)
+  expect is_near(learned(site).draw, 2880.0, 1.0)
+}
+
+test "nothing is learned across a gap in the readings" {
+  var limiter = Limiter.new(tariff, [heater], after(0s), 0)
+  expect limiter.update(after(10s), 100).orders.size == 1
+  _ = limiter.update(after(10m), 100)
+  expect limiter.loads()[0].draw == 3600.0
+}
+
+test "a restart keeps what was learned, and the minimum off time" {
+  var site = Site.new(tariff, [Load { ..heater, draw: 1800.0, min_off: 20m }], 7200.0)
+  site.loads[0].draw = 3600.0
+  site.run(15m)
+  saved = site.limiter.loads()
+  site.limiter = Limiter.new(tariff, saved, after(15m), u64(site.windows[0]))
+  expect site.limiter.loads() == saved
+  site.run(15m)
+  expect site.events[1].at == site.events[0].at + 20m
+}
