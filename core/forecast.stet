@@ -64,7 +64,7 @@ fn Forecast.profiled_use(self, from: Moment, to: Moment) -> F64 {
 
 // Whether the last switch is too recent to have been measured.
 pub fn Forecast.is_settling(self, now: Moment) -> Bool {
-  @trial is some(open) and now < open.usable_at
+  @trial is some(open) and not open.is_usable(now)
 }
 
 // The units that can't be paused, between two times.

@@ -14,13 +14,12 @@ pub data Step { load: Size, sign: F64, rate: F64, shows_at: Moment, phase: Phase
 pub data Measurement { load: Size, phase: Phase, rate: F64 }
 
 // `baseline` is the base rate before the switch, and `surprise` is the units that have been metered
-// since, beyond what was expected. There's enough to go on from `usable_at`, and nothing more to
-// see after `ends_at`.
+// since, beyond what was expected. There's nothing more to see after `ends_at`.
 pub type Trial {
   steps: List<Step>,
   baseline: Average,
   surprise: F64 = 0.0,
-  pub readonly usable_at: Moment,
+  smoothing: Duration,
   pub readonly ends_at: Moment,
 }
 
@@ -49,13 +48,13 @@ pub fn Trial.new(
   baseline: Average,
   smoothing: Duration,
 ) -> Trial? {
-  usable_at = (try steps.map(step => step.shows_at).max()) + smoothing
+  earliest = (try steps.map(step => step.shows_at).max()) + smoothing
   first_settled = steps
     .filter(step => step.phase == :resumed)
     .map(step => step.shows_at + profiles[step.load].rebound_time)
     .min()
 
-  Trial { steps, baseline, usable_at, ends_at: max(usable_at, first_settled else usable_at) }
+  Trial { steps, baseline, smoothing, ends_at: max(earliest, first_settled else earliest) }
 }
 
 // Takes in the units between two readings that no profile accounts for.
@@ -63,9 +62,14 @@ pub fn Trial.observe(edit self, units: F64, time: Duration) {
   @surprise += units - @baseline.value * hours(time)
 }
 
+// Whether every load has been watched for long enough.
+pub fn Trial.is_usable(self, now: Moment) -> Bool {
+  @steps.all(step => now - step.shows_at >= @smoothing)
+}
+
 // What the trial has shown by now, which is nothing if it can't be trusted.
 pub fn Trial.measurements(self, now: Moment) -> List<Measurement> {
-  if now < @usable_at { return [] }
+  if not @is_usable(now) { return [] }
 
   // Loads that were switched together share the surprise in proportion to their sizes.
   are_all_zero = @steps.all(step => step.rate == 0.0)

@@ -49,8 +49,8 @@ test "loads that are paused together share what's measured" {
 }
 
 test "a jump in other use that sets off a pause isn't taken for part of the load" {
-  var site = Site.new(tariff, [heater], 3600.0)
-  site.run(5m)
+  var site = Site.new(Settings { ..tariff, interval: each(10s, 1m) }, [heater], 3600.0)
+  site.run(330s)
   site.base = 18_000.0
   site.run(5m)
   expect site.events.size == 1 and learned(site).draw == 3600.0
@@ -89,4 +89,12 @@ test "a restart keeps what was learned, and the minimum off time" {
   expect site.limiter.loads() == saved
   site.run(15m)
   expect site.events[1].at == site.events[0].at + 20m
+}
+
+test "a switch at the very end of time measures nothing" {
+  last = after(1h * 1_000_000_000)
+  slow = Load { ..heater, delay: 5s, is_paused: true }
+  var limiter = Limiter.new(tariff, [slow], after(0s), 0)
+  expect limiter.update(last - 5s, 0).orders.size == 1
+  expect limiter.update(last, 0).projected == 0.0
 }
