@@ -4,6 +4,10 @@ import ./average { Average }
 import ./estimate { Estimate }
 import ./settings { Load }
 
+// A load that's been measured far too high may never seem to fit, and then it's never measured
+// again. So it gets the benefit of the doubt after a pause that's longer than any daily peak.
+const doubt_after = 24h
+
 pub type Phase = resumed | steady
 
 // The load draws `resumed` for the first `rebound_time` of a run, and `steady` after that.
@@ -58,6 +62,10 @@ pub fn Profile.observe(edit self, from: Moment, to: Moment, weight: F64) {
   (resumed, steady) = @hours_by_phase(@started, from, min(to, @stopped else to))
   @time_resumed.add(resumed / hours(to - from), weight)
   @time_steady.add(steady / hours(to - from), weight)
+  if @stopped is some(stopped) and to - stopped >= doubt_after {
+    revise(edit @steady, edit @resumed, (edit own) => own.doubt())
+    revise(edit @resumed, edit @steady, (edit own) => own.doubt())
+  }
 }
 
 // Its rate over the recent past, by what's known of it now.
@@ -89,16 +97,17 @@ pub fn Profile.rate(self, phase: Phase) -> F64 {
   }
 }
 
-// Takes in a measurement of one phase. Until the other has been measured too, it moves by as much.
+// Takes in a measurement of one phase.
 pub fn Profile.learn(edit self, phase: Phase, measured: F64) {
   match phase {
-    :resumed => learn_from(edit @resumed, edit @steady, measured)
-    :steady => learn_from(edit @steady, edit @resumed, measured)
+    :resumed => revise(edit @resumed, edit @steady, (edit own) => own.add(measured))
+    :steady => revise(edit @steady, edit @resumed, (edit own) => own.add(measured))
   }
 }
 
-fn learn_from(edit own: Estimate, edit other: Estimate, measured: F64) {
+// Changes one phase's rate. Until the other has been measured too, it moves by as much.
+fn revise(edit own: Estimate, edit other: Estimate, change: fn(edit Estimate)) {
   before = own.value
-  own.add(measured)
+  change(edit own)
   other.shift_guess(own.value - before)
 }

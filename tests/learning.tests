@@ -98,3 +98,16 @@ test "a switch at the very end of time measures nothing" {
   expect limiter.update(last - 5s, 0).orders.size == 1
   expect limiter.update(last, 0).projected == 0.0
 }
+
+test "a load that one bad measurement made too large to fit is tried again after a day" {
+  var site = Site.new(tariff, [Load { ..heater, min_on: 1h, since: after(-1h) }], 10_800.0)
+  site.run(10s)
+
+  // An oven goes off just as the heater is paused.
+  site.base = 2160.0
+  site.run(1h)
+  expect is_near(learned(site).draw, 12_240.0, 1.0)
+  site.run(24h)
+  expect site.story() == ["pause heater at 10s", "resume heater at 86410s"]
+  expect is_near(learned(site).draw, 3600.0, 1.0)
+}
