@@ -21,7 +21,7 @@ pub type Action = switches.Action
 pub type Closed = ledger.Closed
 
 // Why a reading was refused.
-pub type BadReading = out_of_order | above_counter_max | went_back | too_much
+pub type BadReading = out_of_order | above_counter_max | went_back | too_fast | too_much
 
 pub BadReading is Shown {
   fn text(self) -> Text {
@@ -29,6 +29,7 @@ pub BadReading is Shown {
       :out_of_order => "the reading isn't later than the last one"
       :above_counter_max => "the total is above counter_max"
       :went_back => "the total went down, and there's no counter_max for it to wrap at"
+      :too_fast => "the total rose faster than max_rate, so the counter may have been reset"
       :too_much => "the total rose by more than a window can count"
     }
   }
@@ -130,6 +131,7 @@ pub fn Limiter.update(edit self, at: Moment, total: u64) -> Report fails BadRead
     }
   }
 
+  if not @settings.is_plausible(step, at - from) { fail :too_fast }
   if step > u64(Int.max_value() - @ledger.used) { fail :too_much }
 
   @counter = meter
@@ -154,6 +156,12 @@ pub fn Limiter.update(edit self, at: Moment, total: u64) -> Report fails BadRead
     assumed: @assumed,
     projected: spent + @forecast.total_use(at, end),
   }
+}
+
+// Counts on from `total`, after the meter has been reset or replaced. Pass what it restarted from,
+// which is usually 0. Whatever the old counter had added since its last reading is lost.
+pub fn Limiter.reset_counter(edit self, total: u64) fails BadReading {
+  @counter = Counter.new(@counter.max, total) catch _ { fail :above_counter_max }
 }
 
 // The loads as they are now, from the lowest priority up, with the draw and rebound that have been

@@ -15,6 +15,9 @@ pub data Settings {
   origin: Moment = Moment.epoch(),
   // The highest total that the meter shows before it wraps around to 0, if it ever does.
   counter_max: u64? = none,
+  // A rate that the supply can't reach, in units per hour. A reading that's faster is refused.
+  // Without it, a counter that was reset can't be told from one that has wrapped around.
+  max_rate: Int? = none,
   // The time that rates are averaged over. The meter should count many units in it.
   smoothing: Duration = 30s,
 }
@@ -36,7 +39,16 @@ pub fn Settings.validate(self) fails BadSetting {
     fail BadSetting { name: "interval", must: "be positive, and no longer than the window" }
   }
 
+  if @max_rate is some(rate) and rate <= 0 {
+    fail BadSetting { name: "max_rate", must: "be positive" }
+  }
+
   if @smoothing <= 0s { fail BadSetting { name: "smoothing", must: "be positive" } }
+}
+
+// Whether the supply could have carried this many units in this time.
+pub fn Settings.is_plausible(self, units: u64, time: Duration) -> Bool {
+  @max_rate is not some(rate) or i128(units) * 1h.micros() <= i128(rate) * time.micros()
 }
 
 // Something that can be paused. Rates are in the meter's units per hour.

@@ -50,6 +50,17 @@ test "a refused reading loses nothing" {
   expect wrapping.update(after(10s), 1000) fails :above_counter_max
 }
 
+test "with a max_rate, a reset isn't mistaken for a wrap" {
+  settings = Settings { ..tariff, counter_max: 999_999, max_rate: 36_000 }
+  var limiter = Limiter.new(settings, [], after(0s), 999_950)
+  expect limiter.update(after(10s), 51) fails :too_fast
+  expect limiter.update(after(10s), 50).used == 100
+  expect limiter.update(after(20s), 7) fails :too_fast
+  expect limiter.reset_counter(1_000_000) fails :above_counter_max
+  limiter.reset_counter(0)
+  expect limiter.update(after(20s), 7).used == 107
+}
+
 fn complaint(settings: Settings, at: Moment = after(0s), used_so_far: Int? = none) -> Text? {
   _ = Limiter.new(settings, [], at, 100, used_so_far) catch e { return e.name }
   none
@@ -61,6 +72,7 @@ test "a setting that makes no sense is named" {
   expect complaint(Settings { ..tariff, cap: -1 }) == "cap"
   expect complaint(Settings { ..tariff, margin: each(-1, 2501) }) == "margin"
   expect complaint(Settings { ..tariff, interval: each(0s, 16m) }) == "interval"
+  expect complaint(Settings { ..tariff, max_rate: 0 }) == "max_rate"
   expect complaint(Settings { ..tariff, smoothing: 0s }) == "smoothing"
   expect complaint(Settings { ..tariff, counter_max: 99 }) == "total"
   expect complaint(tariff, used_so_far: -1) == "used_so_far"
