@@ -158,6 +158,14 @@ pub fn Limiter.update(edit self, at: Moment, total: u64) -> Report fails BadRead
   }
 }
 
+// Changes the cap and the margin from the next reading on. If a month is billed by its busiest
+// window and one has gone over, there's no point in staying under the old cap.
+pub fn Limiter.set_cap(edit self, cap: Int, margin: Int) fails BadSetting {
+  changed = Settings { ..@settings, cap, margin }
+  changed.validate()
+  @settings = changed
+}
+
 // Counts on from `total`, after the meter has been reset or replaced. Pass what it restarted from,
 // which is usually 0. Whatever the old counter had added since its last reading is lost.
 pub fn Limiter.reset_counter(edit self, total: u64) fails BadReading {

@@ -104,3 +104,13 @@ test "a rebound is allowed for" {
   site.run(1h)
   expect site.windows.all(used => 2385 <= used <= 2400)
 }
+
+test "a higher cap lets a load back in the same window" {
+  var site = Site.new(tariff, [heater], 7200.0)
+  site.run(12m)
+  expect site.limiter.set_cap(3000, 3001) fails _
+  site.run(1m)
+  site.limiter.set_cap(3000, 100)
+  site.run(1m)
+  expect site.events.size == 2 and site.story()[1] == "resume heater at 790s"
+}
