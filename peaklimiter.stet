@@ -81,6 +81,7 @@ pub type Limiter {
   switches: List<Switch>,
   forecast: Forecast,
 }
+  claim switches.is_ranked(@switches)
 
 // Starts from a first reading. Pass `used_so_far` if you know what the open window has used
 // already. Otherwise it's assumed to have kept exactly to the pace that the cap and margin allow.
@@ -91,6 +92,23 @@ pub fn Limiter.new(
   total: u64,
   used_so_far: Int? = none,
 ) -> Limiter fails BadSetting {
+  // The rules that `update` keeps are about the meter, windows and loads that were given here.
+  claim if succeeds { result.settings == settings }
+  claim if succeeds {
+    result.counter.max == settings.counter_max
+      and result.counter.total == total
+      and result.ledger.length == settings.window
+      and result.ledger.at == at
+      and result.ledger.used == (used_so_far else 0)
+      and (result.ledger.start - settings.origin).micros().floor_mod(settings.window.micros()) == 0
+  }
+
+  claim if succeeds {
+    result.switches.size == loads.size and config.have_unique_names(loads) and every load in loads {
+      any switch in result.switches { switch.stands_for(load, at) }
+    }
+  }
+
   settings.validate()
   config.validate_loads(loads)
   used = used_so_far else 0
@@ -121,6 +139,40 @@ pub fn Limiter.new(
 // Takes in the total that the meter showed at a time. If the reading is refused nothing changes, so
 // the next good one counts everything since the last good one.
 pub fn Limiter.update(edit self, at: Moment, total: u64) -> Report fails BadReading {
+  claim fails == not (old self).is_good_reading(at, total)
+  claim if fails { identical(self, old self) }
+  claim if succeeds {
+    switches.keeps_minimums(old @switches, @switches, at)
+      and switches.keeps_priorities(old @switches, @switches, at)
+      and switches.are_the_changes(result.orders, old @switches, @switches)
+  }
+
+  // Each new unit is in one window, and each window is closed once.
+  claim if succeeds {
+    ledger.units_in(result.closed) + result.used
+        == old @ledger.used + counter.units_between(@counter.max, old @counter.total, total)
+      and ledger.covers(result.closed, old @ledger.start, result.window_start, @ledger.length)
+  }
+
+  // The next call carries on from what this one reported.
+  claim @settings == old @settings
+  claim if succeeds {
+    @counter.max == old @counter.max
+      and @counter.total == total
+      and @ledger.length == old @ledger.length
+      and @ledger.at == at
+      and @ledger.used == result.used
+      and @ledger.start == result.window_start
+  }
+
+  // No window goes over the cap without a warning.
+  claim if succeeds {
+    result.warnings.has(:over_cap(result.used)) == (result.used > @settings.cap)
+      and every run in result.closed {
+        result.warnings.has(:closed_over_cap(run)) == (run.used > @settings.cap)
+      }
+  }
+
   from = @ledger.at
   if at <= from { fail :out_of_order }
   var meter = @counter
@@ -158,9 +210,22 @@ pub fn Limiter.update(edit self, at: Moment, total: u64) -> Report fails BadRead
   }
 }
 
+spec fn Limiter.is_good_reading(self, at: Moment, total: u64) -> Bool {
+  units = counter.units_between(@counter.max, @counter.total, total)
+  at > @ledger.at
+    and total <= (@counter.max else total)
+    and 0 <= units <= Int.max_value() - @ledger.used
+    and (@settings.max_rate is not some(rate)
+      or units * 1h.micros() <= rate * (at - @ledger.at).micros())
+}
+
 // Changes the cap and the margin from the next reading on. If a month is billed by its busiest
 // window and one has gone over, there's no point in staying under the old cap.
 pub fn Limiter.set_cap(edit self, cap: Int, margin: Int) fails BadSetting {
+  claim identical(self, Limiter { ..old self, settings: @settings })
+  claim @settings
+    == if succeeds { Settings { ..old @settings, cap, margin } } else { old @settings }
+
   changed = Settings { ..@settings, cap, margin }
   changed.validate()
   @settings = changed
@@ -169,6 +234,10 @@ pub fn Limiter.set_cap(edit self, cap: Int, margin: Int) fails BadSetting {
 // Counts on from `total`, after the meter has been reset or replaced. Pass what it restarted from,
 // which is usually 0. Whatever the old counter had added since its last reading is lost.
 pub fn Limiter.reset_counter(edit self, total: u64) fails BadReading {
+  claim identical(self, Limiter { ..old self, counter: @counter })
+  claim @counter.max == old @counter.max
+  claim @counter.total == if succeeds { total } else { old @counter.total }
+
   @counter = Counter.new(@counter.max, total) catch _ { fail :above_counter_max }
 }
 

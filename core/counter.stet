@@ -47,3 +47,11 @@ pub spec fn units_between(max: u64?, from: Int, to: Int) -> Int {
     none => to - from
   }
 }
+
+// Wherever a wrap falls, the units that are counted are the units that were really used, provided
+// that the meter is read before it has gone all the way around.
+pub proof fn counts_what_was_used(max: u64, ever_used: Int, used: Int) {
+  require ever_used >= 0, 0 <= used <= max
+
+  claim units_between(max, ever_used % (max + 1), (ever_used + used) % (max + 1)) == used
+}

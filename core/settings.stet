@@ -99,11 +99,19 @@ pub fn Load.validate(self) fails BadSetting {
 }
 
 pub fn validate_loads(loads: [Load]) fails BadSetting {
+  claim if succeeds { have_unique_names(loads) }
+
   var names = Set<Text>()
   for load in loads {
     load.validate()
     if not names.add(load.name) {
       fail BadSetting { name: "{load.name}.name", must: "be unique" }
     }
+  }
+}
+
+pub spec fn have_unique_names(loads: [Load]) -> Bool {
+  every j in 0..loads.size {
+    every i in 0..j { loads[i].name != loads[j].name }
   }
 }
