@@ -9,13 +9,32 @@
 - **Whose are the units between two readings on either side of a window's end?** The meter doesn't
   say, so they're split in proportion to time. The biller's own split can differ, unless there's a
   reading at the boundary.
+- **May a load stay paused for good?** One that never fits does. But if that rests on a single
+  measurement, it's judged by its guess again after 24 hours, at some risk to that window's cap.
 
 ## Rules that must always hold
 1. No load is switched before it has had its minimum on or off time, even to save the cap.
 2. A load is paused only after every eligible load of lower priority.
 3. Each metered unit is counted in exactly one window, even when the counter wraps around.
 4. If use goes as projected and pausing can keep a window under the cap, it stays under.
-5. No load is paused while it could wait for the next reading, and none is left paused once there's
-   room for everything.
+5. No load is paused while it could wait for the next reading at no cost to a higher one, and none
+   is left paused once there's room for everything.
 6. When the cap can no longer be met, I'm warned.
 7. A reading that's refused changes nothing.
+
+## Other rules
+- A reading exactly on a boundary belongs to the window that it ends.
+- Among loads of equal priority, the one listed first is paused first and resumed last.
+- A load whose `since` isn't given starts its minimum time at the first reading.
+- The first window's use before the first reading is assumed to have kept to the allowed pace,
+  unless it's given. That guess steers the orders, but is never counted as used.
+- The margin isn't spent to spare a load. A small surprise late in a window can pause a higher one.
+- A window that's already over the cap is still kept as low as it can be.
+- Loads resume from the highest priority down. A lower one may go first only if the higher one is
+  in its minimum off time, when its room is kept for it, or wouldn't fit even in a fresh window.
+- After any order, resumes wait for `smoothing` plus the load's `delay`, so that it can be measured.
+  Pauses never wait for that.
+- A learned rate is the median of its last five measurements. Loads that are switched together share
+  a measurement in proportion to their sizes. None is taken if other use was moving just before, or
+  if the next switch comes too soon, or across a gap in the readings.
+- A restart keeps the learned rates only as guesses, which the next measurement replaces.
