@@ -35,9 +35,14 @@ pub fn Step.new(load: Size, profile: Profile, now: Moment) -> Step {
   }
 
   // A pause partway through a rebound shows neither the rebound's average nor the steady rate.
-  phase = profile.phase_at(shows_at)
-  measures: Phase? = if phase == :steady { phase } else { none }
-  Step { load, sign: -1.0, rate: profile.rate(phase), shows_at, phase: measures }
+  measures: Phase? = if profile.phase_at(now) == :steady { :steady } else { none }
+  Step {
+    load,
+    sign: -1.0,
+    rate: profile.rate(profile.phase_at(shows_at)),
+    shows_at,
+    phase: measures,
+  }
 }
 
 // Starts to measure the loads that are switched at one reading, if there are any. Each has to be

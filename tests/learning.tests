@@ -59,7 +59,7 @@ test "a jump in other use that sets off a pause isn't taken for part of the load
 test "a kettle that comes on just after a pause is outvoted" {
   var site = Site.new(tariff, [heater], 7200.0)
   site.run(45m)
-  while not site.loads[0].is_paused { site.run(10s) }
+  while not site.is_paused(heater) { site.run(10s) }
   site.base += 2160.0
   site.run(1m)
   expect is_near(learned(site).draw, 3600.0, 1.0)
@@ -110,4 +110,20 @@ test "a load that one bad measurement made too large to fit is tried again after
   site.run(24h)
   expect site.story() == ["pause heater at 10s", "resume heater at 86410s"]
   expect is_near(learned(site).draw, 3600.0, 1.0)
+}
+
+test "a pause that's ordered in the last seconds of a rebound doesn't spoil the draw" {
+  slow = Load { name: "a", priority: 0, draw: 5400.0, delay: 15s, since: after(-1h) }
+  loads = [
+    slow,
+    Load { ..slow, name: "b", priority: 1, rebound: 2160.0, is_paused: true },
+    Load { ..slow, name: "c", draw: 0.0, delay: 0s },
+    Load { ..slow, name: "d", draw: 3600.0, delay: 0s },
+  ]
+
+  var site = Site.new(tariff, loads, 6840.0)
+  site.run(1h)
+  expect site.story().has("pause b at 310s")
+  expect is_near(site.limiter.loads()[3].draw, 5400.0, 120.0)
+  expect site.windows.all(used => used <= tariff.cap)
 }

@@ -111,7 +111,7 @@ test "with room for everything, nothing is paused and everything comes back" (
   var site = Site.new(Settings { ..tariff, cap: 9000 }, loads_from(sketches), 3600.0)
   site.run(25m)
   expect site.events.all(event => event.action == :resume)
-  expect site.loads.all(load => not load.is_paused)
+  expect site.loads.all(load => not site.is_paused(load))
 }
 
 test "over a noisy day with wrong guesses, the cap holds and the loads are learned" {

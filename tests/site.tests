@@ -5,8 +5,8 @@ import ./helpers { after }
 
 pub data Event { at: Duration, load: Text, action: Action }
 
-// `loads` are what the loads really do, which the limiter may have been told wrongly. `base` is the
-// rate of everything else. `windows` has what each finished window used.
+// `loads` are how the loads start and what they really draw, which the limiter may have been told
+// wrongly. `base` is the rate of everything else. `windows` has what each finished window used.
 pub data Site {
   limiter: Limiter,
   interval: Duration,
@@ -25,16 +25,27 @@ pub fn Site.new(settings: Settings, loads: [Load], base: F64) -> Site {
   Site { limiter, interval: settings.interval, loads: copy loads, base }
 }
 
-fn real_rate(load: Load, now: Moment) -> F64 {
-  since = load.since else return if load.is_paused { 0.0 } else { load.draw }
-  elapsed = now - since - load.delay
-  if load.is_paused == (elapsed >= 0s) { return 0.0 }
-  if 0s <= elapsed < load.rebound_time { load.draw + load.rebound } else { load.draw }
+// A load obeys each order `delay` after it's given.
+fn Site.real_rate(self, load: Load) -> F64 {
+  obeyed = @events.last_where(event => event.load == load.name and event.at + load.delay <= @now)
+    else return if load.is_paused { 0.0 } else { load.draw }
+
+  if obeyed.action == :pause { return 0.0 }
+  if @now - obeyed.at - load.delay < load.rebound_time {
+    load.draw + load.rebound
+  } else {
+    load.draw
+  }
+}
+
+pub fn Site.is_paused(self, load: Load) -> Bool {
+  latest = @events.last_where(event => event.load == load.name) else return load.is_paused
+  latest.action == :pause
 }
 
 pub fn Site.run(edit self, time: Duration) {
   for _ in 0..time.seconds() {
-    @metered += @base + @loads.sum(load => real_rate(load, after(@now)))
+    @metered += @base + @loads.sum(load => @real_rate(load))
     @now += 1s
     if @now % @interval == 0s { @take_reading() }
   }
@@ -42,13 +53,9 @@ pub fn Site.run(edit self, time: Duration) {
 
 fn Site.take_reading(edit self) {
   total = (@metered / 3600.0).to_int() else panic("the total is finite")
-  now = @now
-  report = @limiter.update(after(now), u64(total))
+  report = @limiter.update(after(@now), u64(total))
   for order in report.orders {
-    @events.push(Event { at: now, load: order.load, action: order.action })
-    edit load = @loads.first_where(each => each.name == order.load) else panic("no such load")
-    load.is_paused = order.action == :pause
-    load.since = after(now)
+    @events.push(Event { at: @now, load: order.load, action: order.action })
   }
 
   for closed in report.closed { @windows.push(closed.used) }
