@@ -81,6 +81,8 @@ pub type Limiter {
   switches: List<Switch>,
   forecast: Forecast,
 }
+  claim @settings.is_valid()
+  claim @counter.max == @settings.counter_max and @ledger.length == @settings.window
   claim switches.is_ranked(@switches)
 
 // Starts from a first reading. Pass `used_so_far` if you know what the open window has used
@@ -92,6 +94,13 @@ pub fn Limiter.new(
   total: u64,
   used_so_far: Int? = none,
 ) -> Limiter fails BadSetting {
+  claim succeeds
+    == (settings.is_valid()
+      and config.are_valid(loads)
+      and total <= (settings.counter_max else total)
+      and (used_so_far else 0) >= 0
+      and ledger.has_window(settings.window, settings.origin, at))
+
   // The rules that `update` keeps are about the meter, windows and loads that were given here.
   claim if succeeds { result.settings == settings }
   claim if succeeds {
@@ -222,6 +231,7 @@ spec fn Limiter.is_good_reading(self, at: Moment, total: u64) -> Bool {
 // Changes the cap and the margin from the next reading on. If a month is billed by its busiest
 // window and one has gone over, there's no point in staying under the old cap.
 pub fn Limiter.set_cap(edit self, cap: Int, margin: Int) fails BadSetting {
+  claim succeeds == (0 <= margin <= cap)
   claim identical(self, Limiter { ..old self, settings: @settings })
   claim @settings
     == if succeeds { Settings { ..old @settings, cap, margin } } else { old @settings }
@@ -234,6 +244,7 @@ pub fn Limiter.set_cap(edit self, cap: Int, margin: Int) fails BadSetting {
 // Counts on from `total`, after the meter has been reset or replaced. Pass what it restarted from,
 // which is usually 0. Whatever the old counter had added since its last reading is lost.
 pub fn Limiter.reset_counter(edit self, total: u64) fails BadReading {
+  claim succeeds == (total <= (@settings.counter_max else total))
   claim identical(self, Limiter { ..old self, counter: @counter })
   claim @counter.max == old @counter.max
   claim @counter.total == if succeeds { total } else { old @counter.total }

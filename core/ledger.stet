@@ -18,6 +18,7 @@ pub type Ledger {
 pub fn Ledger.new(length: Duration, origin: Moment, at: Moment, used: Int) -> Ledger? {
   require length > 0s, used >= 0
 
+  claim (result is not none) == has_window(length, origin, at)
   claim if result is some(ledger) {
     ledger.length == length
       and ledger.at == at
@@ -84,6 +85,11 @@ fn spread(units: Int, start: Moment, count: Int, length: Duration) -> List<Close
     Closed { start, count: extra, used: used + 1 },
     Closed { start: start + length * extra, count: count - extra, used },
   ]
+}
+
+// Whether the window that `at` is in starts no sooner than the earliest Moment, 18,000 years ago.
+pub spec fn has_window(length: Duration, origin: Moment, at: Moment) -> Bool {
+  length > 0s and at.micros() - (at - origin).micros().floor_mod(length.micros()) >= -(1 << 59)
 }
 
 pub spec fn units_in(closed: [Closed]) -> Int { closed.sum(run => run.count * run.used) }

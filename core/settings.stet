@@ -28,7 +28,13 @@ pub BadSetting is Shown {
   fn text(self) -> Text { "{@name} must {@must}" }
 }
 
+pub spec fn Settings.is_valid(self) -> Bool {
+  0s < @interval <= @window and 0 <= @margin <= @cap and (@max_rate else 1) > 0 and @smoothing > 0s
+}
+
 pub fn Settings.validate(self) fails BadSetting {
+  claim succeeds == @is_valid()
+
   if @window <= 0s { fail BadSetting { name: "window", must: "be positive" } }
   if @cap < 0 { fail BadSetting { name: "cap", must: "not be negative" } }
   if not (0 <= @margin <= @cap) {
@@ -77,7 +83,18 @@ pub data Load {
 // A little above the fastest rate that readings can show, which is 2^63 units in a microsecond.
 const max_draw = 1e29
 
+pub spec fn Load.is_valid(self) -> Bool {
+  0.0 <= @draw <= 1e29
+    and 0.0 <= @draw + @rebound <= 1e29
+    and @min_on >= 0s
+    and @min_off >= 0s
+    and @rebound_time >= 0s
+    and @delay >= 0s
+}
+
 pub fn Load.validate(self) fails BadSetting {
+  claim succeeds == @is_valid()
+
   if not (0.0 <= @draw <= max_draw) {
     fail BadSetting { name: "{@name}.draw", must: "be from 0 to 1e29" }
   }
@@ -99,7 +116,7 @@ pub fn Load.validate(self) fails BadSetting {
 }
 
 pub fn validate_loads(loads: [Load]) fails BadSetting {
-  claim if succeeds { have_unique_names(loads) }
+  claim succeeds == are_valid(loads)
 
   var names = Set<Text>()
   for load in loads {
@@ -108,6 +125,10 @@ pub fn validate_loads(loads: [Load]) fails BadSetting {
       fail BadSetting { name: "{load.name}.name", must: "be unique" }
     }
   }
+}
+
+pub spec fn are_valid(loads: [Load]) -> Bool {
+  have_unique_names(loads) and every load in loads { load.is_valid() }
 }
 
 pub spec fn have_unique_names(loads: [Load]) -> Bool {

@@ -97,6 +97,29 @@ test "a load that makes no sense is named" {
   expect load_complaint([Load { ..heater, delay: -1s }]) == "heater.delay"
 }
 
+test "the values at the very edge of what makes sense are accepted" {
+  least = Settings {
+    window: 1us,
+    cap: 0,
+    margin: 0,
+    interval: 1us,
+    counter_max: 0,
+    max_rate: 1,
+    smoothing: 1us,
+  }
+
+  loads = [
+    Load { name: "", priority: Int.min_value(), draw: 0.0, rebound: 1e29, rebound_time: 0s },
+    Load { name: " ", priority: Int.max_value(), draw: 1e29, rebound: -1e29 },
+  ]
+
+  var limiter = Limiter.new(least, loads, after(0s), 0, used_so_far: 0)
+  expect limiter.set_cap(0, 0) succeeds
+  expect limiter.set_cap(Int.max_value(), Int.max_value()) succeeds
+  expect limiter.reset_counter(0) succeeds
+  expect limiter.update(after(1us), 0).closed == [Closed { start: after(0s), count: 1, used: 0 }]
+}
+
 test "a rebound is projected to end" {
   rebounding = Load { ..heater, rebound: 3600.0, since: after(0s) }
   var limiter = Limiter.new(tariff, [rebounding], after(0s), 0)
