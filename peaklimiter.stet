@@ -83,7 +83,7 @@ pub type Limiter {
 }
   claim @settings.is_valid()
   claim @counter.max == @settings.counter_max and @ledger.length == @settings.window
-  claim switches.is_ranked(@switches)
+  claim switches.is_ranked(@switches) and switches.have_unique_names(@switches)
 
 // Starts from a first reading. Pass `used_so_far` if you know what the open window has used
 // already. Otherwise it's assumed to have kept exactly to the pace that the cap and margin allow.
@@ -154,6 +154,13 @@ pub fn Limiter.update(edit self, at: Moment, total: u64) -> Report fails BadRead
     switches.keeps_minimums(old @switches, @switches, at)
       and switches.keeps_priorities(old @switches, @switches, at)
       and switches.are_the_changes(result.orders, old @switches, @switches)
+  }
+
+  // Callers carry out the orders one at a time, so their sequence matters too.
+  claim if succeeds {
+    switches.name_each_load_once(result.orders)
+      and switches.are_in_sequence(result.orders, old @switches)
+      and switches.never_skip_a_lower_load(result.orders, old @switches, at)
   }
 
   // Each new unit is in one window, and each window is closed once.

@@ -42,14 +42,22 @@ pub data Plan { shed: Size, resume: Set<Int> }
 // Carries out as much of the plan as minimum times allow. Pauses come first, from the lowest
 // priority up, so that the use never rises on the way. Resumes follow, from the highest down.
 pub fn apply(edit switches: [Switch], plan: Plan, now: Moment) -> List<Order> {
-  proved require is_ranked(switches)
+  proved require is_ranked(switches), have_unique_names(switches)
 
   claim keeps_minimums(old switches, switches, now)
   claim keeps_priorities(old switches, switches, now)
   claim are_the_changes(result, old switches, switches)
+  claim name_each_load_once(result)
+  claim are_in_sequence(result, old switches)
+  claim never_skip_a_lower_load(result, old switches, now)
 
   var pauses = List<Order>(), resumes = List<Order>()
+  spec var paused: [Int] = []
+  spec var resumed: [Int] = []
   for i, edit switch in switches {
+    invariant go_up(pauses, :pause, paused, (old switches)[..i])
+    invariant go_up(resumes, :resume, resumed, (old switches)[..i])
+
     is_wanted = if i < plan.shed {
       not switch.is_paused
     } else {
@@ -61,12 +69,24 @@ pub fn apply(edit switches: [Switch], plan: Plan, now: Moment) -> List<Order> {
     switch.since = now
     if switch.is_paused {
       pauses.push(Order { load: switch.name, action: :pause })
+      spec paused = paused + [i]
     } else {
       resumes.push(Order { load: switch.name, action: :resume })
+      spec resumed = resumed + [i]
     }
   }
 
   pauses + resumes.reversed()
+}
+
+// Whether the orders all give one action to the switches at these places, which go up the list.
+spec fn go_up(orders: [Order], action: Action, places: [Int], switches: [Switch]) -> Bool {
+  places.size == orders.size and every turn, order in orders {
+    0 <= places[turn] < switches.size
+      and order.action == action
+      and order.load == switches[places[turn]].name
+      and every earlier in 0..turn { places[earlier] < places[turn] }
+  }
 }
 
 pub spec fn Switch.stands_for(self, load: Load, now: Moment) -> Bool {
@@ -81,6 +101,12 @@ pub spec fn Switch.stands_for(self, load: Load, now: Moment) -> Bool {
 pub spec fn is_ranked(switches: [Switch]) -> Bool {
   every j in 0..switches.size {
     every i in 0..j { switches[i].priority <= switches[j].priority }
+  }
+}
+
+pub spec fn have_unique_names(switches: [Switch]) -> Bool {
+  every j in 0..switches.size {
+    every i in 0..j { switches[i].name != switches[j].name }
   }
 }
 
@@ -124,4 +150,50 @@ pub spec fn are_the_changes(orders: [Order], before: [Switch], after: [Switch]) 
 
 spec fn leads_to(order: Order, switch: Switch) -> Bool {
   order.load == switch.name and (order.action == :pause) == switch.is_paused
+}
+
+pub spec fn name_each_load_once(orders: [Order]) -> Bool {
+  every later in 0..orders.size {
+    every earlier in 0..later { orders[earlier].load != orders[later].load }
+  }
+}
+
+// Pauses come first, going up the list of switches, and then resumes, going down it.
+pub spec fn are_in_sequence(orders: [Order], switches: [Switch]) -> Bool {
+  every later in 0..orders.size {
+    every earlier in 0..later {
+      match (orders[earlier].action, orders[later].action) {
+        (:pause, :pause) => ranks_below(switches, orders[earlier].load, orders[later].load)
+        (:pause, :resume) => true
+        (:resume, :pause) => false
+        (:resume, :resume) => ranks_below(switches, orders[later].load, orders[earlier].load)
+      }
+    }
+  }
+}
+
+spec fn ranks_below(switches: [Switch], low: Str, high: Str) -> Bool {
+  every i in 0..switches.size {
+    every j in 0..switches.size {
+      if switches[i].name == low and switches[j].name == high { i < j }
+    }
+  }
+}
+
+// A caller may be stopped partway through the orders. By the time that it gets to a pause, it has
+// already paused each load of lower priority that was running and had had its minimum on time.
+pub spec fn never_skip_a_lower_load(orders: [Order], before: [Switch], now: Moment) -> Bool {
+  every turn, order in orders {
+    every high in before {
+      if order.action == :pause and order.load == high.name {
+        every low in before {
+          if low.priority < high.priority and not low.is_paused and now - low.since >= low.min_on {
+            any earlier in 0..turn {
+              orders[earlier].load == low.name and orders[earlier].action == :pause
+            }
+          }
+        }
+      }
+    }
+  }
 }
