@@ -148,6 +148,8 @@ pub fn Limiter.new(
 // Takes in the total that the meter showed at a time. If the reading is refused nothing changes, so
 // the next good one counts everything since the last good one.
 pub fn Limiter.update(edit self, at: Moment, total: u64) -> Report fails BadReading {
+  spec units = counter.units_between(old @counter.max, old @counter.total, total)
+
   claim fails == not (old self).is_good_reading(at, total)
   claim if fails { identical(self, old self) }
   claim if succeeds {
@@ -165,9 +167,13 @@ pub fn Limiter.update(edit self, at: Moment, total: u64) -> Report fails BadRead
 
   // Each new unit is in one window, and each window is closed once.
   claim if succeeds {
-    ledger.units_in(result.closed) + result.used
-        == old @ledger.used + counter.units_between(@counter.max, old @counter.total, total)
+    ledger.units_in(result.closed) + result.used == old @ledger.used + units
       and ledger.covers(result.closed, old @ledger.start, result.window_start, @ledger.length)
+  }
+
+  // Each window gets the units that were used in its own time, as if at an even pace.
+  claim if succeeds {
+    (old @ledger).is_shared_by_time(units, at, result.closed, result.window_start, result.used)
   }
 
   // The next call carries on from what this one reported.

@@ -44,6 +44,7 @@ pub fn Ledger.record(edit self, at: Moment, units: Int) -> List<Closed> {
   claim covers(result, old @start, @start, @length)
 
   // A window keeps what it had, and gets the part of the new units that its time has earned.
+  claim (old self).is_shared_by_time(units, at, result, @start, @used)
   claim if result.first() is some(first) {
     first.count == 1
       and first.used == old @used + units * (old self).left().micros() / (at - old @at).micros()
@@ -56,11 +57,16 @@ pub fn Ledger.record(edit self, at: Moment, units: Int) -> List<Closed> {
   }
 
   start = @start + @length * ended
+  prove start.micros() == @start.micros() + @length.micros() * ended
   by_first_end = share(units, @left(), at - @at)
   by_last_end = share(units, start - @at, at - @at)
   var closed: List<Closed> = [Closed { start: @start, count: 1, used: @used + by_first_end }]
+  prove @has_its_share(units, at, @start.micros(), @used + by_first_end)
+  prove @has_its_share(units, at, start.micros(), units - by_last_end)
   if ended > 1 {
-    closed.append(spread(by_last_end - by_first_end, @start + @length, ended - 1, @length))
+    unread = spread(by_last_end - by_first_end, @start + @length, ended - 1, @length)
+    proof spreading_is_fair(self, units, at, start, ended - 1, by_last_end - by_first_end, unread)
+    closed.append(unread)
   }
 
   self = Ledger { length: @length, start, at, used: units - by_last_end }
@@ -76,6 +82,9 @@ fn share(units: Int, part: Duration, whole: Duration) -> Int {
 // Divides units among `count` windows, as evenly as whole numbers allow.
 fn spread(units: Int, start: Moment, count: Int, length: Duration) -> List<Closed> {
   require units >= 0, count >= 1
+  proved require length > 0s, start.micros() + count * length.micros() <= 1 << 59
+
+  claim are_even_parts(result, units, start.micros(), count, length.micros())
 
   used = units / count
   extra = units % count
@@ -101,5 +110,99 @@ pub spec fn covers(closed: [Closed], from: Moment, to: Moment, length: Duration)
       and run.used >= 0
       and (closed.get(i + 1)?.start else to).micros() - run.start.micros()
         == run.count * length.micros()
+  }
+}
+
+// Whether each window, closed or open, has its part of the `units` that were used up to `at`.
+pub spec fn Ledger.is_shared_by_time(
+  self,
+  units: Int,
+  at: Moment,
+  closed: [Closed],
+  open_start: Moment,
+  open_used: Int,
+) -> Bool {
+  @has_its_share(units, at, open_start.micros(), open_used)
+    and @have_their_shares(units, at, closed)
+}
+
+spec fn Ledger.have_their_shares(self, units: Int, at: Moment, closed: [Closed]) -> Bool {
+  every run in closed {
+    every nth in 0..run.count {
+      @has_its_share(units, at, run.start.micros() + nth * @length.micros(), run.used)
+    }
+  }
+}
+
+// A window's part of the new units is its part of the time since the latest reading, rounded up or
+// down. Only the window that was open then has any others.
+spec fn Ledger.has_its_share(self, units: Int, at: Moment, start: Int, used: Int) -> Bool {
+  gap = (at - @at).micros()
+  overlap = min(at.micros(), start + @length.micros()) - max(@at.micros(), start)
+  gained = used - if start == @start.micros() { @used } else { 0 }
+  is_rounded(gained, units * overlap, gap)
+}
+
+// Whether `whole` is `top / bottom`, rounded up or down.
+spec fn is_rounded(whole: Int, top: Int, bottom: Int) -> Bool {
+  (whole - 1) * bottom < top < (whole + 1) * bottom
+}
+
+// Rounding the total of some equal parts, and then each one's part of that, is no worse than
+// rounding once.
+proof fn rounding_twice(part: Int, total: Int, count: Int, top: Int, bottom: Int) {
+  require count >= 1, bottom >= 1
+  require is_rounded(total, count * top, bottom), is_rounded(part, total, count)
+
+  claim is_rounded(part, top, bottom)
+
+  prove (part - 1) * count * bottom <= (total - 1) * bottom
+  prove (part + 1) * count * bottom >= (total + 1) * bottom
+}
+
+// The windows that a gap in the readings covers from end to end each get their share.
+proof fn spreading_is_fair(
+  ledger: Ledger,
+  units: Int,
+  at: Moment,
+  start: Moment,
+  count: Int,
+  total: Int,
+  unread: [Closed],
+) {
+  require units >= 0, count >= 1, ledger.at < start <= at
+  require (start - ledger.at).micros() == ledger.left().micros() + count * ledger.length.micros()
+  require total
+    == share(units, start - ledger.at, at - ledger.at) - share(units, ledger.left(), at - ledger.at)
+  require are_even_parts(
+    unread,
+    total,
+    ledger.start.micros() + ledger.length.micros(),
+    count,
+    ledger.length.micros(),
+  )
+
+  claim ledger.have_their_shares(units, at, unread)
+
+  length = ledger.length.micros()
+  gap = (at - ledger.at).micros()
+  prove is_rounded(
+    total,
+    units * (start - ledger.at).micros() - units * ledger.left().micros(),
+    gap,
+  )
+  prove units * (start - ledger.at).micros() - units * ledger.left().micros()
+    == count * (units * length)
+  prove every run in unread { is_rounded(run.used, units * length, gap) } by {
+    rounding_twice(run.used, total, count, units * length, gap)
+  }
+}
+
+// Whether each of these windows is one of the `count` from `start`, and has its part of the units.
+spec fn are_even_parts(closed: [Closed], units: Int, start: Int, count: Int, length: Int) -> Bool {
+  every run in closed {
+    is_rounded(run.used, units, count) and every nth in 0..run.count {
+      start <= run.start.micros() + nth * length <= start + (count - 1) * length
+    }
   }
 }
