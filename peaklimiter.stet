@@ -268,6 +268,9 @@ pub fn Limiter.reset_counter(edit self, total: u64) fails BadReading {
 // The loads as they are now, from the lowest priority up, with the draw and rebound that have been
 // learned. Pass them to `new` after a restart, to keep those and the minimum times.
 pub fn Limiter.loads(self) -> List<Load> {
+  // Whatever has been learned, `new` accepts these.
+  claim config.are_valid(result)
+
   List.filled_by(@switches.size, i => {
     switch = @switches[i]
     profile = @forecast.profiles[i]

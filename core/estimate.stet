@@ -1,18 +1,19 @@
 // A rate that's learned from noisy measurements.
 
+import ./settings { Rate, nearest_rate }
+
 // Five can outvote two that were spoiled, and still follow a load that changes within three.
 const kept = 5
 
 // `value` is a guess until there's a measurement, and then the median of the latest ones. A mean
 // would be thrown off by every kettle that came on just as a load was switched.
-pub type Estimate { pub readonly value: F64, guess: F64, latest: List<F64> = [] }
+pub type Estimate { pub readonly value: Rate, guess: Rate, latest: List<Rate> = [] }
 
-pub fn Estimate.new(guess: F64) -> Estimate { Estimate { value: guess, guess } }
+pub fn Estimate.new(guess: Rate) -> Estimate { Estimate { value: guess, guess } }
 
-// A measurement can be negative if other use moved against it, but no load generates.
 pub fn Estimate.add(edit self, measured: F64) {
   if @latest.size == kept { _ = @latest.remove(0) }
-  @latest.push(max(measured, 0.0))
+  @latest.push(nearest_rate(measured))
 
   // Two measurements can't outvote each other, so the guess settles it.
   votes = if @latest.size == 2 { @latest + [@guess] } else { @latest }
@@ -22,7 +23,7 @@ pub fn Estimate.add(edit self, measured: F64) {
 
 // Moves the value, if it's still only a guess.
 pub fn Estimate.shift_guess(edit self, change: F64) {
-  if @latest.is_empty() { self = Estimate(max(@guess + change, 0.0)) }
+  if @latest.is_empty() { self = Estimate(nearest_rate(@guess + change)) }
 }
 
 // Goes back to the guess, if all that raised the value above it was one measurement.

@@ -2,7 +2,7 @@
 
 import ./average { Average }
 import ./estimate { Estimate }
-import ./settings { Load }
+import ./settings { Load, Rate, Span, nearest_rate }
 
 // A load that's been measured far too high may never seem to fit, and then it's never measured
 // again. So it gets the benefit of the doubt after a pause that's longer than any daily peak.
@@ -16,8 +16,8 @@ pub type Phase = resumed | steady
 pub type Profile {
   steady: Estimate,
   resumed: Estimate,
-  pub readonly rebound_time: Duration,
-  pub readonly delay: Duration,
+  pub readonly rebound_time: Span,
+  pub readonly delay: Span,
   started: Moment,
   stopped: Moment?,
   // The part of recent time that it has spent in each phase. Averaging these and not its use lets a
@@ -31,7 +31,7 @@ pub fn Profile.new(load: Load, now: Moment) -> Profile {
   switched = if load.since is some(since) { since + load.delay } else { now - load.rebound_time }
   Profile {
     steady: Estimate(load.draw),
-    resumed: Estimate(load.draw + load.rebound),
+    resumed: Estimate(nearest_rate(load.draw + load.rebound)),
     rebound_time: load.rebound_time,
     delay: load.delay,
     started: switched,
@@ -90,7 +90,7 @@ pub fn Profile.phase_at(self, at: Moment) -> Phase {
   if at - @started >= @rebound_time { :steady } else { :resumed }
 }
 
-pub fn Profile.rate(self, phase: Phase) -> F64 {
+pub fn Profile.rate(self, phase: Phase) -> Rate {
   match phase {
     :resumed => @resumed.value
     :steady => @steady.value

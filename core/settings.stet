@@ -83,9 +83,19 @@ pub data Load {
 // A little above the fastest rate that readings can show, which is 2^63 units in a microsecond.
 const max_draw = 1e29
 
+// How long something takes or has to last.
+pub type Span = Duration where it >= 0s
+
+// What a load can draw.
+pub type Rate = F64 where 0.0 <= it <= max_draw
+
+// A measurement can be negative if other use moved against it, but no load generates. Nor does one
+// draw more than a meter can show.
+pub fn nearest_rate(rate: F64) -> Rate { min(rate.max_ignoring_nan(0.0), max_draw) }
+
 pub spec fn Load.is_valid(self) -> Bool {
   0.0 <= @draw <= 1e29
-    and 0.0 <= @draw + @rebound <= 1e29
+    and -@draw <= @rebound <= 1e29 - @draw
     and @min_on >= 0s
     and @min_off >= 0s
     and @rebound_time >= 0s
@@ -99,7 +109,8 @@ pub fn Load.validate(self) fails BadSetting {
     fail BadSetting { name: "{@name}.draw", must: "be from 0 to 1e29" }
   }
 
-  if not (0.0 <= @draw + @rebound <= max_draw) {
+  // Their sum could round up past the limit, and refuse a load that the limiter gave out.
+  if not (-@draw <= @rebound <= max_draw - @draw) {
     fail BadSetting { name: "{@name}.rebound", must: "leave the draw from 0 to 1e29" }
   }
 

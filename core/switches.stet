@@ -1,6 +1,6 @@
 // Switches loads. Whatever a plan asks for, this module keeps to minimum times and to priorities.
 
-import ./settings { Load }
+import ./settings { Load, Span }
 
 pub type Action = pause | resume
 
@@ -11,8 +11,8 @@ pub data Order { load: Text, action: Action }
 pub data Switch {
   name: Text,
   priority: Int,
-  min_on: Duration,
-  min_off: Duration,
+  min_on: Span,
+  min_off: Span,
   is_paused: Bool,
   since: Moment,
 }

@@ -77,28 +77,24 @@ pub fn Trial.measurements(self, now: Moment) -> List<Measurement> {
   if not @is_usable(now) { return [] }
 
   // Loads that were switched together share the surprise in proportion to their sizes.
-  are_all_zero = @steps.all(step => step.rate == 0.0)
-  error = @surprise / @steps.sum(step => step.weight(are_all_zero) * hours(now - step.shows_at))
+  expected = @steps.sum(step => step.rate)
+  error = @surprise / @steps.sum(step => step.weight(expected) * hours(now - step.shows_at))
 
   // A jump in other use is often what sets off a switch. The base rate hasn't caught up with it by
   // then, and the rest of the jump would be taken for part of the load.
-  expected = @steps.sum(step => step.rate)
-  measured = @steps.sum(step => step.corrected(error, are_all_zero))
+  measured = @steps.sum(step => step.corrected(error, expected))
   if @baseline.drift() > max_drift * max(expected, measured) { return [] }
 
   @steps.filter_map(step => {
-    Measurement {
-      load: step.load,
-      phase: try step.phase,
-      rate: step.corrected(error, are_all_zero),
-    }
+    Measurement { load: step.load, phase: try step.phase, rate: step.corrected(error, expected) }
   })
 }
 
-fn Step.weight(self, are_all_zero: Bool) -> F64 {
-  if are_all_zero { 1.0 } else { @rate }
+// `expected` is the sum of the steps' rates. Dividing by it keeps a tiny guess from overflowing.
+fn Step.weight(self, expected: F64) -> F64 {
+  if expected == 0.0 { 1.0 } else { @rate / expected }
 }
 
-fn Step.corrected(self, error: F64, are_all_zero: Bool) -> F64 {
-  @rate + @sign * error * @weight(are_all_zero)
+fn Step.corrected(self, error: F64, expected: F64) -> F64 {
+  @rate + @sign * error * @weight(expected)
 }
