@@ -6,6 +6,8 @@
 
 pub module
 
+part proofs/laws
+
 import ./core/counter { Counter }
 import ./core/forecast { Forecast }
 import ./core/ledger { Ledger }
@@ -118,6 +120,22 @@ pub fn Limiter.new(
     }
   }
 
+  // Loads of equal priority stay in the order that they were listed in.
+  claim if succeeds {
+    every j in 0..loads.size {
+      every i in 0..j {
+        if loads[i].priority <= loads[j].priority {
+          switches.ranks_below(result.switches, loads[i].name, loads[j].name)
+        }
+      }
+    }
+  }
+
+  // So loads that are in order already, as those of `loads()` are, keep their places.
+  claim if succeeds and config.are_ranked(loads) {
+    every i, load in loads { result.switches[i].stands_for(load, at) }
+  }
+
   settings.validate()
   config.validate_loads(loads)
   used = used_so_far else 0
@@ -133,6 +151,10 @@ pub fn Limiter.new(
     else fail BadSetting { name: "at", must: "be in a window that starts at a valid Moment" }
 
   ranked = loads.sorted_by(load => load.priority)
+  prove if config.are_ranked(loads) { identical(ranked, loads) } by {
+    stable_sorts_agree(ranked, loads, loads, (a, b) => a.priority < b.priority)
+  }
+
   unseen = if used_so_far is none { at - window.start } else { 0s }
   Limiter {
     settings,
@@ -270,6 +292,11 @@ pub fn Limiter.reset_counter(edit self, total: u64) fails BadReading {
 pub fn Limiter.loads(self) -> List<Load> {
   // Whatever has been learned, `new` accepts these.
   claim config.are_valid(result)
+
+  // Each has its own minimum times, and the time that they run from.
+  claim result.size == @switches.size and every i, load in result {
+    load.since is some(since) and @switches[i].stands_for(load, since)
+  }
 
   List.filled_by(@switches.size, i => {
     switch = @switches[i]

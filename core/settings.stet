@@ -147,3 +147,9 @@ pub spec fn have_unique_names(loads: [Load]) -> Bool {
     every i in 0..j { loads[i].name != loads[j].name }
   }
 }
+
+pub spec fn are_ranked(loads: [Load]) -> Bool {
+  every j in 0..loads.size {
+    every i in 0..j { loads[i].priority <= loads[j].priority }
+  }
+}

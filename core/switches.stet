@@ -172,7 +172,7 @@ pub spec fn are_in_sequence(orders: [Order], switches: [Switch]) -> Bool {
   }
 }
 
-spec fn ranks_below(switches: [Switch], low: Str, high: Str) -> Bool {
+pub spec fn ranks_below(switches: [Switch], low: Str, high: Str) -> Bool {
   every i in 0..switches.size {
     every j in 0..switches.size {
       if switches[i].name == low and switches[j].name == high { i < j }

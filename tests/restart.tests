@@ -1,5 +1,38 @@
 import peaklimiter { Limiter, Load, Settings }
 import ./helpers { after, heater, tariff }
+import ./site { Site }
+
+test "several loads keep their minimum on and off times, whenever the restart comes" {
+  loads = [
+    Load { ..heater, name: "high", priority: 2, min_on: 2m, min_off: 20m },
+    Load { ..heater, name: "first", min_on: 5m, min_off: 19m },
+    Load { ..heater, name: "second", draw: 360.0, min_on: 6m, min_off: 21m, since: after(-1m) },
+  ]
+
+  restart_at = 10s * each(0..180)
+  var site = Site.new(tariff, loads, 10_800.0)
+  while site.now < 30m {
+    if site.now == restart_at { site.restart(tariff) }
+    if site.now == 10m { site.base = 0.0 }
+    site.run(10s)
+  }
+
+  expect site.story() == [
+    "pause high at 120s",
+    "pause first at 300s",
+    "pause second at 300s",
+    "resume high at 1320s",
+    "resume first at 1440s",
+    "resume second at 1560s",
+  ]
+}
+
+test "a clock that's behind after a restart doesn't shorten a minimum time" {
+  first = Limiter.new(tariff, [Load { ..heater, min_on: 1m }], after(10m), 0)
+  var limiter = Limiter.new(tariff, first.loads(), after(0s), 0)
+  expect limiter.update(after(11m - 1us), 9000).orders.is_empty()
+  expect limiter.update(after(11m), 9000).orders.size == 1
+}
 
 test "what's learned from a vanishingly small guess can be passed back to `new`" {
   var limiter = Limiter.new(tariff, [Load { ..heater, draw: 1e-306 }], after(0s), 0)

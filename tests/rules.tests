@@ -55,10 +55,12 @@ fn obey(edit loads: [Load], order: Order, now: Moment) {
 test "whatever the meter does, minimum times and priorities hold, and each unit is counted once" (
   sketches: List<Sketch>,
   readings: List<(u8, u8)>,
+  restarts: List<Bool>,
 ) {
   var loads = loads_from(sketches), now = after(0s), total = 9000, counted = 0, windows = 0
-  var limiter = Limiter.new(Settings { ..tariff, counter_max: 9999 }, loads, now, u64(total))
-  for (time, rate) in readings {
+  settings = Settings { ..tariff, counter_max: 9999 }
+  var limiter = Limiter.new(settings, loads, now, u64(total))
+  for turn, (time, rate) in readings {
     // Gaps run from a second to more than two windows, and a few use nearly the whole counter.
     seconds = 1 + Int(time) * if time % 4 == 0 { 8 } else { 1 }
     now += 1s * seconds
@@ -73,6 +75,9 @@ test "whatever the meter does, minimum times and priorities hold, and each unit 
 
     expect report.window_start == after(15m * windows) and windows == (now - after(0s)) / 15m
     expect counted + report.used == total - 9000
+    if restarts.get(turn) == true {
+      limiter = Limiter.new(settings, limiter.loads(), now, u64(total % 10_000), report.used)
+    }
   }
 }
 

@@ -51,9 +51,18 @@ pub fn Site.run(edit self, time: Duration) {
   }
 }
 
+fn Site.total(self) -> u64 {
+  u64((@metered / 3600.0).to_int() else panic("the total is finite"))
+}
+
+// Replaces the limiter, just after a reading, with one that starts from what a caller would save.
+pub fn Site.restart(edit self, settings: Settings) {
+  used = @reports.last()?.used
+  @limiter = Limiter.new(settings, @limiter.loads(), after(@now), @total(), used)
+}
+
 fn Site.take_reading(edit self) {
-  total = (@metered / 3600.0).to_int() else panic("the total is finite")
-  report = @limiter.update(after(@now), u64(total))
+  report = @limiter.update(after(@now), @total())
   for order in report.orders {
     @events.push(Event { at: @now, load: order.load, action: order.action })
   }

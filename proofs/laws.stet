@@ -1,0 +1,44 @@
+// Rules about several calls. These functions are only here to be proved.
+part of peaklimiter
+
+// Wherever the meter and the clock stand after a restart, each load has the rank, the state and the
+// minimum times that it had.
+fn restart(limiter: Limiter, settings: Settings, at: Moment, total: u64) -> Limiter
+    fails BadSetting {
+  claim succeeds
+    == (settings.is_valid()
+      and total <= (settings.counter_max else total)
+      and ledger.has_window(settings.window, settings.origin, at))
+  claim if succeeds { result.switches == limiter.switches }
+
+  Limiter.new(settings, limiter.loads(), at, total)
+}
+
+data Reading { at: Moment, total: u64 }
+
+// Returns the orders of the last reading before a restart, and of the first one after it.
+fn orders_around_restart(
+  take limiter: Limiter,
+  last: Reading,
+  start: Reading,
+  next: Reading,
+) -> (List<Order>, List<Order>) {
+  // A load that's in both is switched back, and only once it has had its minimum time.
+  claim if succeeds {
+    every load in old limiter.switches {
+      every before in result.0 {
+        every after in result.1 {
+          if before.load == load.name and after.load == load.name {
+            after.action != before.action
+              and next.at - last.at
+                >= if before.action == :pause { load.min_off } else { load.min_on }
+          }
+        }
+      }
+    }
+  }
+
+  earlier = limiter.update(last.at, last.total).orders
+  var restarted = restart(limiter, limiter.settings, start.at, start.total)
+  (earlier, restarted.update(next.at, next.total).orders)
+}
