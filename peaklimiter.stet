@@ -6,6 +6,9 @@
 
 pub module
 
+// A panic would leave the loads as they were last switched, with nothing to watch the cap.
+must not panic
+
 part proofs/laws
 
 import ./core/counter { Counter }
@@ -86,6 +89,7 @@ pub type Limiter {
   claim @settings.is_valid()
   claim @counter.max == @settings.counter_max and @ledger.length == @settings.window
   claim switches.is_ranked(@switches) and switches.have_unique_names(@switches)
+  claim @forecast.profiles.size == @switches.size
 
 // Starts from a first reading. Pass `used_so_far` if you know what the open window has used
 // already. Otherwise it's assumed to have kept exactly to the pace that the cap and margin allow.

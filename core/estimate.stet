@@ -18,7 +18,7 @@ pub fn Estimate.add(edit self, measured: F64) {
   // Two measurements can't outvote each other, so the guess settles it.
   votes = if @latest.size == 2 { @latest + [@guess] } else { @latest }
   sorted = votes.sorted_by(rate => rate)
-  @value = (sorted[(sorted.size - 1) / 2] + sorted[sorted.size / 2]) / 2.0
+  @value = nearest_rate((sorted[(sorted.size - 1) / 2] + sorted[sorted.size / 2]) / 2.0)
 }
 
 // Moves the value, if it's still only a guess.

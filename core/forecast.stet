@@ -17,8 +17,11 @@ pub type Forecast {
   seen: Duration = 0s,
   trial: Trial? = none,
 }
+  claim @trial is not some(open) or every step in open.steps { step.load < @profiles.size }
 
 pub fn Forecast.new(settings: Settings, loads: [Load], now: Moment) -> Forecast {
+  proved require every load in loads { load.is_valid() }
+
   Forecast {
     smoothing: settings.smoothing,
     interval: settings.interval,
@@ -74,6 +77,8 @@ pub fn Forecast.base_use(self, from: Moment, to: Moment) -> F64 {
 
 // The units that a load uses between two times, if it gets no more orders.
 pub fn Forecast.load_use(self, load: Size, from: Moment, to: Moment) -> F64 {
+  require load < @profiles.size
+
   @activity() * @profiles[load].use(from, to)
 }
 
@@ -91,6 +96,8 @@ fn Forecast.activity(self) -> F64 {
 // Brings the profiles up to date with the orders that were just given, and starts to measure what
 // they do. That cuts short any trial that's under way.
 pub fn Forecast.note_switches(edit self, switches: [Switch], now: Moment) {
+  require switches.size == @profiles.size
+
   var switched = List<Size>()
   for i, switch in switches {
     if switch.is_paused != @profiles[i].is_paused() { switched.push(i) }

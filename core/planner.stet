@@ -12,6 +12,7 @@ import ./switches { Plan, Switch }
 // `end` is the end of the open window. The next one matters too, since a run can't always be
 // stopped at the boundary.
 pub data Horizon { now: Moment, end: Moment, next_end: Moment, interval: Duration }
+  where interval > 0s
 
 // The units that are still free in the open window and in the next. They go negative when more is
 // wanted than there is.
@@ -44,6 +45,8 @@ fn earliest_change(switch: Switch, delay: Duration, horizon: Horizon) -> Moment 
 // The run that a resume has to have room for. The spare interval keeps a load that was just paused
 // from coming straight back on a flicker of the meter.
 fn shortest_run(switch: Switch, interval: Duration) -> Duration {
+  require interval > 0s
+
   max(switch.min_on, interval).round_up(interval) + interval
 }
 
@@ -55,6 +58,8 @@ fn free_room(
   target: F64,
   spent: F64,
 ) -> Room {
+  require switches.size == forecast.profiles.size
+
   var room = Room { horizon, open: target - spent, next: target }
   room.set_aside(horizon.now, horizon.next_end, (from, to) => forecast.base_use(from, to))
   for i, switch in switches {
@@ -67,6 +72,8 @@ fn free_room(
 
 // The fewest units that the rest of the open window can use.
 pub fn least_use(switches: [Switch], forecast: Forecast, horizon: Horizon) -> F64 {
+  require switches.size == forecast.profiles.size
+
   -free_room(switches, forecast, horizon, 0.0, 0.0).open
 }
 
@@ -79,6 +86,8 @@ pub fn plan(
   target: F64,
   spent: F64,
 ) -> Plan {
+  require switches.size == forecast.profiles.size
+
   var room = free_room(switches, forecast, horizon, target, spent)
   var resume = Set<Int>()
 

@@ -27,6 +27,8 @@ pub type Profile {
 }
 
 pub fn Profile.new(load: Load, now: Moment) -> Profile {
+  proved require load.is_valid()
+
   // A load with no known history is taken to be past its rebound.
   switched = if load.since is some(since) { since + load.delay } else { now - load.rebound_time }
   Profile {

@@ -18,6 +18,8 @@ pub data Switch {
 }
 
 pub fn Switch.new(load: Load, now: Moment) -> Switch {
+  proved require load.is_valid()
+
   Switch {
     name: load.name,
     priority: load.priority,

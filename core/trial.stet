@@ -16,7 +16,7 @@ pub data Measurement { load: Size, phase: Phase, rate: F64 }
 // `baseline` is the base rate before the switch, and `surprise` is the units that have been metered
 // since, beyond what was expected. There's nothing more to see after `ends_at`.
 pub type Trial {
-  steps: List<Step>,
+  pub readonly steps: List<Step>,
   baseline: Average,
   surprise: F64 = 0.0,
   smoothing: Duration,
@@ -53,6 +53,8 @@ pub fn Trial.new(
   baseline: Average,
   smoothing: Duration,
 ) -> Trial? {
+  proved require every step in steps { step.load < profiles.size }
+
   earliest = (try steps.map(step => step.shows_at).max()) + smoothing
   first_settled = steps
     .filter(step => step.phase == :resumed)
