@@ -4,6 +4,9 @@
 - **How late is "as late as its margin allows" when there are several loads?** The very latest plan
   would pause nothing until it had to pause everything, which makes priorities pointless. So each
   load waits as long as it can without costing a load of higher priority any running time.
+- **May a plan count on even readings?** It doesn't: it only takes it that they're at most `interval`
+  apart. So a load that's held on is expected to run a whole interval past its minimum. With even
+  readings, that can pause a higher load a little sooner than it turns out to have needed.
 - **Which loads are "eligible"?** Here, those that are running and have had their minimum on time.
   So a load can be paused while one of lower priority is still held on by its minimum.
 - **Whose are the units between two readings on either side of a window's end?** The meter doesn't

@@ -37,9 +37,18 @@ fn Room.set_aside(edit self, from: Moment, to: Moment, use: fn(Moment, Moment) -
   if to > end { @next -= use(max(from, end), min(to, @horizon.next_end)) }
 }
 
-// When an order would show on the meter, if it's given at the first reading that allows one.
+// When an order would show on the meter, if it's given at the first reading that allows one, and
+// the readings come evenly.
 fn earliest_change(switch: Switch, delay: Duration, horizon: Horizon) -> Moment {
   horizon.now + switch.held_for(horizon.now).round_up(horizon.interval) + delay
+}
+
+// The same, but a plan can't count on even readings to stop a load. One may come just before its
+// minimum on time is over, and the next a whole interval later.
+fn planned_change(switch: Switch, delay: Duration, horizon: Horizon) -> Moment {
+  held = switch.held_for(horizon.now)
+  if switch.is_paused or held == 0s { return earliest_change(switch, delay, horizon) }
+  horizon.now + held + horizon.interval + delay
 }
 
 // The run that a resume has to have room for. The spare interval keeps a load that was just paused
@@ -50,20 +59,21 @@ fn shortest_run(switch: Switch, interval: Duration) -> Duration {
   max(switch.min_on, interval).round_up(interval) + interval
 }
 
-// What's left of `target` if every load is paused as soon as it can be, and stays so.
+// What's left of `target` if every load stops at the time that `stop_at` gives, and stays so.
 fn free_room(
   switches: [Switch],
   forecast: Forecast,
   horizon: Horizon,
   target: F64,
   spent: F64,
+  stop_at: fn(Switch, Duration, Horizon) -> Moment,
 ) -> Room {
   require switches.size == forecast.profiles.size
 
   var room = Room { horizon, open: target - spent, next: target }
   room.set_aside(horizon.now, horizon.next_end, (from, to) => forecast.base_use(from, to))
   for i, switch in switches {
-    stop = earliest_change(switch, forecast.profiles[i].delay, horizon)
+    stop = stop_at(switch, forecast.profiles[i].delay, horizon)
     room.set_aside(horizon.now, stop, (from, to) => forecast.load_use(i, from, to))
   }
 
@@ -74,7 +84,7 @@ fn free_room(
 pub fn least_use(switches: [Switch], forecast: Forecast, horizon: Horizon) -> F64 {
   require switches.size == forecast.profiles.size
 
-  -free_room(switches, forecast, horizon, 0.0, 0.0).open
+  -free_room(switches, forecast, horizon, 0.0, 0.0, earliest_change).open
 }
 
 // `switches` go from the lowest priority to the highest. The open window has used `spent` of its
@@ -88,7 +98,7 @@ pub fn plan(
 ) -> Plan {
   require switches.size == forecast.profiles.size
 
-  var room = free_room(switches, forecast, horizon, target, spent)
+  var room = free_room(switches, forecast, horizon, target, spent, planned_change)
   var resume = Set<Int>()
 
   // A load that's larger than we think looks like a fall in other use when it's paused. If it came
@@ -98,7 +108,7 @@ pub fn plan(
   for i, switch in reverse switches {
     profile = forecast.profiles[i]
     is_free = switch.held_for(horizon.now) == 0s
-    change = earliest_change(switch, profile.delay, horizon)
+    change = planned_change(switch, profile.delay, horizon)
     if not switch.is_paused {
       next_chance = change + horizon.interval
       can_wait = room.fits(change, next_chance, (from, to) => forecast.load_use(i, from, to))

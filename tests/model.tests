@@ -1,0 +1,101 @@
+// A building whose use is known exactly, at any time, so that a Limiter's decisions can be judged
+// with no tolerance. Times are whole seconds, and rates are whole units a second. It shares no code
+// with the limiter.
+
+import peaklimiter { Limiter, Load, Report, Settings }
+import ./helpers { after }
+
+pub const window = 900
+const forever = 1_000_000
+
+// The times of the orders that began and ended a run.
+pub data Run { from: Int, to: Int = forever }
+
+pub data Appliance {
+  name: Text,
+  priority: Int,
+  draw: Int,
+  rebound: Int = 0,
+  rebound_time: Int = 0,
+  delay: Int = 0,
+  min_on: Int = 0,
+  min_off: Int = 0,
+  is_paused: Bool = false,
+  since: Int = -forever,
+  past: List<Run> = [],
+}
+
+// When its minimum time is over.
+pub fn Appliance.free_at(self) -> Int {
+  @since + if @is_paused { @min_off } else { @min_on }
+}
+
+pub fn Appliance.switch(edit self, at: Int) {
+  if not @is_paused { @past.push(Run { from: @since, to: at }) }
+  @is_paused = not @is_paused
+  @since = at
+}
+
+fn Appliance.use(self, from: Int, to: Int) -> Int {
+  current = if @is_paused { 0 } else { @use_in(Run { from: @since }, from, to) }
+  current + @past.sum(run => @use_in(run, from, to))
+}
+
+fn Appliance.use_in(self, run: Run, from: Int, to: Int) -> Int {
+  first = max(run.from, from - @delay)
+  last = min(run.to, to - @delay)
+  @draw * max(last - first, 0) + @rebound * max(min(last, run.from + @rebound_time) - first, 0)
+}
+
+fn Appliance.described(self) -> Load {
+  Load {
+    name: @name,
+    priority: @priority,
+    draw: F64(@draw * 3600),
+    rebound: F64(@rebound * 3600),
+    rebound_time: 1s * @rebound_time,
+    delay: 1s * @delay,
+    min_on: 1s * @min_on,
+    min_off: 1s * @min_off,
+    is_paused: @is_paused,
+    since: after(1s * @since),
+  }
+}
+
+// The appliances go from the lowest priority up, and `base` is the rate of everything else. The
+// meter is read at each of `readings`, which are at most `interval` apart.
+pub data Building {
+  cap: Int = 90_000,
+  margin: Int = 0,
+  interval: Int,
+  readings: List<Int>,
+  base: Int,
+  appliances: List<Appliance>,
+}
+
+// The units that it uses between two times, if there are no more orders.
+pub fn Building.use(self, from: Int, to: Int) -> Int {
+  @base * (to - from) + @appliances.sum(appliance => appliance.use(from, to))
+}
+
+pub fn Building.window_use(self, nth: Int) -> Int { @use(nth * window, (nth + 1) * window) }
+
+// Obeys a Limiter that has been told the truth, and calls `judge` after each reading's orders.
+pub fn Building.run(edit self, judge: fn(Building, Int, Report)) {
+  settings = Settings { window: 1s * window, cap: @cap, margin: @margin, interval: 1s * @interval }
+  loads = @appliances.map(appliance => appliance.described())
+  used = @use(0, @readings[0])
+  var limiter = Limiter.new(settings, loads, after(1s * @readings[0]), u64(used), used)
+  for now in copy @readings[1..] {
+    report = limiter.update(after(1s * now), u64(@use(0, now)))
+    for order in report.orders {
+      edit named =
+        @appliances.first_where(each => each.name == order.load) else panic("there's no such load")
+
+      expect named.is_paused == (order.action == :resume) and now >= named.free_at()
+      named.switch(now)
+    }
+
+    judge(self, now, report)
+  }
+}
