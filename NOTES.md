@@ -11,7 +11,8 @@
   So a load can be paused while one of lower priority is still held on by its minimum.
 - **Whose are the units between two readings on either side of a window's end?** The meter doesn't
   say, so they're split in proportion to time. The biller's own split can differ, unless there's a
-  reading at the boundary.
+  reading at the boundary. If a load is known to have drawn more after the boundary than before it,
+  the new window's orders, projection and early warning allow for that, but its count doesn't.
 - **May a load stay paused for good?** One that never fits does. But if that rests on a single
   measurement, it's judged by its guess again after 24 hours, at some risk to that window's cap.
 

@@ -82,6 +82,9 @@ pub type Limiter {
   counter: Counter,
   ledger: Ledger,
   assumed: F64,
+  // A guess at the open window's units that were counted in the one before it, since use rose
+  // between the readings on either side of the boundary.
+  miscounted: F64 = 0.0,
   // These go from the lowest priority to the highest, as do the forecast's profiles.
   switches: List<Switch>,
   forecast: Forecast,
@@ -236,10 +239,13 @@ pub fn Limiter.update(edit self, at: Moment, total: u64) -> Report fails BadRead
 
   @counter = meter
   closed = @ledger.record(at, Int(step))
-  if not closed.is_empty() { @assumed = 0.0 }
   @forecast.observe(from, at, Int(step))
+  if not closed.is_empty() {
+    @assumed = 0.0
+    @miscounted = @forecast.use_above_even_pace(from, @ledger.start, at)
+  }
 
-  spent = F64(@ledger.used) + @assumed
+  spent = F64(@ledger.used) + @assumed + @miscounted
   end = at + @ledger.left()
   horizon = Horizon { now: at, end, next_end: end + @ledger.length, interval: @settings.interval }
   plan = planner.plan(@switches, @forecast, horizon, F64(@settings.cap - @settings.margin), spent)

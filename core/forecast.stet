@@ -87,6 +87,12 @@ pub fn Forecast.total_use(self, from: Moment, to: Moment) -> F64 {
   @base_use(from, to) + @activity() * @profiled_use(from, to)
 }
 
+// How many more of the units between two readings came after `boundary` than would at an even pace.
+pub fn Forecast.use_above_even_pace(self, from: Moment, boundary: Moment, to: Moment) -> F64 {
+  even = @total_use(from, to) * hours(to - boundary) / hours(to - from)
+  max(@total_use(boundary, to) - even, 0.0)
+}
+
 // A load that may run doesn't have to, as when its thermostat is satisfied. Where the meter shows
 // less than the profiles add up to, this is the part of them that's real.
 fn Forecast.activity(self) -> F64 {

@@ -43,3 +43,23 @@ test "a reading that comes just before a minimum on time is over doesn't cost th
     ],
   })
 }
+
+test "a load that starts between the readings on either side of a boundary doesn't cost the cap" {
+  // It starts just as the second window does, but half of its first units are counted in the first.
+  late = Appliance {
+    name: "late",
+    priority: 0,
+    draw: 100,
+    delay: 30,
+    min_off: 870,
+    is_paused: true,
+    since: 0,
+  }
+
+  check_the_cap(Building {
+    interval: 60,
+    readings: each_minute(30, 2 * window),
+    base: 48,
+    appliances: [late],
+  })
+}
