@@ -36,6 +36,8 @@
 - A window that's already over the cap is still kept as low as it can be.
 - Loads resume from the highest priority down. A lower one may go first only if the higher one is
   in its minimum off time, when its room is kept for it, or wouldn't fit even in a fresh window.
+- A load isn't resumed if its minimum on time would break any later window. Beyond the next window,
+  a load that would still be in its rebound or slow start is judged by its higher rate.
 - After any order, resumes wait for `smoothing` plus the load's `delay`, so that it can be measured.
   Pauses never wait for that.
 - A learned rate is the median of its last five measurements. Loads that are switched together share

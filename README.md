@@ -63,7 +63,7 @@ core/settings.stet describes each field of `Settings` and `Load`.
 - **Pausing.** Lower priority numbers go first. A load runs until the last reading at which pausing
   it is enough to spare every higher load.
 - **Resuming.** A load comes back when there's room for its minimum on time and its rebound, in this
-  window and the next.
+  window and each later one that they reach.
 - **Learning.** A load's `draw` starts as your guess, and is measured by how the meter answers a
   pause. Its `rebound` is measured as the extra draw over the `rebound_time` after a resume. A load
   has to stand out from the changes in other use to be measured well. Until it's measured, a guess

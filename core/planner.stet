@@ -6,7 +6,7 @@
 // higher one.
 
 import ./forecast { Forecast }
-import ./profile { Profile }
+import ./profile { Profile, hours }
 import ./switches { Plan, Switch }
 
 // `end` is the end of the open window. The next one matters too, since a run can't always be
@@ -14,9 +14,17 @@ import ./switches { Plan, Switch }
 pub data Horizon { now: Moment, end: Moment, next_end: Moment, interval: Duration }
   where interval > 0s
 
+// The most that a run, which is held on until `stop`, can use in any one window after the next.
+fn Horizon.later_use(self, profile: Profile, started: Moment, stop: Moment) -> F64 {
+  if stop <= @next_end { return 0.0 }
+  from = max(started, @next_end)
+  profile.highest_rate(started, from) * hours(min(stop - from, @next_end - @end))
+}
+
 // The units that are still free in the open window and in the next. They go negative when more is
-// wanted than there is.
-type Room { horizon: Horizon, open: F64, next: F64 }
+// wanted than there is. `later` is the least that any window after those has left, once minimum on
+// times are served.
+type Room { horizon: Horizon, open: F64, next: F64, later: F64 }
 
 // `use` gives a load's units between two times.
 fn Room.fits(self, from: Moment, to: Moment, use: fn(Moment, Moment) -> F64) -> Bool {
@@ -70,11 +78,16 @@ fn free_room(
 ) -> Room {
   require switches.size == forecast.profiles.size
 
-  var room = Room { horizon, open: target - spent, next: target }
+  later = target - forecast.base_use(horizon.end, horizon.next_end)
+  var room = Room { horizon, open: target - spent, next: target, later }
   room.set_aside(horizon.now, horizon.next_end, (from, to) => forecast.base_use(from, to))
   for i, switch in switches {
-    stop = stop_at(switch, forecast.profiles[i].delay, horizon)
+    profile = forecast.profiles[i]
+    stop = stop_at(switch, profile.delay, horizon)
     room.set_aside(horizon.now, stop, (from, to) => forecast.load_use(i, from, to))
+    if not switch.is_paused {
+      room.later -= horizon.later_use(profile, profile.started, stop)
+    }
   }
 
   room
@@ -121,8 +134,14 @@ pub fn plan(
     if is_one_waiting { continue }
 
     run = shortest_run(switch, horizon.interval)
+
+    // Keeping those below paused would make no more room in the later windows, so they don't wait.
+    later_use = horizon.later_use(profile, change, change + run)
+    if later_use > max(room.later, 0.0) { continue }
+
     has_room = room.fits(change, change + run, (from, to) => profile.use_of_run(change, from, to))
     if is_free and has_room {
+      room.later -= later_use
       if not is_settling { resume.add(i) }
     } else if not room.fits_next_window(profile, run) {
       continue  // Its turn may never come, so waiting for it would starve those below.

@@ -18,7 +18,7 @@ pub type Profile {
   resumed: Estimate,
   pub readonly rebound_time: Span,
   pub readonly delay: Span,
-  started: Moment,
+  pub readonly started: Moment,
   stopped: Moment?,
   // The part of recent time that it has spent in each phase. Averaging these and not its use lets a
   // rate that's learned correct the past too.
@@ -97,6 +97,11 @@ pub fn Profile.rate(self, phase: Phase) -> Rate {
     :resumed => @resumed.value
     :steady => @steady.value
   }
+}
+
+// The most that it would draw from a time on, in a run that began at `started`.
+pub fn Profile.highest_rate(self, started: Moment, from: Moment) -> F64 {
+  if from - started >= @rebound_time { @steady.value } else { max(@resumed.value, @steady.value) }
 }
 
 // Takes in a measurement of one phase.

@@ -63,3 +63,23 @@ test "a load that starts between the readings on either side of a boundary doesn
     appliances: [late],
   })
 }
+
+test "a slow starter isn't resumed for a run that would break the window after next" {
+  // Either one fits, but the two together only fit until they're up to speed.
+  slow = Appliance {
+    name: "a",
+    priority: 0,
+    draw: 30,
+    rebound: -20,
+    rebound_time: 1500,
+    min_on: 3600,
+    is_paused: true,
+  }
+
+  check_the_cap(Building {
+    interval: 60,
+    readings: each_minute(0, 4 * window),
+    base: 50,
+    appliances: [slow, Appliance { ..slow, name: "b", since: 0, min_off: each(0, 120) }],
+  })
+}
