@@ -3,6 +3,7 @@
 // with the limiter.
 
 import peaklimiter { Limiter, Load, Report, Settings }
+import random { Rng }
 import ./helpers { after }
 
 pub const window = 900
@@ -98,4 +99,47 @@ pub fn Building.run(edit self, judge: fn(Building, Int, Report)) {
 
     judge(self, now, report)
   }
+}
+
+// Five windows in a building whose cap is 100 units a second. Most have no margin.
+pub fn Building.random(seed: u64) -> Building {
+  var rng = random.new(seed)
+  interval = [13, 30, 60, 77, 200, window][rng.below(6)]
+  unevenness = rng.below(4)
+  var now = sometimes_below(edit rng, window), readings: List<Int> = [now]
+  while now < 5 * window {
+    now += interval - if rng.below(3) < unevenness { rng.below(interval) } else { 0 }
+    readings.push(now)
+  }
+
+  var appliances = List<Appliance>()
+  for i in 0..1 + rng.below(4) { appliances.push(random_appliance(edit rng, "load {i}")) }
+  Building {
+    margin: if rng.below(4) == 0 { rng.below(9000) } else { 0 },
+    interval,
+    readings,
+    base: rng.below(106),
+    appliances: appliances.sorted_by(appliance => appliance.priority),
+  }
+}
+
+fn random_appliance(edit rng: Rng, name: Str) -> Appliance {
+  draw = rng.below(70)
+  Appliance {
+    name,
+    priority: rng.below(4),
+    draw,
+    rebound: if rng.below(2) == 0 { rng.below(70) - draw } else { 0 },
+    rebound_time: [0, 45, 300, 1100][rng.below(4)],
+    delay: sometimes_below(edit rng, 100),
+    min_on: sometimes_below(edit rng, [120, 900, 3000][rng.below(3)]),
+    min_off: sometimes_below(edit rng, 1200),
+    is_paused: rng.below(3) == 0,
+    since: -rng.below(1200),
+  }
+}
+
+// It's 0 a third of the time.
+fn sometimes_below(edit rng: Rng, limit: Int) -> Int {
+  if rng.below(3) == 0 { 0 } else { rng.below(limit) }
 }

@@ -83,3 +83,10 @@ test "a slow starter isn't resumed for a run that would break the window after n
     appliances: [slow, Appliance { ..slow, name: "b", since: 0, min_off: each(0, 120) }],
   })
 }
+
+// A seed stands for this many buildings, since the rarest fault found so far showed in one of 600.
+const batch = 40
+
+test "a window that pausing can keep under the cap stays under" (seed: u64) {
+  for i in 0..batch { check_the_cap(Building.random(seed *% batch +% u64(i))) }
+}
