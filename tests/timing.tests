@@ -90,3 +90,81 @@ const batch = 40
 test "a window that pausing can keep under the cap stays under" (seed: u64) {
   for i in 0..batch { check_the_cap(Building.random(seed *% batch +% u64(i))) }
 }
+
+// What the open window's count is above its real use, by how the units at its start were split.
+fn overcount(building: Building, now: Int, report: Report) -> Int {
+  max(report.used - building.use(now - now % window, now), 0)
+}
+
+// The last time that a running load can be paused at, if it's paused as soon as it may be.
+fn last_first_chance(building: Building, load: Appliance, now: Int) -> Int {
+  if load.free_at() <= now { now } else { load.free_at() + building.interval }
+}
+
+// Whether resumes are waiting for an order to be measured, which takes 30 seconds after its delay.
+fn is_measuring(building: Building, now: Int) -> Bool {
+  building.appliances.any(
+    each => each.since > building.readings[0] and now < each.since + each.delay + 30
+  )
+}
+
+// What would happen if one load ran for another interval, those below it were paused, and those
+// above it ran whenever only a lack of room would stop them.
+fn with_pause_put_off(before: Building, after: Building, load: Int, now: Int) -> Building {
+  var other = copy before
+  for i, edit each in other.appliances {
+    if i == load {
+      each.switch(now + before.interval)
+    } else if i < load {
+      if not each.is_paused { each.switch(last_first_chance(before, each, now)) }
+    } else if each.is_paused {
+      wait = max(each.free_at() - now, 0).round_up(before.interval)
+      if wait > 0 or is_measuring(before, now) or not after.appliances[i].is_paused {
+        each.switch(now + wait)
+      }
+    }
+  }
+
+  other
+}
+
+// The first half of rule 5. Only the highest pause of a report is judged, as rule 2 forces the
+// rest.
+fn check_the_pauses(take building: Building) {
+  var before = copy building
+  building.run((after, now, report) => {
+    if report.orders.last_where(order => order.action == :pause) is some(order) {
+      load = before.appliances.find_where(each => each.name == order.load)
+        else panic("there's no such load")
+      other = with_pause_put_off(before, after, load, now)
+      shows = now + before.appliances[load].delay
+      expect [shows / window, (shows + before.interval - 1) / window].any(nth => {
+        extra = if nth == now / window { overcount(before, now, report) } else { 0 }
+        other.window_use(nth) + extra >= before.cap - before.margin
+      })
+    }
+
+    before = after
+  })
+}
+
+test "no load is paused that could have waited for the next reading" (seed: u64) {
+  for i in 0..batch { check_the_pauses(Building.random(seed *% batch +% u64(i))) }
+}
+
+// The second half of rule 5, under a cap that has one unit to spare with every load at its highest.
+fn check_the_resumes(take building: Building) {
+  most = building.base + building.appliances.sum(each => each.draw + max(each.rebound, 0))
+  building.cap = most * window + building.margin + 1
+  var before = copy building
+  building.run((after, now, report) => {
+    expect report.orders.all(order => order.action == :resume)
+    expect is_measuring(before, now)
+      or after.appliances.all(each => not each.is_paused or now < each.free_at())
+    before = after
+  })
+}
+
+test "with just enough room for everything, each load comes back at its first chance" (seed: u64) {
+  for i in 0..batch { check_the_resumes(Building.random(seed *% batch +% u64(i))) }
+}
