@@ -16,6 +16,8 @@ pub type Forecast {
   flexible: Average = Average {},
   seen: Duration = 0s,
   trial: Trial? = none,
+  // When every order so far will have shown on the meter for `smoothing`.
+  settled_at: Moment,
 }
   claim @trial is not some(open) or every step in open.steps { step.load < @profiles.size }
 
@@ -26,6 +28,7 @@ pub fn Forecast.new(settings: Settings, loads: [Load], now: Moment) -> Forecast 
     smoothing: settings.smoothing,
     interval: settings.interval,
     profiles: loads.map(load => Profile.new(load, now)),
+    settled_at: now,
   }
 }
 
@@ -65,10 +68,8 @@ fn Forecast.profiled_use(self, from: Moment, to: Moment) -> F64 {
   @profiles.sum(each => each.use(from, to))
 }
 
-// Whether the last switch is too recent to have been measured.
-pub fn Forecast.is_settling(self, now: Moment) -> Bool {
-  @trial is some(open) and not open.is_usable(now)
-}
+// Whether any switch is too recent to have been measured.
+pub fn Forecast.is_settling(self, now: Moment) -> Bool { now < @settled_at }
 
 // The units that can't be paused, between two times.
 pub fn Forecast.base_use(self, from: Moment, to: Moment) -> F64 {
@@ -112,6 +113,7 @@ pub fn Forecast.note_switches(edit self, switches: [Switch], now: Moment) {
   if switched.is_empty() { return }
   @finish_trial(now)
   steps = switched.map(i => Step.new(i, @profiles[i], now))
+  for step in steps { @settled_at = max(@settled_at, step.shows_at + @smoothing) }
   @trial = Trial.new(steps, @profiles, @base(), @smoothing)
   for i in switched { @profiles[i].note_switch(now) }
 }

@@ -70,7 +70,7 @@ pub fn Trial.observe(edit self, units: F64, time: Duration) {
 }
 
 // Whether every load has been watched for long enough.
-pub fn Trial.is_usable(self, now: Moment) -> Bool {
+fn Trial.is_usable(self, now: Moment) -> Bool {
   @steps.all(step => now - step.shows_at >= @smoothing)
 }
 

@@ -114,3 +114,13 @@ test "a higher cap lets a load back in the same window" {
   site.run(1m)
   expect site.events.size == 2 and site.story()[1] == "resume heater at 790s"
 }
+
+test "a later order doesn't end the wait for a slow load's pause to show" {
+  slow = Load { ..heater, delay: 2m }
+  var site = Site.new(tariff, [slow, Load { ..pool, min_on: 20s }], 10_800.0)
+  site.run(20s)
+  site.limiter.set_cap(9000, 0)
+  site.run(3m)
+  expect site.story()
+    == ["pause heater at 10s", "pause pool at 20s", "resume heater at 160s", "resume pool at 160s"]
+}

@@ -159,6 +159,7 @@ fn check_the_resumes(take building: Building) {
   var before = copy building
   building.run((after, now, report) => {
     expect report.orders.all(order => order.action == :resume)
+    expect report.orders.is_empty() or not is_measuring(before, now)
     expect is_measuring(before, now)
       or after.appliances.all(each => not each.is_paused or now < each.free_at())
     before = after
@@ -167,4 +168,43 @@ fn check_the_resumes(take building: Building) {
 
 test "with just enough room for everything, each load comes back at its first chance" (seed: u64) {
   for i in 0..batch { check_the_resumes(Building.random(seed *% batch +% u64(i))) }
+}
+
+// The open window's use if each running load is paused at the time that `pause_at` gives.
+fn use_if_paused(building: Building, now: Int, pause_at: fn(Appliance) -> Int) -> Int {
+  var frugal = copy building
+  for edit each in frugal.appliances {
+    if not each.is_paused { each.switch(pause_at(each)) }
+  }
+
+  frugal.window_use(now / window)
+}
+
+// Rule 6. The least that a window can use depends on when the readings will come, so it's known to
+// be between the luckiest case and the unluckiest. Those are the same unless a load is held on.
+fn check_the_warnings(take building: Building) {
+  building.run((after, now, report) => {
+    extra = overcount(after, now, report)
+    lucky = extra + use_if_paused(after, now, each => max(each.free_at(), now))
+    unlucky = extra + use_if_paused(after, now, each => last_first_chance(after, each, now))
+
+    // The count at a window's start is rounded up, which can add a part of a unit.
+    match report.warnings.filter(warning => warning is not :closed_over_cap(_)) {
+      [] => expect lucky <= after.cap
+      [:over_cap(used)] => expect used == report.used and used > after.cap
+      [:cannot_meet_cap(least)] => {
+        expect report.used <= after.cap and least > F64(after.cap)
+        expect F64(lucky) - 0.001 < least < F64(unlucky + 1)
+      }
+      else => panic("the open window has more than one warning")
+    }
+
+    expect -0.001 < report.projected - F64(extra + after.window_use(now / window)) < 1.0
+  })
+}
+
+test "there's a warning whenever the cap can no longer be met, and none while it surely can" (
+  seed: u64,
+) {
+  for i in 0..batch { check_the_warnings(Building.random(seed *% batch +% u64(i))) }
 }
