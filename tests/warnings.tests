@@ -49,3 +49,17 @@ test "windows that went over while the meter was silent are warned of" {
 
   expect "{Warning.over_cap(2501)}" == "the window is over the cap: it has used 2501"
 }
+
+test "a window that's headed one unit over the cap is warned of" {
+  var limiter = Limiter.new(tariff, [], after(0s), 0, used_so_far: 1)
+  expect limiter.update(after(9m), 1500).warnings is [:cannot_meet_cap(least)]
+    and is_near(least, 2501.0)
+}
+
+test "what's assumed of the first window counts toward a pause and a warning" {
+  // It's assumed to have used 1600 by now, and the base takes another 1200.
+  var limiter = Limiter.new(tariff, [heater], after(10m), 0)
+  report = limiter.update(after(610s), 50)
+  expect report.orders.map(order => order.action) == [:pause]
+  expect report.warnings is [:cannot_meet_cap(least)] and is_near(least, 2810.0)
+}
