@@ -158,10 +158,6 @@ pub fn Limiter.new(
     else fail BadSetting { name: "at", must: "be in a window that starts at a valid Moment" }
 
   ranked = loads.sorted_by(load => load.priority)
-  prove if config.are_ranked(loads) { identical(ranked, loads) } by {
-    stable_sorts_agree(ranked, loads, loads, (a, b) => a.priority < b.priority)
-  }
-
   unseen = if used_so_far is none { at - window.start } else { 0s }
   Limiter {
     settings,

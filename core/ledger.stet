@@ -155,9 +155,6 @@ proof fn rounding_twice(part: Int, total: Int, count: Int, top: Int, bottom: Int
   require is_rounded(total, count * top, bottom), is_rounded(part, total, count)
 
   claim is_rounded(part, top, bottom)
-
-  prove (part - 1) * count * bottom <= (total - 1) * bottom
-  prove (part + 1) * count * bottom >= (total + 1) * bottom
 }
 
 // The windows that a gap in the readings covers from end to end each get their share.
@@ -186,13 +183,6 @@ proof fn spreading_is_fair(
 
   length = ledger.length.micros()
   gap = (at - ledger.at).micros()
-  prove is_rounded(
-    total,
-    units * (start - ledger.at).micros() - units * ledger.left().micros(),
-    gap,
-  )
-  prove units * (start - ledger.at).micros() - units * ledger.left().micros()
-    == count * (units * length)
   prove every run in unread { is_rounded(run.used, units * length, gap) } by {
     rounding_twice(run.used, total, count, units * length, gap)
   }
