@@ -48,15 +48,18 @@ fn Room.set_aside(edit self, from: Moment, to: Moment, use: fn(Moment, Moment) -
 // When an order would show on the meter, if it's given at the first reading that allows one, and
 // the readings come evenly.
 fn earliest_change(switch: Switch, delay: Duration, horizon: Horizon) -> Moment {
-  horizon.now + switch.held_for(horizon.now).round_up(horizon.interval) + delay
+  held = switch.held_for(horizon.now)
+  wait = if held == 0s { 0s } else { held.round_up(horizon.interval) }
+  horizon.now + wait + delay
 }
 
 // The same, but a plan can't count on even readings to stop a load. One may come just before its
 // minimum on time is over, and the next a whole interval later.
 fn planned_change(switch: Switch, delay: Duration, horizon: Horizon) -> Moment {
+  if switch.is_paused { return earliest_change(switch, delay, horizon) }
   held = switch.held_for(horizon.now)
-  if switch.is_paused or held == 0s { return earliest_change(switch, delay, horizon) }
-  horizon.now + held + horizon.interval + delay
+  wait = if held == 0s { 0s } else { held + horizon.interval }
+  horizon.now + wait + delay
 }
 
 // The run that a resume has to have room for. The spare interval keeps a load that was just paused
