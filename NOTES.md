@@ -44,3 +44,5 @@
   a measurement in proportion to their sizes. None is taken if other use was moving just before, or
   if the next switch comes too soon, or across a gap in the readings.
 - A restart keeps the learned rates only as guesses, which the next measurement replaces.
+- After a restart, a running load's rebound is timed from its `since`, and a paused one is taken to
+  have stopped already, even within its `delay`. Resumes don't wait for orders from before it.

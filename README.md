@@ -74,18 +74,49 @@ it has gone all the way around. Orders only come with readings, so decide what y
 if the meter goes silent.
 
 ## What's proved
-These hold for every `update`, whatever the readings are and however wrong the estimates:
+These hold whatever the readings are, and however wrong the estimates.
+
+**Orders**
 - No load is ordered to switch before it has had its minimum on or off time.
-- When a load is paused, each one of lower priority is paused too, by that report or an earlier one,
-  unless it's still in its minimum on time.
+- When a load is paused, each one of lower priority has been paused already, by an earlier order of
+  that report or before it, unless it's still in its minimum on time.
+- A report has at most one order for each load. Pauses come first, from the lowest priority up, and
+  then resumes, from the highest down. Of equal loads, the one listed first counts as lower.
+- `new` never refuses the loads that `loads()` returns, and gives each the rank, state and minimum
+  times that it had. So those times hold across a restart, if you saved after the last order.
+
+**Units**
 - The units in the closed windows and the open one add up to exactly what the counter has advanced,
-  wraps included. Windows close in order, each once, with none skipped.
+  wraps included, plus any `used_so_far`. Windows close in order, each once, with none skipped.
+- The units between two readings go to each window in proportion to its part of that time, rounded
+  up or down, however long the gap.
 - A window whose count is over the cap gets a warning, while it's open and when it closes.
-- A reading is refused only if it's out of order, or the counter can't have shown it, or it breaks
-  `max_rate`, or the window's count would overflow. A refused reading changes nothing.
+
+**Refusals**
+- A reading is refused exactly when it's out of order, or the counter can't have shown it, or it
+  breaks `max_rate`, or its units and the open window's would together overflow an Int.
+- `new` refuses just a setting or load that's out of range, a repeated name, a total above
+  `counter_max`, a negative `used_so_far`, or a window that would start before the earliest Moment.
+  `set_cap` refuses just a margin that isn't from 0 to the cap, and `reset_counter` just a total
+  above `counter_max`.
+- A call that's refused changes nothing. No call panics, short of running out of memory.
+
+The proofs stop at the report: they take it that its orders are carried out. They say when a load may
+be switched, and not that it ever is. They count units within one Limiter, so across a restart or a
+`reset_counter` the count is only as good as what you pass in.
 
 ## What's only tested
-Everything that rests on estimates: the projection, pausing late but in time, resuming, learning,
-and the early warning that the cap can't be met. So are the sequence of the orders in one report,
-how evenly a gap in the readings is spread over windows, and what `loads()` returns. The tests run
-simulated buildings, and it hasn't been tried on a real meter.
+Everything that rests on estimates, and so the cap itself. It hasn't been tried on a real meter.
+
+These are tested on generated buildings, with readings that come unevenly and miss the boundaries,
+and mostly with no margin. There, other use is steady, the loads are as described, and readings are
+never more than `interval` apart.
+- Each window ends within the cap less the margin, or else as low as any orders could have kept it.
+- No load is paused that could safely have waited another `interval` at no cost to a higher one.
+- With room for everything, nothing is paused, and each load comes back at its first chance.
+- There's a warning whenever the cap can no longer be met, and none while it surely can.
+- The projection is right to within a unit, plus any that were counted in the window from before its
+  start.
+
+Learning, wrong guesses and changes in other use are tested on fixed examples and one noisy day. The
+reason that a refusal gives, and the rates that a restart keeps, have only fixed examples too.

@@ -84,7 +84,7 @@ test "a slow starter isn't resumed for a run that would break the window after n
   })
 }
 
-// A seed stands for this many buildings, since the rarest fault found so far showed in one of 600.
+// A seed stands for this many buildings, since some faults show in only one of several hundred.
 const batch = 40
 
 test "a window that pausing can keep under the cap stays under" (seed: u64) {
