@@ -61,6 +61,14 @@ test "with a max_rate, a reset isn't mistaken for a wrap" {
   expect limiter.update(after(20s), 7).used == 107
 }
 
+test "a supply that stays under max_rate isn't refused for how the meter rounds" {
+  // 39.96 kW is 11.1 Wh a second, so every tenth reading shows 12.
+  var limiter = Limiter.new(Settings { ..tariff, max_rate: 40_000 }, [], after(0s), 0)
+  for second in 1..=10 {
+    expect limiter.update(after(1s * second), u64(second * 111 / 10)) succeeds
+  }
+}
+
 fn complaint(settings: Settings, at: Moment = after(0s), used_so_far: Int? = none) -> Text? {
   _ = Limiter.new(settings, [], at, 100, used_so_far) catch e { return e.name }
   none
