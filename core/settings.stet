@@ -57,6 +57,21 @@ pub fn Settings.is_plausible(self, units: u64, time: Duration) -> Bool {
   @max_rate is not some(rate) or i128(units) * 1h.micros() <= i128(rate) * time.micros()
 }
 
+// A meter shows only the whole units of what has been used. `hidden` is the part of a unit that the
+// last reading didn't show. It and `used` are in units per hour times microseconds.
+pub proof fn a_true_reading_is_plausible(
+  settings: Settings,
+  hidden: Int,
+  used: Int,
+  units: u64,
+  time: Duration,
+) {
+  require 0 <= hidden < 1h.micros(), units == (hidden + used) / 1h.micros()
+  require settings.max_rate is some(rate) and 0 <= used <= rate * time.micros()
+
+  claim settings.is_plausible(units, time)
+}
+
 // Something that can be paused. Rates are in the meter's units per hour.
 pub data Load {
   // What orders call it.
