@@ -28,6 +28,7 @@
 
 ## Other rules
 - A reading exactly on a boundary belongs to the window that it ends.
+- A reading breaks `max_rate` if it has more units than that rate allows in its time, rounded up.
 - Among loads of equal priority, the one listed first is paused first and resumed last.
 - A load whose `since` isn't given starts its minimum time at the first reading.
 - The first window's use before the first reading is assumed to have kept to the allowed pace,

@@ -266,7 +266,7 @@ spec fn Limiter.is_good_reading(self, at: Moment, total: u64) -> Bool {
     and total <= (@counter.max else total)
     and 0 <= units <= Int.max_value() - @ledger.used
     and (@settings.max_rate is not some(rate)
-      or units * 1h.micros() <= rate * (at - @ledger.at).micros())
+      or (units - 1) * 1h.micros() < rate * (at - @ledger.at).micros())
 }
 
 // Changes the cap and the margin from the next reading on. If a month is billed by its busiest

@@ -52,9 +52,10 @@ pub fn Settings.validate(self) fails BadSetting {
   if @smoothing <= 0s { fail BadSetting { name: "smoothing", must: "be positive" } }
 }
 
-// Whether the supply could have carried this many units in this time.
+// Whether the meter could have counted this many units in this time. The first of them may have
+// been all but used already.
 pub fn Settings.is_plausible(self, units: u64, time: Duration) -> Bool {
-  @max_rate is not some(rate) or i128(units) * 1h.micros() <= i128(rate) * time.micros()
+  @max_rate is not some(rate) or (i128(units) - 1) * 1h.micros() < i128(rate) * time.micros()
 }
 
 // A meter shows only the whole units of what has been used. `hidden` is the part of a unit that the
