@@ -1,6 +1,6 @@
 // A meter counts whole units, so the first readings say little about the rate if they come soon.
 
-import peaklimiter { Limiter, Load }
+import peaklimiter { Limiter, Load, Report }
 import ./helpers { after, heater, tariff }
 
 test "a first reading that's too soon to show a unit doesn't resume a load" {
@@ -12,4 +12,43 @@ test "one unit just after the start doesn't pause a load or set off a warning" {
   var limiter = Limiter.new(tariff, [heater], after(0s), 0)
   report = limiter.update(after(50ms), 1)
   expect report.orders.is_empty() and report.warnings.is_empty()
+}
+
+type Thousandths = Int where 0 <= it <= 999
+
+// The meter starts `hidden` into a unit and `start` into a window. It's read at least every 10s.
+data Start { start: Thousandths, hidden: Thousandths, gaps: List<Thousandths> }
+
+// The reports from a building whose use stays at `rate`.
+fn Start.reports(self, load: Load, rate: Int) -> List<Report> {
+  first = after(900ms * @start)
+  var limiter = Limiter.new(tariff, [load], first, 0, used_so_far: 0)
+  var elapsed = 0s, reports = List<Report>()
+  for gap in @gaps {
+    elapsed += 10us * (gap + 1) * (gap + 1)
+    total = (@hidden + rate * elapsed.micros() / 3_600_000) / 1000
+    reports.push(limiter.update(first + elapsed, u64(total)))
+  }
+
+  reports
+}
+
+// How far a rate is from the 9600 that the tariff allows. The least is two units in `smoothing`.
+type Distance = Int where 240 <= it <= 3600
+
+test "however soon the readings come, a building that's under its target is left alone" (
+  start: Start,
+  under: Distance,
+) {
+  for report in start.reports(heater, 9600 - under) {
+    expect report.orders.is_empty() and report.warnings.is_empty()
+  }
+}
+
+test "however soon the readings come, a load that doesn't fit stays paused" (
+  start: Start,
+  over: Distance,
+) {
+  waiting = Load { ..heater, min_on: 1h, is_paused: true }
+  for report in start.reports(waiting, 9600 - 3600 + over) { expect report.orders.is_empty() }
 }
