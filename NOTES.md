@@ -15,6 +15,9 @@
   the new window's orders, projection and early warning allow for that, but its count doesn't.
 - **May a load stay paused for good?** One that never fits does. But if that rests on a single
   measurement, it's judged by its guess again after 24 hours, at some risk to that window's cap.
+- **Should a load be paused on the first few units after a start?** It isn't, if one unit less would
+  leave room, since a lone unit in 50 ms looks like 72 kW. If the pause was needed after all, it
+  comes at most `smoothing` and an `interval` after the start, and the margin has to cover that.
 
 ## Rules that must always hold
 1. No load is switched before it has had its minimum on or off time, even to save the cap.
@@ -39,6 +42,9 @@
   in its minimum off time, when its room is kept for it, or wouldn't fit even in a fresh window.
 - A load isn't resumed if its minimum on time would break any later window. Beyond the next window,
   a load that would still be in its rebound or slow start is judged by its higher rate.
+- A meter counts whole units, so a rate is uncertain until the readings since a start cover
+  `smoothing`. Until then nothing is resumed, and pauses and the early warning go by one unit less
+  than was counted. `projected` goes by what was counted.
 - After any order, resumes wait for `smoothing` plus the load's `delay`, so that it can be measured.
   Pauses never wait for that.
 - A learned rate is the median of its last five measurements. Loads that are switched together share

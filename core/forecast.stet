@@ -68,12 +68,19 @@ fn Forecast.profiled_use(self, from: Moment, to: Moment) -> F64 {
   @profiles.sum(each => each.use(from, to))
 }
 
-// Whether any switch is too recent to have been measured.
-pub fn Forecast.is_settling(self, now: Moment) -> Bool { now < @settled_at }
+// Whether the first reading, or any switch, is too recent for the rates to have been measured.
+pub fn Forecast.is_settling(self, now: Moment) -> Bool { @seen < @smoothing or now < @settled_at }
 
 // The units that can't be paused, between two times.
-pub fn Forecast.base_use(self, from: Moment, to: Moment) -> F64 {
+fn Forecast.base_use(self, from: Moment, to: Moment) -> F64 {
   max(@base().value, 0.0) * hours(to - from)
+}
+
+// The part of those that's sure enough to pause or warn for. The first unit that was counted may
+// have been used before the first reading, which matters until the readings cover `smoothing`.
+pub fn Forecast.sure_base_use(self, from: Moment, to: Moment) -> F64 {
+  doubt = if @seen < @smoothing { 1.0 / hours(@seen) } else { 0.0 }
+  max(@base().value - doubt, 0.0) * hours(to - from)
 }
 
 // The units that a load uses between two times, if it gets no more orders.

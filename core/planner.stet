@@ -81,9 +81,9 @@ fn free_room(
 ) -> Room {
   require switches.size == forecast.profiles.size
 
-  later = target - forecast.base_use(horizon.end, horizon.next_end)
+  later = target - forecast.sure_base_use(horizon.end, horizon.next_end)
   var room = Room { horizon, open: target - spent, next: target, later }
-  room.set_aside(horizon.now, horizon.next_end, (from, to) => forecast.base_use(from, to))
+  room.set_aside(horizon.now, horizon.next_end, (from, to) => forecast.sure_base_use(from, to))
   for i, switch in switches {
     profile = forecast.profiles[i]
     stop = stop_at(switch, profile.delay, horizon)

@@ -123,7 +123,7 @@ test "a pause that's ordered in the last seconds of a rebound doesn't spoil the 
 
   var site = Site.new(tariff, loads, 6840.0)
   site.run(1h)
-  expect site.story().has("pause b at 310s")
+  expect site.story().has("resume b at 60s") and site.story().has("pause b at 360s")
   expect is_near(site.limiter.loads()[3].draw, 5400.0, 120.0)
   expect site.windows.all(used => used <= tariff.cap)
 }

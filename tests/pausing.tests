@@ -85,7 +85,7 @@ test "a load that can never fit doesn't starve those below it" {
   giant = Load { ..heater, draw: 36_000.0, min_on: 1h, is_paused: true }
   var site = Site.new(tariff, [giant, Load { ..pool, is_paused: true }], 3600.0)
   site.run(1h)
-  expect site.story() == ["resume pool at 10s"]
+  expect site.story() == ["resume pool at 30s"]
 }
 
 test "a small load doesn't come back ahead of a higher one that's waiting for room" {

@@ -2,6 +2,11 @@ import peaklimiter { Limiter, Load, Settings }
 import ./helpers { after, heater, tariff }
 import ./site { Site }
 
+// Resumes wait for 30 seconds of readings after a start.
+fn resume_time(due: Duration, restart_at: Duration) -> Duration {
+  if restart_at < due { max(due, restart_at + 30s) } else { due }
+}
+
 test "several loads keep their minimum on and off times, whenever the restart comes" {
   loads = [
     Load { ..heater, name: "high", priority: 2, min_on: 2m, min_off: 20m },
@@ -21,9 +26,9 @@ test "several loads keep their minimum on and off times, whenever the restart co
     "pause high at 120s",
     "pause first at 300s",
     "pause second at 300s",
-    "resume high at 1320s",
-    "resume first at 1440s",
-    "resume second at 1560s",
+    "resume high at {resume_time(1320s, restart_at)}",
+    "resume first at {resume_time(1440s, restart_at)}",
+    "resume second at {resume_time(1560s, restart_at)}",
   ]
 }
 

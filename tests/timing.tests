@@ -4,26 +4,39 @@
 import peaklimiter { Report }
 import ./model { Appliance, Building, window }
 
-// What the building would use if each load were paused for good at the first reading that allows
-// it.
-fn with_everything_paused(building: Building) -> Building {
+// For its first 30 seconds, the limiter takes it that the meter may have counted a unit too many.
+fn is_starting(building: Building, now: Int) -> Bool { now < building.readings[0] + 30 }
+
+// What that unit makes of the rate, in units a second.
+fn doubt(building: Building, now: Int) -> F64 {
+  if is_starting(building, now) { 1.0 / F64(now - building.readings[0]) } else { 0.0 }
+}
+
+// What the building would use if each load were paused for good at the first of `readings` that
+// allows it.
+fn with_everything_paused(building: Building, readings: [Int]) -> Building {
   var frugal = copy building
   for edit each in frugal.appliances {
     if each.is_paused { continue }
-    if building.readings[1..].first_where(at => at >= each.free_at()) is some(at) {
-      each.switch(at)
-    }
+    if readings.first_where(at => at >= each.free_at()) is some(at) { each.switch(at) }
   }
 
   frugal
 }
 
 // Rule 4. A window ends within the cap less the margin, or else as low as any orders could keep it.
+// Doubt at the start may put a pause off, but only until it's over, and for no more than is in
+// doubt.
 fn check_the_cap(take building: Building) {
-  frugal = with_everything_paused(building)
+  readings = building.readings[1..]
+  frugal = with_everything_paused(building, readings)
+  patient = with_everything_paused(building, readings.filter(at => not is_starting(building, at)))
+  first_gap = readings[0] - building.readings[0]
+  target = building.cap - building.margin
   building.run((_, _, _) => {})
   for nth in 0..(building.readings.last() else 0) / window {
-    expect building.window_use(nth) <= max(building.cap - building.margin, frugal.window_use(nth))
+    with_doubt = min(target + window / first_gap, patient.window_use(nth))
+    expect building.window_use(nth) <= max(max(target, frugal.window_use(nth)), with_doubt)
   }
 }
 
@@ -101,11 +114,12 @@ fn last_first_chance(building: Building, load: Appliance, now: Int) -> Int {
   if load.free_at() <= now { now } else { load.free_at() + building.interval }
 }
 
-// Whether resumes are waiting for an order to be measured, which takes 30 seconds after its delay.
+// Whether resumes are waiting, as they do for 30 seconds after the start or after an order's delay.
 fn is_measuring(building: Building, now: Int) -> Bool {
-  building.appliances.any(
-    each => each.since > building.readings[0] and now < each.since + each.delay + 30
-  )
+  is_starting(building, now)
+    or building.appliances.any(
+      each => each.since > building.readings[0] and now < each.since + each.delay + 30
+    )
 }
 
 // What would happen if one load ran for another interval, those below it were paused, and those
@@ -185,16 +199,17 @@ fn use_if_paused(building: Building, now: Int, pause_at: fn(Appliance) -> Int) -
 fn check_the_warnings(take building: Building) {
   building.run((after, now, report) => {
     extra = overcount(after, now, report)
-    lucky = extra + use_if_paused(after, now, each => max(each.free_at(), now))
+    doubted = doubt(after, now) * F64(window - now % window)
+    lucky = F64(extra + use_if_paused(after, now, each => max(each.free_at(), now))) - doubted
     unlucky = extra + use_if_paused(after, now, each => last_first_chance(after, each, now))
 
     // The count at a window's start is rounded up, which can add a part of a unit.
     match report.warnings.filter(warning => warning is not :closed_over_cap(_)) {
-      [] => expect lucky <= after.cap
+      [] => expect lucky <= F64(after.cap) + 0.5
       [:over_cap(used)] => expect used == report.used and used > after.cap
       [:cannot_meet_cap(least)] => {
         expect report.used <= after.cap and least > F64(after.cap)
-        expect F64(lucky) - 0.001 < least < F64(unlucky + 1)
+        expect lucky - 0.001 < least < F64(unlucky + 1)
       }
       else => panic("the open window has more than one warning")
     }

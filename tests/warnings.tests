@@ -17,8 +17,11 @@ test "using up the margin, to the last unit, isn't missing the cap" {
 
 test "a minimum on time that will cost the cap is warned of at the first reading" {
   var site = Site.new(tariff, [Load { ..heater, min_on: 14m }], 7200.0)
-  site.run(10s)
-  expect site.reports[0].warnings is [:cannot_meet_cap(least)] and is_near(least, 2640.0)
+  site.run(30s)
+
+  // At first one unit in 10 seconds is in doubt, which makes 89 in the rest of the window.
+  expect site.reports[0].warnings is [:cannot_meet_cap(first)] and is_near(first, 2640.0 - 89.0)
+  expect site.reports[2].warnings is [:cannot_meet_cap(least)] and is_near(least, 2640.0)
 }
 
 test "a window that's lost is warned of until it ends, and is still kept as low as it can be" {
@@ -57,9 +60,9 @@ test "a window that's headed one unit over the cap is warned of" {
 }
 
 test "what's assumed of the first window counts toward a pause and a warning" {
-  // It's assumed to have used 1600 by now, and the base takes another 1200.
+  // It's assumed to have used 1600 by now, and the base takes another 1200, with 29 in doubt.
   var limiter = Limiter.new(tariff, [heater], after(10m), 0)
   report = limiter.update(after(610s), 50)
   expect report.orders.map(order => order.action) == [:pause]
-  expect report.warnings is [:cannot_meet_cap(least)] and is_near(least, 2810.0)
+  expect report.warnings is [:cannot_meet_cap(least)] and is_near(least, 2810.0 - 29.0)
 }
