@@ -124,3 +124,18 @@ test "a later order doesn't end the wait for a slow load's pause to show" {
   expect site.story()
     == ["pause heater at 10s", "pause pool at 20s", "resume heater at 160s", "resume pool at 160s"]
 }
+
+test "a slow load is paused in time after hours in which nothing was used" {
+  kiln = Load {
+    ..heater,
+    draw: 36_000.0,
+    min_off: 6h,
+    delay: 5m,
+    is_paused: true,
+    since: after(-6h),
+  }
+
+  var site = Site.new(tariff, [kiln], 0.0)
+  site.run(7h)
+  expect site.windows.filter(used => used > 0) == [2400, 2400]
+}
