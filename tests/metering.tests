@@ -138,3 +138,19 @@ test "a load that's idle isn't projected to use anything" {
   var limiter = Limiter.new(tariff, [heater], after(0s), 0)
   expect is_near(limiter.update(after(10s), 0).projected, 0.0)
 }
+
+type Small = Int where 0 <= it <= 9
+
+test "a load that's resumed is projected in full until it shows, however idle the others are" (
+  metered: Small,
+  described: Small,
+  delay: Small,
+) {
+  other = Load { ..heater, name: "other", draw: 3600.0 * F64(described) }
+  resumed = Load { ..heater, is_paused: true, delay: 1m * delay }
+  var limiter = Limiter.new(Settings { ..tariff, cap: 90_000 }, [other, resumed], after(0s), 0)
+  for minute in 1..=1 + delay {
+    report = limiter.update(after(1m * minute), u64(60 * minute * metered))
+    expect is_near(report.projected, F64(900 * metered + 840 - 60 * delay))
+  }
+}
