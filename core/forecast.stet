@@ -15,6 +15,8 @@ pub type Forecast {
   metered: Average = Average {},
   flexible: Average = Average {},
   seen: Duration = 0s,
+  // The time of the latest reading that the rates include.
+  read_at: Moment,
   trial: Trial? = none,
   // When every order so far will have shown on the meter for `smoothing`.
   settled_at: Moment,
@@ -28,12 +30,14 @@ pub fn Forecast.new(settings: Settings, loads: [Load], now: Moment) -> Forecast 
     smoothing: settings.smoothing,
     interval: settings.interval,
     profiles: loads.map(load => Profile.new(load, now)),
+    read_at: now,
     settled_at: now,
   }
 }
 
 // Takes in the units that were metered between two readings.
 pub fn Forecast.observe(edit self, from: Moment, to: Moment, units: Int) {
+  @read_at = to
   @seen = min(@seen + (to - from), @smoothing)
   weight = min(hours(to - from) / hours(@seen), 1.0)
   @metered.add(F64(units) / hours(to - from), weight)
@@ -87,12 +91,17 @@ pub fn Forecast.sure_base_use(self, from: Moment, to: Moment) -> F64 {
 pub fn Forecast.load_use(self, load: Size, from: Moment, to: Moment) -> F64 {
   require load < @profiles.size
 
-  @activity() * @profiles[load].use(from, to)
+  @expected_use(@profiles[load], from, to)
+}
+
+// The meter says nothing of how active a run is until some of it has been read.
+fn Forecast.expected_use(self, load: Profile, from: Moment, to: Moment) -> F64 {
+  load.use(from, to) * if load.started < @read_at { @activity() } else { 1.0 }
 }
 
 // All the units that are expected between two times, if there are no more orders.
 pub fn Forecast.total_use(self, from: Moment, to: Moment) -> F64 {
-  @base_use(from, to) + @activity() * @profiled_use(from, to)
+  @base_use(from, to) + @profiles.sum(each => @expected_use(each, from, to))
 }
 
 // How many more of the units between two readings came after `boundary` than would at an even pace.
