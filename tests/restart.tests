@@ -1,5 +1,5 @@
 import peaklimiter { Limiter, Load, Settings }
-import ./helpers { after, heater, tariff }
+import ./helpers { after, heater, is_near, tariff }
 import ./site { Site }
 
 // Resumes wait for 30 seconds of readings after a start.
@@ -53,4 +53,23 @@ test "what's learned from the largest guess can be passed back to `new`" {
   expect limiter.update(after(1us), 1 << 62).orders.size == 1
   _ = limiter.update(after(2us), 1 << 62)
   expect Limiter.new(tariff, limiter.loads(), after(1s), 0) succeeds
+}
+
+test "a restart before a slow load has stopped doesn't pause a higher one, or warn" {
+  loads = [
+    Load { ..heater, draw: 7200.0, delay: 90s },
+    Load { name: "high", priority: 2, draw: 1800.0 },
+  ]
+
+  var site = Site.new(tariff, loads, 5400.0)
+  site.run(210s)
+  site.restart(tariff)
+  site.run(5m)
+  expect site.story() == ["pause heater at 210s"]
+  expect site.reports.all(report => report.warnings.is_empty())
+}
+
+test "a clock that's behind after a restart doesn't count a running load twice" {
+  var limiter = Limiter.new(tariff, [Load { ..heater, since: after(5m) }], after(0s), 0)
+  expect is_near(limiter.update(after(1m), 120).projected, 1800.0)
 }
