@@ -64,12 +64,14 @@ fn Appliance.described(self) -> Load {
 }
 
 // The appliances go from the lowest priority up, and `base` is the rate of everything else. The
-// meter is read at each of `readings`, which are at most `interval` apart.
+// meter is read at each of `readings`, which are at most `interval` apart. The limiter is restarted
+// after the one at `restart_at`.
 pub data Building {
   cap: Int = 90_000,
   margin: Int = 0,
   interval: Int,
   readings: List<Int>,
+  restart_at: Int? = none,
   base: Int,
   appliances: List<Appliance>,
 }
@@ -98,6 +100,10 @@ pub fn Building.run(edit self, judge: fn(Building, Int, Report)) {
     }
 
     judge(self, now, report)
+    if @restart_at == now {
+      total = u64(@use(0, now))
+      limiter = Limiter.new(settings, limiter.loads(), after(1s * now), total, report.used)
+    }
   }
 }
 
@@ -125,6 +131,8 @@ pub fn Building.random(seed: u64) -> Building {
 
 fn random_appliance(edit rng: Rng, name: Str) -> Appliance {
   draw = rng.below(70)
+  is_paused = rng.below(3) == 0
+  since = -rng.below(1200)
   Appliance {
     name,
     priority: rng.below(4),
@@ -134,8 +142,9 @@ fn random_appliance(edit rng: Rng, name: Str) -> Appliance {
     delay: sometimes_below(edit rng, 100),
     min_on: sometimes_below(edit rng, [120, 900, 3000][rng.below(3)]),
     min_off: sometimes_below(edit rng, 1200),
-    is_paused: rng.below(3) == 0,
-    since: -rng.below(1200),
+    is_paused,
+    since,
+    past: if is_paused { [Run { from: -forever, to: since }] } else { [] },
   }
 }
 

@@ -116,10 +116,7 @@ fn last_first_chance(building: Building, load: Appliance, now: Int) -> Int {
 
 // Whether resumes are waiting, as they do for 30 seconds after the start or after an order's delay.
 fn is_measuring(building: Building, now: Int) -> Bool {
-  is_starting(building, now)
-    or building.appliances.any(
-      each => each.since > building.readings[0] and now < each.since + each.delay + 30
-    )
+  is_starting(building, now) or building.appliances.any(each => now < each.since + each.delay + 30)
 }
 
 // What would happen if one load ran for another interval, those below it were paused, and those
@@ -222,4 +219,23 @@ test "there's a warning whenever the cap can no longer be met, and none while it
   seed: u64,
 ) {
   for i in 0..batch { check_the_warnings(Building.random(seed *% batch +% u64(i))) }
+}
+
+// `loads()` doesn't say whether a paused load was in its rebound, nor a report what was miscounted
+// at its window's start. So these have no rebounds, and restart in the first window.
+fn check_a_restart(take building: Building, turn: Int) {
+  early = building.readings.filter(at => at < window)
+  building.restart_at = early[turn % early.size]
+  for edit each in building.appliances { each.rebound = 0 }
+  var before = copy building
+  building.run((after, now, report) => {
+    real = overcount(after, now, report) + after.window_use(now / window)
+    expect -0.001 < report.projected - F64(real) < 1.0
+    expect report.orders.all(order => order.action == :pause) or not is_measuring(before, now)
+    before = after
+  })
+}
+
+test "a restart doesn't upset the projection, or the wait for earlier orders" (seed: u64) {
+  for i in 0..batch { check_a_restart(Building.random(seed *% batch +% u64(i)), i) }
 }
