@@ -52,4 +52,4 @@
   if the next switch comes too soon, or across a gap in the readings.
 - A restart keeps the learned rates only as guesses, which the next measurement replaces.
 - After a restart, a running load's rebound is timed from its `since`, and a paused one is taken to
-  have stopped already, even within its `delay`. Resumes don't wait for orders from before it.
+  draw its steady rate until its `delay` is over. For these, a `since` in the future counts as now.

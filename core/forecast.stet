@@ -18,8 +18,6 @@ pub type Forecast {
   // The time of the latest reading that the rates include.
   read_at: Moment,
   trial: Trial? = none,
-  // When every order so far will have shown on the meter for `smoothing`.
-  settled_at: Moment,
 }
   claim @trial is not some(open) or every step in open.steps { step.load < @profiles.size }
 
@@ -31,7 +29,6 @@ pub fn Forecast.new(settings: Settings, loads: [Load], now: Moment) -> Forecast 
     interval: settings.interval,
     profiles: loads.map(load => Profile.new(load, now)),
     read_at: now,
-    settled_at: now,
   }
 }
 
@@ -73,7 +70,9 @@ fn Forecast.profiled_use(self, from: Moment, to: Moment) -> F64 {
 }
 
 // Whether the first reading, or any switch, is too recent for the rates to have been measured.
-pub fn Forecast.is_settling(self, now: Moment) -> Bool { @seen < @smoothing or now < @settled_at }
+pub fn Forecast.is_settling(self, now: Moment) -> Bool {
+  @seen < @smoothing or @profiles.any(each => now - each.changes_at() < @smoothing)
+}
 
 // The units that can't be paused, between two times.
 fn Forecast.base_use(self, from: Moment, to: Moment) -> F64 {
@@ -129,7 +128,6 @@ pub fn Forecast.note_switches(edit self, switches: [Switch], now: Moment) {
   if switched.is_empty() { return }
   @finish_trial(now)
   steps = switched.map(i => Step.new(i, @profiles[i], now))
-  for step in steps { @settled_at = max(@settled_at, step.shows_at + @smoothing) }
   @trial = Trial.new(steps, @profiles, @base(), @smoothing)
   for i in switched { @profiles[i].note_switch(now) }
 }

@@ -29,14 +29,17 @@ pub type Profile {
 pub fn Profile.new(load: Load, now: Moment) -> Profile {
   proved require load.is_valid()
 
-  // A load with no known history is taken to be past its rebound.
-  switched = if load.since is some(since) { since + load.delay } else { now - load.rebound_time }
+  // A run whose start isn't known is taken to be past its rebound.
+  long_ago = now - load.rebound_time
+
+  // The latest order has been given already, even if the clock has since gone back.
+  switched = if load.since is some(since) { min(since, now) + load.delay } else { long_ago }
   Profile {
     steady: Estimate(load.draw),
     resumed: Estimate(nearest_rate(load.draw + load.rebound)),
     rebound_time: load.rebound_time,
     delay: load.delay,
-    started: switched,
+    started: if load.is_paused { long_ago } else { switched },
     stopped: if load.is_paused { switched } else { none },
   }
 }
@@ -76,6 +79,9 @@ pub fn Profile.recent_rate(self) -> Average {
 }
 
 pub fn Profile.is_paused(self) -> Bool { @stopped is not none }
+
+// When its latest order shows on the meter.
+pub fn Profile.changes_at(self) -> Moment { @stopped else @started }
 
 // Notes an order to pause it if it's running, or else to resume it.
 pub fn Profile.note_switch(edit self, now: Moment) {
