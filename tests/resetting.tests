@@ -1,7 +1,8 @@
 // The reading after a reset lacks whatever the old counter had added since its last one.
 
 import peaklimiter { Limiter, Load, Settings }
-import ./helpers { after, heater, tariff }
+import ./helpers { after, heater, is_near, tariff }
+import ./site { Site }
 
 const each_minute = Settings { ..tariff, interval: 1m }
 
@@ -19,4 +20,33 @@ test "the units that a reset loses aren't taken for part of a paused load" {
   limiter.reset_counter(0)
   _ = limiter.update(after(2m), 10)
   expect limiter.loads()[0].draw == 3600.0
+}
+
+type Minute = Int where 1 <= it <= 45
+type Lost = Int where 0 <= it <= 120
+
+test "whenever a reset comes, it costs only the units that were lost" (minute: Minute, lost: Lost) {
+  var site = Site.new(each_minute, [heater], 7200.0)
+  site.run(1m * minute)
+  site.limiter.reset_counter(0)
+  site.metered = -3600.0 * F64(lost)
+  for _ in 0..20 {
+    site.run(1m)
+    learned = site.limiter.loads()[0]
+    expect is_near(learned.draw, 3600.0) and is_near(learned.rebound, 0.0)
+
+    report = site.reports[site.reports.size - 1]
+    to_come = (15m - site.now % 15m).seconds() * if site.is_paused(heater) { 2 } else { 3 }
+    expect is_near(report.projected, F64(report.used + to_come))
+  }
+}
+
+test "a meter that's reset after every reading still has its rate followed" {
+  var limiter = Limiter.new(each_minute, [], after(0s), 0), projected = 0.0
+  for i, units in [180, 180, 60, 60] {
+    limiter.reset_counter(0)
+    projected = limiter.update(after(1m * (i + 1)), u64(units)).projected
+  }
+
+  expect is_near(projected, 480.0 + 11.0 * 60.0)
 }
