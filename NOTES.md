@@ -50,6 +50,8 @@
 - A learned rate is the median of its last five measurements. Loads that are switched together share
   a measurement in proportion to their sizes. None is taken if other use was moving just before, or
   if the next switch comes too soon, or across a gap in the readings.
+- The reading after a `reset_counter` ends any measurement. It leaves the rates as they were, unless
+  the one before did too. If a meter clears whenever it's read, pass in a running sum instead.
 - A restart keeps the learned rates only as guesses, which the next measurement replaces.
 - After a restart, a running load's rebound is timed from its `since`, and a paused one is taken to
   draw its steady rate until its `delay` is over. For these, a `since` in the future counts as now.

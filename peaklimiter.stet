@@ -80,6 +80,8 @@ pub data Report {
 pub type Limiter {
   settings: Settings,
   counter: Counter,
+  // Whether the counter has been reset since the latest reading.
+  was_reset: Bool = false,
   ledger: Ledger,
   assumed: F64,
   // A guess at the open window's units that were counted in the one before it, since use rose
@@ -235,7 +237,12 @@ pub fn Limiter.update(edit self, at: Moment, total: u64) -> Report fails BadRead
 
   @counter = meter
   closed = @ledger.record(at, Int(step))
-  @forecast.observe(from, at, Int(step))
+  if replace(edit @was_reset, false) {
+    @forecast.observe_part(from, at, Int(step))
+  } else {
+    @forecast.observe(from, at, Int(step))
+  }
+
   if not closed.is_empty() {
     @assumed = 0.0
     @miscounted = @forecast.use_above_even_pace(from, @ledger.start, at)
@@ -283,14 +290,17 @@ pub fn Limiter.set_cap(edit self, cap: Int, margin: Int) fails BadSetting {
 }
 
 // Counts on from `total`, after the meter has been reset or replaced. Pass what it restarted from,
-// which is usually 0. Whatever the old counter had added since its last reading is lost.
+// which is usually 0. Whatever the old counter had added since its last reading is lost, so the
+// next reading is counted, but isn't taken to show the rate.
 pub fn Limiter.reset_counter(edit self, total: u64) fails BadReading {
   claim succeeds == (total <= (@settings.counter_max else total))
-  claim identical(self, Limiter { ..old self, counter: @counter })
+  claim identical(self, Limiter { ..old self, counter: @counter, was_reset: @was_reset })
+  claim @was_reset == (succeeds or old @was_reset)
   claim @counter.max == old @counter.max
   claim @counter.total == if succeeds { total } else { old @counter.total }
 
   @counter = Counter.new(@counter.max, total) catch _ { fail :above_counter_max }
+  @was_reset = true
 }
 
 // The loads as they are now, from the lowest priority up, with the draw and rebound that have been

@@ -51,6 +51,13 @@ pub fn Forecast.observe(edit self, from: Moment, to: Moment, units: Int) {
   }
 }
 
+// The same, for a count that may lack some units. They would look like a fall in use, so the rates
+// stay as they were. That's never done twice in a row, or they might stay so for good.
+pub fn Forecast.observe_part(edit self, from: Moment, to: Moment, units: Int) {
+  @trial = none
+  if from > @read_at { @observe(from, to, units) }
+}
+
 fn Forecast.finish_trial(edit self, now: Moment) {
   finished = @trial.take() else return
   for found in finished.measurements(now) { @profiles[found.load].learn(found.phase, found.rate) }
