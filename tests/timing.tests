@@ -97,6 +97,15 @@ test "a slow starter isn't resumed for a run that would break the window after n
   })
 }
 
+test "a load whose delay reaches past the next window is paused in time" {
+  check_the_cap(Building {
+    interval: 60,
+    readings: each_minute(0, 3 * window),
+    base: 50,
+    appliances: [Appliance { name: "slow", priority: 0, draw: 70, delay: 1900, is_paused: true }],
+  })
+}
+
 // A seed stands for this many buildings, since some faults show in only one of several hundred.
 const batch = 40
 
