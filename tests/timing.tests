@@ -190,6 +190,17 @@ test "with just enough room for everything, each load comes back at its first ch
   for i in 0..batch { check_the_resumes(Building.random(seed *% batch +% u64(i))) }
 }
 
+test "with delays of up to three windows, the cap holds and no load is paused while all fit" (
+  seed: u64,
+) {
+  for i in 0..batch {
+    var building = Building.random(seed *% batch +% u64(i))
+    for edit each in building.appliances { each.delay *= 27 }
+    check_the_cap(building)
+    check_the_resumes(building)
+  }
+}
+
 // The open window's use if each running load is paused at the time that `pause_at` gives.
 fn use_if_paused(building: Building, now: Int, pause_at: fn(Appliance) -> Int) -> Int {
   var frugal = copy building
