@@ -42,6 +42,8 @@
   in its minimum off time, when its room is kept for it, or wouldn't fit even in a fresh window.
 - A load isn't resumed if its minimum on time would break any later window. Beyond the next window,
   a load that would still be in its rebound or slow start is judged by its higher rate.
+- The windows after the next are planned as one, as if all their runs fell together. So a load whose
+  `delay` reaches them may be paused sooner than it had to be.
 - A meter counts whole units, so a rate is uncertain until the readings since a start cover
   `smoothing`. Until then nothing is resumed, and pauses and the early warning go by one unit less
   than was counted. `projected` goes by what was counted.

@@ -23,7 +23,7 @@ fn Horizon.later_use(self, profile: Profile, started: Moment, stop: Moment) -> F
 
 // The units that are still free in the open window and in the next. They go negative when more is
 // wanted than there is. `later` is the least that any window after those has left, once minimum on
-// times are served.
+// times and delays are served.
 type Room { horizon: Horizon, open: F64, next: F64, later: F64 }
 
 // `use` gives a load's units between two times.
@@ -88,9 +88,8 @@ fn free_room(
     profile = forecast.profiles[i]
     stop = stop_at(switch, profile.delay, horizon)
     room.set_aside(horizon.now, stop, (from, to) => forecast.load_use(i, from, to))
-    if not switch.is_paused {
-      room.later -= horizon.later_use(profile, profile.started, stop)
-    }
+    run_end = if switch.is_paused { profile.changes_at() } else { stop }
+    room.later -= horizon.later_use(profile, profile.started, run_end)
   }
 
   room
@@ -127,9 +126,13 @@ pub fn plan(
     change = planned_change(switch, profile.delay, horizon)
     if not switch.is_paused {
       next_chance = change + horizon.interval
+      more_later = horizon.later_use(profile, profile.started, next_chance)
+        - horizon.later_use(profile, profile.started, change)
       can_wait = room.fits(change, next_chance, (from, to) => forecast.load_use(i, from, to))
+        and (next_chance <= horizon.next_end or more_later <= room.later)
       if is_free and not can_wait { return Plan { shed: i + 1, resume } }
       room.set_aside(change, horizon.next_end, (from, to) => forecast.load_use(i, from, to))
+      room.later -= more_later
       continue
     }
 
@@ -144,7 +147,8 @@ pub fn plan(
 
     has_room = room.fits(change, change + run, (from, to) => profile.use_of_run(change, from, to))
     if is_free and has_room {
-      room.later -= later_use
+      // If its last run reaches the later windows, it has room there already, and can't resume yet.
+      if profile.changes_at() <= horizon.next_end { room.later -= later_use }
       if not is_settling { resume.add(i) }
     } else if not room.fits_next_window(profile, run) {
       continue  // Its turn may never come, so waiting for it would starve those below.
