@@ -73,3 +73,23 @@ test "a clock that's behind after a restart doesn't count a running load twice" 
   var limiter = Limiter.new(tariff, [Load { ..heater, since: after(5m) }], after(0s), 0)
   expect is_near(limiter.update(after(1m), 120).projected, 1800.0)
 }
+
+test "a restart doesn't make up a rebound or a run for a load that has never been switched" {
+  load = each(Load { ..heater, rebound: 3600.0 }, Load { ..heater, delay: 5m, is_paused: true })
+  var site = Site.new(tariff, [Load { ..load, min_off: 1h }], 3600.0)
+  site.run(1m)
+  site.restart(tariff)
+  site.run(1m)
+  expect site.reports.all(report => is_near(report.projected, site.reports[0].projected))
+}
+
+test "a restart doesn't take a run to have begun, if it was ended before it showed" {
+  var site = Site.new(tariff, [Load { ..heater, delay: 2m, is_paused: true }], 3600.0)
+  site.run(50s)
+  site.limiter.set_cap(0, 0)
+  site.run(10s)
+  site.restart(tariff)
+  site.run(10s)
+  expect site.story() == ["resume heater at 30s", "pause heater at 60s"]
+  expect is_near(site.reports[6].projected, 930.0)
+}
