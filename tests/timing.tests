@@ -241,12 +241,10 @@ test "there's a warning whenever the cap can no longer be met, and none while it
   for i in 0..batch { check_the_warnings(Building.random(seed *% batch +% u64(i))) }
 }
 
-// `loads()` doesn't say whether a paused load was in its rebound, nor a report what was miscounted
-// at its window's start. So these have no rebounds, and restart in the first window.
+// A report doesn't say what was miscounted at its window's start, so these restart in the first.
 fn check_a_restart(take building: Building, turn: Int) {
   early = building.readings.filter(at => at < window)
   building.restart_at = early[turn % early.size]
-  for edit each in building.appliances { each.rebound = 0 }
   var before = copy building
   building.run((after, now, report) => {
     real = overcount(after, now, report) + after.window_use(now / window)
