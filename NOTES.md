@@ -55,5 +55,5 @@
 - The reading after a `reset_counter` ends any measurement. It leaves the rates as they were, unless
   the one before did too. If a meter clears whenever it's read, pass in a running sum instead.
 - A restart keeps the learned rates only as guesses, which the next measurement replaces.
-- After a restart, a running load's rebound is timed from its `since`, and a paused one is taken to
+- Without `started`, a running load's rebound is timed from its `since`, and a paused one is taken to
   draw its steady rate until its `delay` is over. For these, a `since` in the future counts as now.

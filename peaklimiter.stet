@@ -328,6 +328,7 @@ pub fn Limiter.loads(self) -> List<Load> {
       delay: profile.delay,
       is_paused: switch.is_paused,
       since: switch.since,
+      started: profile.started,
     }
   })
 }

@@ -34,12 +34,22 @@ pub fn Profile.new(load: Load, now: Moment) -> Profile {
 
   // The latest order has been given already, even if the clock has since gone back.
   switched = if load.since is some(since) { min(since, now) + load.delay } else { long_ago }
+  started = if load.started is some(saved) {
+    min(saved, switched)
+  } else if not load.is_paused {
+    switched
+  } else if load.since is not none {
+    long_ago
+  } else {
+    now + load.delay  // It has had no run, and mustn't seem to once a restart gives it a `since`.
+  }
+
   Profile {
     steady: Estimate(load.draw),
     resumed: Estimate(nearest_rate(load.draw + load.rebound)),
     rebound_time: load.rebound_time,
     delay: load.delay,
-    started: if load.is_paused { long_ago } else { switched },
+    started,
     stopped: if load.is_paused { switched } else { none },
   }
 }

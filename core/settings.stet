@@ -94,6 +94,8 @@ pub data Load {
   is_paused: Bool = false,
   // When it was last switched. If that's unknown, its minimum time runs from the first reading.
   since: Moment? = none,
+  // When its latest run began to show on the meter. `loads()` fills this in for a restart.
+  started: Moment? = none,
 }
 
 // A little above the fastest rate that readings can show, which is 2^63 units in a microsecond.
