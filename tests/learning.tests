@@ -127,3 +127,12 @@ test "a pause that's ordered in the last seconds of a rebound doesn't spoil the 
   expect is_near(site.limiter.loads()[3].draw, 5400.0, 120.0)
   expect site.windows.all(used => used <= tariff.cap)
 }
+
+test "a slow load's pause isn't taken for part of a load that's paused as it shows" {
+  pump = Load { name: "pump", priority: 2, draw: 720.0, min_on: 70s }
+  var site = Site.new(tariff, [Load { ..heater, draw: 1800.0, delay: 1m }, pump], 10_800.0)
+  site.loads[0].draw = 3600.0
+  site.run(5m)
+  expect site.story() == ["pause heater at 10s", "pause pump at 70s"]
+  expect is_near(site.limiter.loads()[1].draw, 720.0)
+}
