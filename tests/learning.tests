@@ -136,3 +136,20 @@ test "a slow load's pause isn't taken for part of a load that's paused as it sho
   expect site.story() == ["pause heater at 10s", "pause pump at 70s"]
   expect is_near(site.limiter.loads()[1].draw, 720.0)
 }
+
+type Tens = Int where 0 <= it <= 20
+
+test "a load that's described truly stays near that, however wrong the one paused before it" (
+  guess: Tens,
+  delay: Tens,
+  gap: Tens,
+) {
+  wrong = Load { ..heater, draw: 360.0 * F64(guess), delay: 10s * delay }
+  pump = Load { name: "pump", priority: 2, draw: 720.0, min_on: 20s + 10s * gap }
+  var site = Site.new(tariff, [wrong, pump], 18_000.0)
+  site.loads[0].draw = 3600.0
+  site.run(10m)
+
+  // Other use may have been moving by a tenth of the change that's measured.
+  expect site.events.size == 2 and is_near(site.limiter.loads()[1].draw, 720.0, 72.0)
+}
