@@ -21,9 +21,11 @@ pub fn Estimate.add(edit self, measured: F64) {
   @value = nearest_rate((sorted[(sorted.size - 1) / 2] + sorted[sorted.size / 2]) / 2.0)
 }
 
+pub fn Estimate.is_guess(self) -> Bool { @latest.is_empty() }
+
 // Moves the value, if it's still only a guess.
 pub fn Estimate.shift_guess(edit self, change: F64) {
-  if @latest.is_empty() { self = Estimate(nearest_rate(@guess + change)) }
+  if @is_guess() { self = Estimate(nearest_rate(@guess + change)) }
 }
 
 // Goes back to the guess, if all that raised the value above it was one measurement.

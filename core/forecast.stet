@@ -1,7 +1,7 @@
 // Estimates how fast units are being used, and by what. Rates are in units per hour.
 
 import ./average { Average }
-import ./profile { Profile, hours }
+import ./profile { Phase, Profile, hours }
 import ./settings { Load, Settings }
 import ./switches { Switch }
 import ./trial { Step, Trial }
@@ -78,7 +78,12 @@ fn Forecast.profiled_use(self, from: Moment, to: Moment) -> F64 {
 
 // Whether the first reading, or any switch, is too recent for the rates to have been measured.
 pub fn Forecast.is_settling(self, now: Moment) -> Bool {
-  @seen < @smoothing or @profiles.any(each => now - each.changes_at() < @smoothing)
+  @seen < @smoothing or @profiles.any(each => @is_recent(each, now))
+}
+
+// Whether a load's latest order has yet to show on the meter for `smoothing`.
+fn Forecast.is_recent(self, load: Profile, now: Moment) -> Bool {
+  now - load.changes_at() < @smoothing
 }
 
 // The units that can't be paused, between two times.
@@ -127,14 +132,24 @@ fn Forecast.activity(self) -> F64 {
 pub fn Forecast.note_switches(edit self, switches: [Switch], now: Moment) {
   require switches.size == @profiles.size
 
-  var switched = List<Size>()
+  var switched = List<Size>(), is_a_guess_showing = false
   for i, switch in switches {
-    if switch.is_paused != @profiles[i].is_paused() { switched.push(i) }
+    if switch.is_paused != @profiles[i].is_paused() {
+      switched.push(i)
+    } else if @is_recent(@profiles[i], now)
+        and Phase.all.any(phase => @profiles[i].is_guess(phase)) {
+      is_a_guess_showing = true
+    }
   }
 
   if switched.is_empty() { return }
   @finish_trial(now)
-  steps = switched.map(i => Step.new(i, @profiles[i], now))
-  @trial = Trial.new(steps, @profiles, @base(), @smoothing)
+
+  // The error in the other load's guess would be put down to these.
+  if not is_a_guess_showing {
+    steps = switched.map(i => Step.new(i, @profiles[i], now))
+    @trial = Trial.new(steps, @profiles, @base(), @smoothing)
+  }
+
   for i in switched { @profiles[i].note_switch(now) }
 }

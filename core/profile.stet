@@ -115,6 +115,13 @@ pub fn Profile.rate(self, phase: Phase) -> Rate {
   }
 }
 
+pub fn Profile.is_guess(self, phase: Phase) -> Bool {
+  match phase {
+    :resumed => @resumed.is_guess()
+    :steady => @steady.is_guess()
+  }
+}
+
 // The most that it would draw from a time on, in a run that began at `started`.
 pub fn Profile.highest_rate(self, started: Moment, from: Moment) -> F64 {
   if from - started >= @rebound_time { @steady.value } else { max(@resumed.value, @steady.value) }
