@@ -153,3 +153,11 @@ test "a load that's described truly stays near that, however wrong the one pause
   // Other use may have been moving by a tenth of the change that's measured.
   expect site.events.size == 2 and is_near(site.limiter.loads()[1].draw, 720.0, 72.0)
 }
+
+test "a load that's paused again soon after each resume is still learned" {
+  (draw, guess, delay) = each((6480.0, 4860.0, 0s), (6480.0, 432.0, 20s), (3600.0, 360.0, 0s))
+  var site = Site.new(tariff, [Load { ..heater, draw: guess, delay, is_paused: true }], 8640.0)
+  site.loads[0].draw = draw
+  site.run(2h)
+  expect is_near(learned(site).draw, draw, 1.0)
+}
