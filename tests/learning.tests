@@ -161,3 +161,22 @@ test "a load that's paused again soon after each resume is still learned" {
   site.run(2h)
   expect is_near(learned(site).draw, draw, 1.0)
 }
+
+type Base = Int where 0 <= it <= 26
+
+test "with steady other use, a load that keeps being switched is learned, whatever its guess" (
+  draw: Tens,
+  guess: Tens,
+  delay: Tens,
+  base: Base,
+  is_paused: Bool,
+) {
+  told = Load { ..heater, draw: 360.0 * F64(guess), delay: 10s * delay, is_paused }
+  var site = Site.new(tariff, [told], 360.0 * F64(base))
+  site.loads[0].draw = 360.0 * F64(draw)
+  site.run(1h)
+  if site.events.size >= 4 {
+    expect is_near(learned(site).draw, site.loads[0].draw, 1.0)
+    expect is_near(learned(site).rebound, 0.0, 1.0)
+  }
+}
