@@ -53,6 +53,7 @@
   a measurement in proportion to their sizes. None is taken if other use was moving just before, or
   if the next switch comes too soon, or if another load that's still partly a guess has just been
   switched, or if a gap in the readings runs past the measurement's end.
+- A pause during a rebound measures the rebound, but only if nothing else has yet.
 - The reading after a `reset_counter` ends any measurement. It leaves the rates as they were, unless
   the one before did too. If a meter clears whenever it's read, pass in a running sum instead.
 - A restart keeps the learned rates only as guesses, which the next measurement replaces.

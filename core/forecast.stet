@@ -43,7 +43,7 @@ pub fn Forecast.observe(edit self, from: Moment, to: Moment, units: Int) {
 
   unexplained = F64(units) - @profiled_use(from, to)
   edit open = @trial else return
-  open.observe(unexplained, to - from)
+  open.observe(unexplained, from, to)
   if to - open.ends_at > @interval * 2 {
     @trial = none  // Readings were missed, and other use has had too long to change.
   } else if to >= open.ends_at {

@@ -88,6 +88,9 @@ pub fn Profile.recent_rate(self) -> Average {
   Average {}.plus(@time_resumed, @resumed.value).plus(@time_steady, @steady.value)
 }
 
+// The part of the recent past that it has been drawing for.
+pub fn Profile.time_on(self) -> Average { @time_resumed.plus(@time_steady, 1.0) }
+
 pub fn Profile.is_paused(self) -> Bool { @stopped is not none }
 
 // When its latest order shows on the meter.

@@ -8,17 +8,27 @@ import ./profile { Phase, Profile, hours }
 
 // A load that was switched. `sign` is 1 for a resume and -1 for a pause, `rate` is the change
 // that's expected, and `shows_at` is when the meter should start to show it. `phase` is what that
-// measures.
-pub data Step { load: Size, sign: F64, rate: F64, shows_at: Moment, phase: Phase? }
+// measures. `time_on` is the part of the time just before the order that the load was drawing for.
+pub data Step {
+  load: Size,
+  sign: F64,
+  rate: F64,
+  shows_at: Moment,
+  phase: Phase?,
+  time_on: Average,
+  // The start of a run that's paused before any of it has shown. All of it is then watched.
+  unseen_start: Moment? = none,
+}
 
 pub data Measurement { load: Size, phase: Phase, rate: F64 }
 
 // `baseline` is the base rate before the switch, and `surprise` is the units that have been metered
-// since, beyond what was expected. There's nothing more to see after `ends_at`.
+// beyond what was expected, in the time that it has `watched`. It's over at `ends_at`.
 pub type Trial {
   pub readonly steps: List<Step>,
   baseline: Average,
   surprise: F64 = 0.0,
+  watched: Duration = 0s,
   smoothing: Duration,
   pub readonly ends_at: Moment,
 }
@@ -26,22 +36,37 @@ pub type Trial {
 // The most that the base rate may have been moving, as a part of the change that's measured.
 const max_drift = 0.1
 
+// The least contrast that's worth dividing by, as a part of `smoothing`. With less, the meter's
+// rounding would be most of the measurement.
+const min_contrast = 0.125
+
 // Describes an order that's about to be given to a load.
 pub fn Step.new(load: Size, profile: Profile, now: Moment) -> Step {
   shows_at = now + profile.delay
+  time_on = profile.time_on()
   if profile.is_paused() {
     phase: Phase = if profile.rebound_time > 0s { :resumed } else { :steady }
-    return Step { load, sign: 1.0, rate: profile.rate(phase), shows_at, phase }
+    return Step { load, sign: 1.0, rate: profile.rate(phase), shows_at, phase, time_on }
   }
 
-  // A pause partway through a rebound shows neither the rebound's average nor the steady rate.
-  measures: Phase? = if profile.phase_at(now) == :steady { :steady } else { none }
+  // A pause partway through a rebound shows neither the rebound's average nor the steady rate. But
+  // it's better than a guess, and it's all there is if the runs are too short to measure.
+  measures: Phase? = if profile.phase_at(now) == :steady {
+    :steady
+  } else if profile.phase_at(shows_at) == :resumed and profile.is_guess(:resumed) {
+    :resumed
+  } else {
+    none
+  }
+
   Step {
     load,
     sign: -1.0,
     rate: profile.rate(profile.phase_at(shows_at)),
     shows_at,
     phase: measures,
+    time_on,
+    unseen_start: if profile.started >= now { profile.started } else { none },
   }
 }
 
@@ -57,7 +82,7 @@ pub fn Trial.new(
 
   earliest = (try steps.map(step => step.shows_at).max()) + smoothing
   first_settled = steps
-    .filter(step => step.phase == :resumed)
+    .filter(step => step.sign > 0.0 and step.phase == :resumed)
     .map(step => step.shows_at + profiles[step.load].rebound_time)
     .min()
 
@@ -65,8 +90,10 @@ pub fn Trial.new(
 }
 
 // Takes in the units between two readings that no profile accounts for.
-pub fn Trial.observe(edit self, units: F64, time: Duration) {
-  @surprise += units - @baseline.value * hours(time)
+pub fn Trial.observe(edit self, units: F64, from: Moment, to: Moment) {
+  if @steps.all(step => to <= (step.unseen_start else step.shows_at)) { return }
+  @surprise += units - @baseline.value * hours(to - from)
+  @watched += to - from
 }
 
 // Whether every load has been watched for long enough.
@@ -80,12 +107,20 @@ pub fn Trial.measurements(self, now: Moment) -> List<Measurement> {
 
   // Loads that were switched together share the surprise in proportion to their sizes.
   expected = @steps.sum(step => step.rate)
-  error = @surprise / @steps.sum(step => step.weight(expected) * hours(now - step.shows_at))
+  contrast = @steps.sum(step => step.weight(expected) * step.contrast(now, @watched))
+  if contrast.abs() < min_contrast * hours(@smoothing) { return [] }
+  error = @surprise / contrast
+
+  // The same error was in the baseline, which it made to move if the load had just been switched.
+  var baseline = @baseline
+  for step in @steps {
+    baseline = baseline.plus(step.time_on, step.rate - step.corrected(error, expected))
+  }
 
   // A jump in other use is often what sets off a switch. The base rate hasn't caught up with it by
   // then, and the rest of the jump would be taken for part of the load.
   measured = @steps.sum(step => step.corrected(error, expected))
-  if @baseline.drift() > max_drift * max(expected, measured) { return [] }
+  if baseline.drift() > max_drift * max(expected, measured) { return [] }
 
   @steps.filter_map(step => {
     Measurement { load: step.load, phase: try step.phase, rate: step.corrected(error, expected) }
@@ -99,4 +134,16 @@ fn Step.weight(self, expected: F64) -> F64 {
 
 fn Step.corrected(self, error: F64, expected: F64) -> F64 {
   @rate + @sign * error * @weight(expected)
+}
+
+// The hours that the load has spent in its new state, beyond those that the baseline allows for.
+fn Step.contrast(self, now: Moment, watched: Duration) -> F64 {
+  in_baseline = if @sign > 0.0 { @time_on.value } else { 1.0 - @time_on.value }
+  in_new_state = if @unseen_start is some(start) {
+    watched - (@shows_at - start)
+  } else {
+    now - @shows_at
+  }
+
+  hours(in_new_state) - in_baseline * hours(watched)
 }

@@ -162,6 +162,13 @@ test "a load that's paused again soon after each resume is still learned" {
   expect is_near(learned(site).draw, draw, 1.0)
 }
 
+test "a load that's always paused before its resume has shown is still learned" {
+  var site = Site.new(tariff, [Load { ..heater, delay: 100s, is_paused: true }], 9360.0)
+  site.loads[0].draw = 0.0
+  site.run(1h)
+  expect is_near(learned(site).draw, 0.0, 1.0)
+}
+
 type Base = Int where 0 <= it <= 26
 
 test "with steady other use, a load that keeps being switched is learned, whatever its guess" (
