@@ -53,6 +53,13 @@ pub fn apply(edit switches: [Switch], plan: Plan, now: Moment) -> List<Order> {
   claim are_in_sequence(result, old switches)
   claim never_skip_a_lower_load(result, old switches, now)
 
+  // Those would all hold with no orders. But a load that's had its minimum time follows the plan.
+  claim every i, was in old switches {
+    if now - was.since >= if was.is_paused { was.min_off } else { was.min_on } {
+      switches[i].is_paused == (i < plan.shed or (was.is_paused and not plan.resume.has(i)))
+    }
+  }
+
   var pauses = List<Order>(), resumes = List<Order>()
   spec var paused: [Int] = []
   spec var resumed: [Int] = []
