@@ -15,15 +15,11 @@ fn other_use(time: Duration) -> Int {
   if time < 15m {
     900
   } else if time < 60m {
-    3400
-  }  // The oven is on.
-      // So is the hob.
-      else if time < 75m {
-    5600
-  }
-      // So is the sauna, which is more than pausing can make up for.
-      else if time < 90m {
-    8600
+    3400  // The oven is on.
+  } else if time < 75m {
+    5600  // So is the hob.
+  } else if time < 90m {
+    8600  // So is the sauna, which is more than pausing can make up for.
   } else {
     900
   }
