@@ -96,7 +96,7 @@ test "a small load doesn't come back ahead of a higher one that's waiting for ro
 
   // There's room for 100 units, and the heater needs 310.
   var limiter = Limiter.new(tariff, loads, after(0s), 0, used_so_far: 2300)
-  expect limiter.update(after(10s), 0).orders.is_empty()
+  expect limiter.update(after(30s), 0).orders.is_empty()
 }
 
 test "a rebound is allowed for" {

@@ -70,7 +70,8 @@ test "a restart before a slow load has stopped doesn't pause a higher one, or wa
 }
 
 test "a clock that's behind after a restart doesn't count a running load twice" {
-  var limiter = Limiter.new(tariff, [Load { ..heater, since: after(5m) }], after(0s), 0)
+  started: Moment? = if each(true, false) { after(5m) } else { none }
+  var limiter = Limiter.new(tariff, [Load { ..heater, since: after(5m), started }], after(0s), 0)
   expect is_near(limiter.update(after(1m), 120).projected, 1800.0)
 }
 
