@@ -4,9 +4,9 @@
 - **How late is "as late as its margin allows" when there are several loads?** The very latest plan
   would pause nothing until it had to pause everything, which makes priorities pointless. So each
   load waits as long as it can without costing a load of higher priority any running time.
-- **May a plan count on even readings?** It doesn't: it only takes it that they're at most `interval`
-  apart. So a load that's held on is expected to run a whole interval past its minimum. With even
-  readings, that can pause a higher load a little sooner than it turns out to have needed.
+- **May a plan count on even readings?** It doesn't: it only takes it that they're at most
+  `interval` apart. So a load that's held on is expected to run a whole interval past its minimum.
+  With even readings, that can pause a higher load a little sooner than it turns out to have needed.
 - **Which loads are "eligible"?** Here, those that are running and have had their minimum on time.
   So a load can be paused while one of lower priority is still held on by its minimum.
 - **Whose are the units between two readings on either side of a window's end?** The meter doesn't
@@ -14,7 +14,22 @@
   reading at the boundary. If a load is known to have drawn more after the boundary than before it,
   the new window's orders, projection and early warning allow for that, but its count doesn't.
 - **May a load stay paused for good?** One that never fits does. But if that rests on a single
-  measurement, it's judged by its guess again after 24 hours, at some risk to that window's cap.
+  measurement, it's judged by its guess again after 24 hours, at some risk to that window's cap. A
+  restart in that time makes the measurement the guess, and the load is then never tried again. The
+  alternative is to try every such load once a day, even one that really breaks the cap.
+- **Should a plan count on a load that may be idle?** It does. An unplugged 7 kW car hides as much
+  other use, so a higher load can be paused too late for the cap. The alternatives are to pause
+  early to find out, or to let the caller say which loads are idle.
+- **Should loads be switched one at a time, so that each can be measured?** They aren't, since that
+  would make pauses early and resumes late. Loads that always go together keep the proportions of
+  their guesses, and one that's guessed at 0 stays there.
+- **Should a reading that was refused as too fast be accepted later?** It is, since the limiter
+  keeps nothing of a refusal. If a counter is reset and nobody calls `reset_counter`, there are no
+  orders for hours, and then it's counted as a wrap. The alternative is to refuse all until that
+  call.
+- **Should a time far in the future be refused?** It isn't, since it may be a real gap. After a
+  wrong one, true readings are refused as out of order, and a load that was switched at it is held
+  until then, even across a restart. The alternative is a setting for the longest gap.
 - **Should a load be paused on the first few units after a start?** It isn't, if one unit less would
   leave room, since a lone unit in 50 ms looks like 72 kW. If the pause was needed after all, it
   comes at most `smoothing` and an `interval` after the start, and the margin has to cover that.
@@ -57,5 +72,6 @@
 - The reading after a `reset_counter` ends any measurement. It leaves the rates as they were, unless
   the one before did too. If a meter clears whenever it's read, pass in a running sum instead.
 - A restart keeps the learned rates only as guesses, which the next measurement replaces.
-- Without `started`, a running load's rebound is timed from its `since`, and a paused one is taken to
-  draw its steady rate until its `delay` is over. For these, a `since` in the future counts as now.
+- Without `started`, a running load's rebound is timed from its `since`, and a paused one is taken
+  to draw its steady rate until its `delay` is over. For these, a `since` in the future counts as
+  now.

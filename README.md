@@ -30,7 +30,8 @@ fn main() {
   for minute in 1..=9 {
     total = u64((999_000 + 200 * minute) % 1_000_000)  // Read your meter here.
 
-    // A reading that's refused changes nothing, so carry on with the next.
+    // A reading that's refused changes nothing, so carry on with the next. But if they keep being
+    // refused, find out why: a meter that was reset needs `reset_counter`.
     report = limiter.update(start + 1m * minute, total) catch e {
       Log.line("{e}")
       continue
@@ -67,11 +68,16 @@ core/settings.stet describes each field of `Settings` and `Load`.
 - **Learning.** A load's `draw` starts as your guess, and is measured by how the meter answers a
   pause. Its `rebound` is measured as the extra draw over the `rebound_time` after a resume. A load
   has to stand out from the changes in other use to be measured well. Until it's measured, a guess
-  that's too high can cost the cap.
+  that's too high can cost the cap. Loads that are always switched together can't be told apart, so
+  keep the guesses in proportion.
 
 It relies on you to carry out every order, to pass true times, and to read a wrapping counter before
 it has gone all the way around. Orders only come with readings, so decide what your loads should do
-if the meter goes silent.
+if the meter goes silent. If it's reset, call `reset_counter`: `max_rate` only refuses its readings
+until enough time has passed for a wrap to explain them.
+
+It sees only the meter, so it can't tell when a load that may run is idle, like a car that's
+unplugged. It may then count on a pause that saves nothing, and miss the cap with little warning.
 
 ## What's proved
 These hold whatever the readings are, and however wrong the estimates.
@@ -95,28 +101,39 @@ These hold whatever the readings are, and however wrong the estimates.
 **Refusals**
 - A reading is refused exactly when it's out of order, or the counter can't have shown it, or it
   breaks `max_rate`, or its units and the open window's would together overflow an Int.
+- A meter whose use stays within `max_rate` never breaks it, though it shows only whole units.
 - `new` refuses just a setting or load that's out of range, a repeated name, a total above
   `counter_max`, a negative `used_so_far`, or a window that would start before the earliest Moment.
   `set_cap` refuses just a margin that isn't from 0 to the cap, and `reset_counter` just a total
   above `counter_max`.
 - A call that's refused changes nothing. No call panics, short of running out of memory.
 
-The proofs stop at the report: they take it that its orders are carried out. They say when a load may
-be switched, and not that it ever is. They count units within one Limiter, so across a restart or a
-`reset_counter` the count is only as good as what you pass in.
+The proofs stop at the report: they take it that its orders are carried out. They say when a load
+may be switched, and that the plan is followed then, but not that the plan ever asks for it. They
+count units within one Limiter, so across a restart or a `reset_counter` the count is only as good
+as what you pass in.
 
 ## What's only tested
 Everything that rests on estimates, and so the cap itself. It hasn't been tried on a real meter.
 
 These are tested on generated buildings, with readings that come unevenly and miss the boundaries,
 and mostly with no margin. There, other use is steady, the loads are as described, and readings are
-never more than `interval` apart.
+never more than `interval` apart. Until readings cover `smoothing` after a start, resumes wait, and
+so may a pause or a warning that turns on a single unit.
 - Each window ends within the cap less the margin, or else as low as any orders could have kept it.
 - No load is paused that could safely have waited another `interval` at no cost to a higher one.
 - With room for everything, nothing is paused, and each load comes back at its first chance.
 - There's a warning whenever the cap can no longer be met, and none while it surely can.
 - The projection is right to within a unit, plus any that were counted in the window from before its
-  start.
+  start. A restart in the first window doesn't change that.
 
-Learning, wrong guesses and changes in other use are tested on fixed examples and one noisy day. The
-reason that a refusal gives, and the rates that a restart keeps, have only fixed examples too.
+The first and third are also tested with delays of up to three windows. Other generated tests have
+one or two loads and steady other use:
+- Readings that come very soon after a start cause no needless order or warning.
+- A lone load that keeps being switched is learned, from any guess.
+- A wrong guess moves the measurement of the next load to be paused by a tenth at most.
+- A counter's reset doesn't move the projected rate or what's been learned.
+
+Learning rebounds or several loads at once, and changes in other use, are tested on fixed examples
+and one noisy day. The reason that a refusal gives, and the rates that a restart keeps, have only
+fixed examples too.

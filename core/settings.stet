@@ -80,8 +80,8 @@ pub data Load {
   // Loads with lower numbers are paused first. Among equals, the one listed first is.
   priority: Int,
   // Its rate while it runs. A guess will do, since this and `rebound` are measured as it's
-  // switched.
-  // Guess low if in doubt: a high guess puts the first pause off for too long.
+  // switched. Guess low if in doubt: a high guess puts the first pause off for too long. But a
+  // guess of 0 gets no share of a measurement, when the load is switched along with others.
   draw: F64,
   min_on: Duration = 0s,
   min_off: Duration = 0s,
