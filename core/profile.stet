@@ -125,6 +125,11 @@ pub fn Profile.is_guess(self, phase: Phase) -> Bool {
   }
 }
 
+// Whether both phases have the same rates, guesses and measurements as the other's.
+pub spec fn Profile.has_estimates_of(self, other: Profile) -> Bool {
+  @steady == other.steady and @resumed == other.resumed
+}
+
 // The most that it would draw from a time on, in a run that began at `started`.
 pub fn Profile.highest_rate(self, started: Moment, from: Moment) -> F64 {
   if from - started >= @rebound_time { @steady.value } else { max(@resumed.value, @steady.value) }

@@ -2,7 +2,7 @@
 part of peaklimiter
 
 // Wherever the meter and the clock stand after a restart, each load has the rank, the state and the
-// minimum times that it had.
+// minimum times that it had, and all that had been learned of it.
 fn restart(limiter: Limiter, settings: Settings, at: Moment, total: u64) -> Limiter
     fails BadSetting {
   claim succeeds
@@ -10,6 +10,11 @@ fn restart(limiter: Limiter, settings: Settings, at: Moment, total: u64) -> Limi
       and total <= (settings.counter_max else total)
       and ledger.has_window(settings.window, settings.origin, at))
   claim if succeeds { result.switches == limiter.switches }
+  claim if succeeds {
+    every i, before in limiter.forecast.profiles {
+      result.forecast.profiles[i].has_estimates_of(before)
+    }
+  }
 
   Limiter.new(settings, limiter.loads(), at, total)
 }

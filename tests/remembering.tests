@@ -54,3 +54,18 @@ test "a saved draw that's changed is used at once" {
   site.run(1m)
   expect site.story() == ["pause heater at 60s", "resume heater at {61m}"]
 }
+
+type Minute = Int where 2 <= it <= 1440
+
+test "whenever the restarts come, the day runs from the pause" (restarts: List<Minute>) {
+  var limiter = Limiter.new(each_minute, [running_heater(30m)], after(0s), 0)
+  for minute in 1..=1441 {
+    at = after(1m * minute)
+    total = u64(210 + 20 * minute)
+    report = limiter.update(at, total)
+    expect report.orders.size == if minute == 1 or minute == 1441 { 1 } else { 0 }
+    if restarts.any(due => due == minute) {
+      limiter = Limiter.new(each_minute, limiter.loads(), at, total, report.used)
+    }
+  }
+}
