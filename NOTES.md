@@ -23,6 +23,7 @@
 6. When the cap can no longer be met, I'm warned. Just after a start, a warning that turns on a
    single unit waits, as the pause in rule 4 does.
 7. A reading that's refused changes nothing.
+8. A restart loses no finished measurement, and never turns one into a guess.
 
 ## Other rules
 - A reading exactly on a boundary belongs to the window that it ends.
@@ -65,7 +66,11 @@
 - A pause during a rebound measures the rebound, but only if nothing else has yet.
 - The reading after a `reset_counter` ends any measurement. It leaves the rates as they were, unless
   the one before did too. If a meter clears whenever it's read, pass in a running sum instead.
-- A restart keeps the learned rates only as guesses, which the next measurement replaces.
+- A restart from `loads()` keeps each load's guesses and finished measurements, and the 24 hours
+  still run from its pause. A measurement that's under way is lost.
+- If a saved load's `draw` or `rebound` is changed, by however little, both are fresh guesses and
+  its measurements are dropped. A change to any other field keeps them. A load without `learned`,
+  such as one that's written by hand, is all guess.
 - Without `started`, a running load's rebound is timed from its `since`, and a paused one is taken
-  to draw its steady rate until its `delay` is over. For these, a `since` in the future counts as
-  now.
+  to draw its steady rate until its `delay` is over. For these, and for the 24 hours, a `since` in
+  the future counts as now.

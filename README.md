@@ -52,11 +52,19 @@ demo/main.stet runs a simulated evening in a house: `stet run demo/main.stet`.
 |-|-|
 | `Limiter.new(settings, loads, at, total)` | Starts from a first reading. Add `used_so_far` if you know what the open window has used. |
 | `update(at, total)` | Takes a reading, and returns orders, warnings, the projection and the windows that have ended. |
-| `loads()` | Returns the loads with their state and what's been learned. Save them whenever there's an order, and pass them to `new` after a restart. |
+| `loads()` | Returns the loads with their state and what's been learned. Save them whenever they change, and pass them to `new` after a restart. |
 | `set_cap(cap, margin)` | Changes the cap. |
 | `reset_counter(total)` | Carries on after the meter was reset or replaced. |
 
 core/settings.stet describes each field of `Settings` and `Load`.
+
+## After a restart
+The loads that `loads()` returns carry their guesses and finished measurements in `learned`, so save
+every field, and don't round the rates. A measurement finishes some time after its order, so look
+for a change after every reading, and not only after those with orders.
+
+To overrule what's been learned, change a saved load's `draw` or `rebound`. Both are then fresh
+guesses, and its measurements are dropped.
 
 ## How it decides
 - **Projecting.** Other use is expected to go on at its recent rate. The limiter aims for the cap

@@ -12,14 +12,19 @@ must not panic
 part proofs/laws
 
 import ./core/counter { Counter }
+import ./core/estimate
 import ./core/forecast { Forecast }
 import ./core/ledger { Ledger }
 import ./core/planner { Horizon }
 import ./core/settings as config
 import ./core/switches { Switch }
 
+pub type Rate = config.Rate
+
 pub type Settings = config.Settings
 pub type Load = config.Load
+pub type Learned = estimate.Learned
+pub type Estimate = estimate.Estimate
 pub type BadSetting = config.BadSetting
 pub type Order = switches.Order
 pub type Action = switches.Action
@@ -143,6 +148,10 @@ pub fn Limiter.new(
   // So loads that are in order already, as those of `loads()` are, keep their places.
   claim if succeeds and config.are_ranked(loads) {
     every i, load in loads { result.switches[i].stands_for(load, at) }
+  }
+
+  claim if succeeds and config.are_ranked(loads) {
+    every i, load in loads { result.forecast.profiles[i].starts_from(load) }
   }
 
   settings.validate()
@@ -304,7 +313,8 @@ pub fn Limiter.reset_counter(edit self, total: u64) fails BadReading {
 }
 
 // The loads as they are now, from the lowest priority up, with the draw and rebound that have been
-// learned. Pass them to `new` after a restart, to keep those and the minimum times.
+// learned. Pass them to `new` after a restart, to keep those, their measurements and the minimum
+// times. A measurement can finish at a reading that has no orders, so save them when they change.
 pub fn Limiter.loads(self) -> List<Load> {
   // Whatever has been learned, `new` accepts these.
   claim config.are_valid(result)
@@ -314,21 +324,29 @@ pub fn Limiter.loads(self) -> List<Load> {
     load.since is some(since) and @switches[i].stands_for(load, since)
   }
 
+  claim every i, load in result {
+    load.learned is some(saved)
+      and saved == @forecast.profiles[i].learned()
+      and saved.gives(load.draw, load.rebound)
+  }
+
   List.filled_by(@switches.size, i => {
     switch = @switches[i]
     profile = @forecast.profiles[i]
+    learned = profile.learned()
     Load {
       name: switch.name,
       priority: switch.priority,
-      draw: profile.rate(:steady),
+      draw: learned.draw(),
       min_on: switch.min_on,
       min_off: switch.min_off,
-      rebound: profile.rate(:resumed) - profile.rate(:steady),
+      rebound: learned.rebound(),
       rebound_time: profile.rebound_time,
       delay: profile.delay,
       is_paused: switch.is_paused,
       since: switch.since,
       started: profile.started,
+      learned,
     }
   })
 }

@@ -7,7 +7,23 @@ const kept = 5
 
 // `value` is a guess until there's a measurement, and then the median of the latest ones. A mean
 // would be thrown off by every kettle that came on just as a load was switched.
-pub type Estimate { pub readonly value: Rate, guess: Rate, latest: List<Rate> = [] }
+pub data Estimate { value: Rate, guess: Rate, latest: List<Rate> = [] } where latest.size <= kept
+
+// A load's rate once its rebound is over, and during it. Callers save these, so the fields here and
+// in Estimate are public, and have to stay readable from what earlier versions gave out.
+pub data Learned { steady: Estimate, resumed: Estimate }
+
+pub fn Learned.draw(self) -> F64 { @steady.value }
+
+pub fn Learned.rebound(self) -> F64 { @resumed.value - @steady.value }
+
+pub spec fn Learned.gives(self, draw: F64, rebound: F64) -> Bool {
+  draw == @steady.value and rebound == @resumed.value - @steady.value
+}
+
+pub spec fn Estimate.is_only(self, guess: F64) -> Bool {
+  @value == guess and @guess == guess and @latest.size == 0
+}
 
 pub fn Estimate.new(guess: Rate) -> Estimate { Estimate { value: guess, guess } }
 

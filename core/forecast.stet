@@ -24,6 +24,9 @@ pub type Forecast {
 pub fn Forecast.new(settings: Settings, loads: [Load], now: Moment) -> Forecast {
   proved require every load in loads { load.is_valid() }
 
+  claim result.profiles.size == loads.size
+    and every i, load in loads { result.profiles[i].starts_from(load) }
+
   Forecast {
     smoothing: settings.smoothing,
     interval: settings.interval,

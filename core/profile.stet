@@ -1,7 +1,7 @@
 // What one load draws over time. Rates are in units per hour.
 
 import ./average { Average }
-import ./estimate { Estimate }
+import ./estimate { Estimate, Learned }
 import ./settings { Load, Rate, Span, nearest_rate }
 
 // A load that's been measured far too high may never seem to fit, and then it's never measured
@@ -29,6 +29,8 @@ pub type Profile {
 pub fn Profile.new(load: Load, now: Moment) -> Profile {
   proved require load.is_valid()
 
+  claim result.starts_from(load)
+
   // A run whose start isn't known is taken to be past its rebound.
   long_ago = now - load.rebound_time
 
@@ -44,15 +46,29 @@ pub fn Profile.new(load: Load, now: Moment) -> Profile {
     now + load.delay  // It has had no run, and mustn't seem to once a restart gives it a `since`.
   }
 
+  Learned { steady, resumed } = known_of(load)
   Profile {
-    steady: Estimate(load.draw),
-    resumed: Estimate(nearest_rate(load.draw + load.rebound)),
+    steady,
+    resumed,
     rebound_time: load.rebound_time,
     delay: load.delay,
     started,
     stopped: if load.is_paused { switched } else { none },
   }
 }
+
+// Rates that aren't the ones that were learned have been changed by the caller, who knows better.
+fn known_of(load: Load) -> Learned {
+  proved require load.is_valid()
+
+  if load.learned is some(saved) and saved.draw() == load.draw and saved.rebound() == load.rebound {
+    return saved
+  }
+
+  Learned { steady: Estimate(load.draw), resumed: Estimate(nearest_rate(load.draw + load.rebound)) }
+}
+
+pub fn Profile.learned(self) -> Learned { Learned { steady: @steady, resumed: @resumed } }
 
 pub fn hours(time: Duration) -> F64 { time.float_seconds() / 3600.0 }
 
@@ -128,6 +144,16 @@ pub fn Profile.is_guess(self, phase: Phase) -> Bool {
 // Whether both phases have the same rates, guesses and measurements as the other's.
 pub spec fn Profile.has_estimates_of(self, other: Profile) -> Bool {
   @steady == other.steady and @resumed == other.resumed
+}
+
+// Whether it has what was learned of the load, if that still gives the load's rates, and otherwise
+// just those rates, as guesses.
+pub spec fn Profile.starts_from(self, load: Load) -> Bool {
+  if load.learned is some(saved) and saved.gives(load.draw, load.rebound) {
+    @steady == saved.steady and @resumed == saved.resumed
+  } else {
+    @steady.is_only(load.draw) and @resumed.is_only(nearest_rate(load.draw + load.rebound))
+  }
 }
 
 // The most that it would draw from a time on, in a run that began at `started`.

@@ -1,5 +1,7 @@
 // What the caller says about the tariff, the meter and the loads.
 
+import ./estimate { Learned }
+
 // Amounts are in the meter's own units, such as watt-hours or bytes.
 pub data Settings {
   // The length of a billing window.
@@ -96,6 +98,9 @@ pub data Load {
   since: Moment? = none,
   // When its latest run began to show on the meter. `loads()` fills this in for a restart.
   started: Moment? = none,
+  // The guesses and measurements behind `draw` and `rebound`. `loads()` fills this in too. If you
+  // change either of those, it's dropped, and both are fresh guesses.
+  learned: Learned? = none,
 }
 
 // A little above the fastest rate that readings can show, which is 2^63 units in a microsecond.

@@ -1,6 +1,8 @@
 // What has been learned of a load outlasts a restart.
 
-import peaklimiter { Limiter, Load, Settings }
+import bytes { Bytes }
+import codec
+import peaklimiter { Estimate, Learned, Limiter, Load, Settings }
 import ./helpers { after, heater, is_near, tariff }
 import ./site { Site }
 
@@ -53,6 +55,46 @@ test "a saved draw that's changed is used at once" {
   expect site.limiter.loads()[0].draw == 3000.0
   site.run(1m)
   expect site.story() == ["pause heater at 60s", "resume heater at {61m}"]
+}
+
+fn all_guess(draw: F64, rebound: F64) -> Learned {
+  Learned {
+    steady: Estimate { value: draw, guess: draw },
+    resumed: Estimate { value: draw + rebound, guess: draw + rebound },
+  }
+}
+
+fn after_restart(load: Load) -> Load { Limiter.new(each_minute, [load], after(60m), 0).loads()[0] }
+
+test "changing a saved draw or rebound makes both fresh guesses" {
+  saved = site_with_a_spoiled_measurement().limiter.loads()[0]
+
+  // Going back to the first guess is a change too.
+  changed = each(Load { ..saved, draw: 3600.0 }, Load { ..saved, rebound: 500.0 })
+  expect after_restart(changed).learned == all_guess(changed.draw, changed.rebound)
+}
+
+test "changing anything else in a saved load keeps its measurements" {
+  saved = site_with_a_spoiled_measurement().limiter.loads()[0]
+  changed = Load { ..saved, priority: 5, min_on: 1m, min_off: 1m, rebound_time: 1m, delay: 1s }
+  expect after_restart(changed) == changed
+}
+
+data Saved is Bytes { loads: List<Load> }
+
+test "what was learned can be saved as bytes" {
+  saved = Saved { loads: site_with_a_spoiled_measurement().limiter.loads() }
+  loaded = bytes.try_decode<Saved>(bytes.encode(saved)) else panic("it reads back")
+  expect after_restart(loaded.loads[0]) == saved.loads[0]
+}
+
+// The heater with its spoiled measurement, as it was saved before a Load had `learned`.
+const old_file = "gfy6oQuLAKscOCXfMB1RmFztd7WEVZgJv8fbARsAh5MDGwDSSWtGaGVhdGVyGwCj4RHiAAAAAACcyEAB4gAAAAAAAAAAGwCj4REAO/+jk9Y="
+
+test "a load that was saved without its measurements is all guess" {
+  file = codec.from_base64(old_file) else panic("it's base64")
+  loaded = bytes.try_decode<Saved>(file) else panic("it still opens")
+  expect after_restart(loaded.loads[0]).learned == all_guess(12_600.0, 0.0)
 }
 
 type Minute = Int where 2 <= it <= 1440
