@@ -31,7 +31,13 @@ pub type Action = switches.Action
 pub type Closed = ledger.Closed
 
 // Why a reading was refused.
-pub type BadReading = out_of_order | above_counter_max | went_back | too_fast | too_much
+pub type BadReading =
+  | out_of_order
+  | above_counter_max
+  | went_back
+  | too_fast
+  | too_much
+  | gap_too_long
 
 pub BadReading is Shown {
   fn text(self) -> Text {
@@ -41,6 +47,7 @@ pub BadReading is Shown {
       :went_back => "the total went down, and there's no counter_max for it to wrap at"
       :too_fast => "the total rose faster than max_rate, so the counter may have been reset"
       :too_much => "the total rose by more than a window can count"
+      :gap_too_long => "the reading is more than max_gap after the last one that was accepted"
     }
   }
 }

@@ -22,6 +22,8 @@ pub data Settings {
   max_rate: Int? = none,
   // The time that rates are averaged over. The meter should count many units in it.
   smoothing: Duration = 30s,
+  // The longest time from one accepted reading to the next. It's at least `interval`.
+  max_gap: Duration? = none,
 }
 
 pub data BadSetting { name: Text, must: Text }
@@ -31,7 +33,11 @@ pub BadSetting is Shown {
 }
 
 pub spec fn Settings.is_valid(self) -> Bool {
-  0s < @interval <= @window and 0 <= @margin <= @cap and (@max_rate else 1) > 0 and @smoothing > 0s
+  0s < @interval <= @window
+    and 0 <= @margin <= @cap
+    and (@max_rate else 1) > 0
+    and @smoothing > 0s
+    and (@max_gap else @interval) >= @interval
 }
 
 pub fn Settings.validate(self) fails BadSetting {
@@ -52,6 +58,9 @@ pub fn Settings.validate(self) fails BadSetting {
   }
 
   if @smoothing <= 0s { fail BadSetting { name: "smoothing", must: "be positive" } }
+  if @max_gap is some(gap) and gap < @interval {
+    fail BadSetting { name: "max_gap", must: "not be shorter than the interval" }
+  }
 }
 
 // Whether the meter could have counted this many units in this time. The first of them may have

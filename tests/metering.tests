@@ -88,6 +88,12 @@ test "a setting that makes no sense is named" {
   expect "{BadSetting { name: "window", must: "be positive" }}" == "window must be positive"
 }
 
+test "max_gap can't be shorter than the interval" {
+  each_minute = Settings { ..tariff, interval: 1m }
+  expect complaint(Settings { ..each_minute, max_gap: each(59s, 1m - 1us, 0s, -1h) }) == "max_gap"
+  expect complaint(Settings { ..each_minute, max_gap: 1m }) is none
+}
+
 fn load_complaint(loads: [Load]) -> Text? {
   _ = Limiter.new(tariff, loads, after(0s), 0) catch e { return e.name }
   none
