@@ -192,9 +192,20 @@ pub fn Limiter.new(
 // the next good one counts everything since the last good one.
 pub fn Limiter.update(edit self, at: Moment, total: u64) -> Report fails BadReading {
   spec units = counter.units_between(old @counter.max, old @counter.total, total)
+  spec is_good = (old self).is_good_reading(at, total)
+  spec is_late = old @settings.max_gap is some(gap) and at - old @ledger.at > gap
 
-  claim fails == not (old self).is_good_reading(at, total)
+  claim fails == (not is_good or is_late)
+  claim (fails :gap_too_long) == (is_good and is_late)
   claim if fails { identical(self, old self) }
+
+  // However wrong a reading is, it can't block the true ones for longer than `max_gap`, or add more
+  // use than the supply could have carried in that time.
+  claim if @settings.max_gap is some(gap) { @ledger.at - old @ledger.at <= gap }
+  claim if succeeds and @settings.max_gap is some(gap) and @settings.max_rate is some(rate) {
+    (units - 1) * 1h.micros() < rate * gap.micros()
+  }
+
   claim if succeeds {
     switches.keeps_minimums(old @switches, @switches, at)
       and switches.keeps_priorities(old @switches, @switches, at)
