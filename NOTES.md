@@ -1,13 +1,7 @@
 # Notes
 
 ## Open questions
-- **Should a reading that was refused as too fast be accepted later?** It is, since the limiter
-  keeps nothing of a refusal. If a counter is reset and nobody calls `reset_counter`, there are no
-  orders for hours, and then it's counted as a wrap. The alternative is to refuse all until that
-  call.
-- **Should a time far in the future be refused?** It isn't, since it may be a real gap. After a
-  wrong one, true readings are refused as out of order, and a load that was switched at it is held
-  until then, even across a restart. The alternative is a setting for the longest gap.
+None.
 
 ## Rules that must always hold
 1. No load is switched before it has had its minimum on or off time, even to save the cap.
@@ -24,6 +18,7 @@
    single unit waits, as the pause in rule 4 does.
 7. A reading that's refused changes nothing.
 8. A restart loses no finished measurement, and never turns one into a guess.
+9. With `max_gap` set, no reading after a longer gap is accepted.
 
 ## Other rules
 - A reading exactly on a boundary belongs to the window that it ends.
@@ -32,6 +27,11 @@
   have drawn more after the boundary than before it, the new window's orders, projection and early
   warning allow for that, but its count doesn't.
 - A reading breaks `max_rate` if it has more units than that rate allows in its time, rounded up.
+- A gap runs from the last accepted reading, or the one given to `new`, and `reset_counter` doesn't
+  restart it. Exactly `max_gap` is accepted. Any other reason to refuse a reading is given first.
+- Without `max_gap`, a reading that was refused as too fast is accepted once enough time has passed,
+  and so is a time far in the future. A load that was switched at such a time is held until then,
+  even across a restart.
 - Among loads of equal priority, the one listed first is paused first and resumed last.
 - A load whose `since` isn't given starts its minimum time at the first reading.
 - The first window's use before the first reading is assumed to have kept to the allowed pace,

@@ -261,6 +261,7 @@ pub fn Limiter.update(edit self, at: Moment, total: u64) -> Report fails BadRead
 
   if not @settings.is_plausible(step, at - from) { fail :too_fast }
   if step > u64(Int.max_value() - @ledger.used) { fail :too_much }
+  if @settings.max_gap is some(gap) and at - from > gap { fail :gap_too_long }
 
   @counter = meter
   closed = @ledger.record(at, Int(step))
