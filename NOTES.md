@@ -18,7 +18,8 @@ None.
    single unit waits, as the pause in rule 4 does.
 7. A reading that's refused changes nothing.
 8. A restart loses no finished measurement, and never turns one into a guess.
-9. With `max_gap` set, no reading after a longer gap is accepted.
+9. With `max_gap` set, no reading after a longer gap is accepted unless I vouch for it. That waives
+   no other rule.
 
 ## Other rules
 - A reading exactly on a boundary belongs to the window that it ends.

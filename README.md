@@ -18,6 +18,7 @@ fn main() {
     interval: 1m,  // How often you read the meter.
     counter_max: 999_999,  // It wraps around to 0 after this.
     max_rate: 40_000,  // More than the main fuse can carry.
+    max_gap: 1h,  // After longer than this, a reading may be a wrong clock or a reset meter.
   }
 
   loads = [
@@ -31,7 +32,7 @@ fn main() {
     total = u64((999_000 + 200 * minute) % 1_000_000)  // Read your meter here.
 
     // A reading that's refused changes nothing, so carry on with the next. But if they keep being
-    // refused, find out why: a meter that was reset needs `reset_counter`.
+    // refused, find out why: see "After an outage".
     report = limiter.update(start + 1m * minute, total) catch e {
       Log.line("{e}")
       continue
@@ -51,7 +52,7 @@ demo/main.stet runs a simulated evening in a house: `stet run demo/main.stet`.
 | Call | What it does |
 |-|-|
 | `Limiter.new(settings, loads, at, total)` | Starts from a first reading. Add `used_so_far` if you know what the open window has used. |
-| `update(at, total)` | Takes a reading, and returns orders, warnings, the projection and the windows that have ended. |
+| `update(at, total)` | Takes a reading, and returns orders, warnings, the projection and the windows that have ended. Add `is_vouched: true` to accept one after an outage. |
 | `loads()` | Returns the loads with their state and what's been learned. Save them whenever they change, and pass them to `new` after a restart. |
 | `set_cap(cap, margin)` | Changes the cap. |
 | `reset_counter(total)` | Carries on after the meter was reset or replaced. |
@@ -65,6 +66,27 @@ for a change after every reading, and not only after those with orders.
 
 To overrule what's been learned, change a saved load's `draw` or `rebound`. Both are then fresh
 guesses, and its measurements are dropped.
+
+## After an outage
+With `max_gap` set, a reading that comes more than that after the last accepted one is refused with
+`gap_too_long`, unless there's another reason to refuse it. If the clock was only wrong for a moment,
+the next true reading is accepted as usual. But after a real outage all are refused, and there are
+no orders, until you step in:
+
+1. Check that the clock is right.
+2. Check whether the meter was reset or replaced. If so, call `reset_counter`, or the reset may be
+   counted as a wrap.
+3. Pass one reading as `limiter.update(at, total, is_vouched: true)`. That waives `max_gap` for that
+   reading, and nothing else. It closes every window of the outage, each with its share of the units.
+
+Don't vouch for a reading just because it was refused, since that's the same as having no `max_gap`.
+
+These still get through:
+- **A wrong time within `max_gap`.** If it's ahead, true readings are refused as out of order until
+  the clock has caught up with it.
+- **A wrong time that's given to `new`.** Start again from a true one.
+- **A reset that a wrap could explain within `max_gap`.** It's counted as a wrap. That's one when the
+  counter was within about `max_rate` times `max_gap` of wrapping, or any at all without `max_rate`.
 
 ## How it decides
 - **Projecting.** Other use is expected to go on at its recent rate. The limiter aims for the cap
@@ -81,14 +103,14 @@ guesses, and its measurements are dropped.
 
 It relies on you to carry out every order, to pass true times, and to read a wrapping counter before
 it has gone all the way around. Orders only come with readings, so decide what your loads should do
-if the meter goes silent. If it's reset, call `reset_counter`: `max_rate` only refuses its readings
-until enough time has passed for a wrap to explain them.
+if the meter goes silent. If it's reset, call `reset_counter`: without `max_gap`, `max_rate` only
+refuses its readings until enough time has passed for a wrap to explain them.
 
 It sees only the meter, so it can't tell when a load that may run is idle, like a car that's
 unplugged. It may then count on a pause that saves nothing, and miss the cap with little warning.
 
 ## What's proved
-These hold whatever the readings are, and however wrong the estimates.
+These hold whatever the readings are, vouched for or not, and however wrong the estimates.
 
 **Orders**
 - No load is ordered to switch before it has had its minimum on or off time.
@@ -108,7 +130,11 @@ These hold whatever the readings are, and however wrong the estimates.
 
 **Refusals**
 - A reading is refused exactly when it's out of order, or the counter can't have shown it, or it
-  breaks `max_rate`, or its units and the open window's would together overflow an Int.
+  breaks `max_rate`, or its units and the open window's would together overflow an Int, or it
+  comes after more than `max_gap` and isn't vouched for. The gap is given as the reason exactly when
+  it's the only one.
+- With `max_gap` set, a reading that isn't vouched for moves the limiter's time on by at most that.
+  With `max_rate` too, it adds no more units than that rate allows in `max_gap`, rounded up.
 - A meter whose use stays within `max_rate` never breaks it, though it shows only whole units.
 - `new` refuses just a setting or load that's out of range, a repeated name, a total above
   `counter_max`, a negative `used_so_far`, or a window that would start before the earliest Moment.
@@ -143,5 +169,7 @@ one or two loads and steady other use:
 - A counter's reset doesn't move the projected rate or what's been learned.
 
 Learning rebounds or several loads at once, and changes in other use, are tested on fixed examples
-and one noisy day. The reason that a refusal gives, and the rates that a restart keeps, have only
-fixed examples too.
+and one noisy day. So is which of the other reasons a refusal gives.
+
+With `max_gap`, generated readings get the same reports as without it, apart from those that it
+refuses.

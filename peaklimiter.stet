@@ -190,19 +190,26 @@ pub fn Limiter.new(
 
 // Takes in the total that the meter showed at a time. If the reading is refused nothing changes, so
 // the next good one counts everything since the last good one.
-pub fn Limiter.update(edit self, at: Moment, total: u64) -> Report fails BadReading {
+//
+// After a real outage, pass `is_vouched` to say that you've checked this reading's time. That
+// waives `max_gap` for this reading, and nothing else.
+pub fn Limiter.update(edit self, at: Moment, total: u64, is_vouched: Bool = false) -> Report
+    fails BadReading {
   spec units = counter.units_between(old @counter.max, old @counter.total, total)
   spec is_good = (old self).is_good_reading(at, total)
-  spec is_late = old @settings.max_gap is some(gap) and at - old @ledger.at > gap
+  spec is_late = not is_vouched and old @settings.max_gap is some(gap) and at - old @ledger.at > gap
 
   claim fails == (not is_good or is_late)
   claim (fails :gap_too_long) == (is_good and is_late)
   claim if fails { identical(self, old self) }
 
-  // However wrong a reading is, it can't block the true ones for longer than `max_gap`, or add more
-  // use than the supply could have carried in that time.
-  claim if @settings.max_gap is some(gap) { @ledger.at - old @ledger.at <= gap }
-  claim if succeeds and @settings.max_gap is some(gap) and @settings.max_rate is some(rate) {
+  // Unless it's vouched for, a wrong reading can't block the true ones for longer than `max_gap`,
+  // or add more use than the supply could have carried in that time.
+  claim if not is_vouched and @settings.max_gap is some(gap) { @ledger.at - old @ledger.at <= gap }
+  claim if succeeds
+      and not is_vouched
+      and @settings.max_gap is some(gap)
+      and @settings.max_rate is some(rate) {
     (units - 1) * 1h.micros() < rate * gap.micros()
   }
 
@@ -261,7 +268,7 @@ pub fn Limiter.update(edit self, at: Moment, total: u64) -> Report fails BadRead
 
   if not @settings.is_plausible(step, at - from) { fail :too_fast }
   if step > u64(Int.max_value() - @ledger.used) { fail :too_much }
-  if @settings.max_gap is some(gap) and at - from > gap { fail :gap_too_long }
+  if not is_vouched and @settings.max_gap is some(gap) and at - from > gap { fail :gap_too_long }
 
   @counter = meter
   closed = @ledger.record(at, Int(step))

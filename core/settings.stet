@@ -22,7 +22,9 @@ pub data Settings {
   max_rate: Int? = none,
   // The time that rates are averaged over. The meter should count many units in it.
   smoothing: Duration = 30s,
-  // The longest time from one accepted reading to the next. It's at least `interval`.
+  // The longest time from one accepted reading to the next, unless you vouch for the next. It's
+  // at least `interval`. Without it, one time far in the future blocks all the true readings, and a
+  // counter that was reset is in the end taken to have wrapped around.
   max_gap: Duration? = none,
 }
 

@@ -19,7 +19,7 @@ fn restart(limiter: Limiter, settings: Settings, at: Moment, total: u64) -> Limi
   Limiter.new(settings, limiter.loads(), at, total)
 }
 
-data Reading { at: Moment, total: u64 }
+data Reading { at: Moment, total: u64, is_vouched: Bool }
 
 // Returns the orders of the last reading before a restart, and of the first one after it.
 fn orders_around_restart(
@@ -43,7 +43,7 @@ fn orders_around_restart(
     }
   }
 
-  earlier = limiter.update(last.at, last.total).orders
+  earlier = limiter.update(last.at, last.total, last.is_vouched).orders
   var restarted = restart(limiter, limiter.settings, start.at, start.total)
-  (earlier, restarted.update(next.at, next.total).orders)
+  (earlier, restarted.update(next.at, next.total, next.is_vouched).orders)
 }
