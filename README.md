@@ -121,6 +121,11 @@ These hold whatever the readings are, vouched for or not, and however wrong the 
 - `new` never refuses the loads that `loads()` returns, and gives each the rank, state and minimum
   times that it had. So those times hold across a restart, if you saved after the last order.
 
+**Restarts**
+- A restart from `loads()` gives each load the rates, guesses and finished measurements that it had.
+- A load whose saved `draw` or `rebound` was changed, or that has no `learned`, starts with just the
+  rates that it's given, as guesses.
+
 **Units**
 - The units in the closed windows and the open one add up to exactly what the counter has advanced,
   wraps included, plus any `used_so_far`. Windows close in order, each once, with none skipped.
@@ -166,10 +171,12 @@ one or two loads and steady other use:
 - Readings that come very soon after a start cause no needless order or warning.
 - A lone load that keeps being switched is learned, from any guess.
 - A wrong guess moves the measurement of the next load to be paused by a tenth at most.
+- A load that one bad measurement made too large is tried again 24 hours after its pause, whenever
+  the restarts come.
 - A counter's reset doesn't move the projected rate or what's been learned.
 
 Learning rebounds or several loads at once, and changes in other use, are tested on fixed examples
-and one noisy day. So is which of the other reasons a refusal gives.
+and one noisy day. A refusal's reason, other than the gap, has only fixed examples too.
 
-With `max_gap`, generated readings get the same reports as without it, apart from those that it
+Generated readings get the same reports with `max_gap` as without it, apart from those that it
 refuses.

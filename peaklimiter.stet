@@ -157,8 +157,13 @@ pub fn Limiter.new(
     every i, load in loads { result.switches[i].stands_for(load, at) }
   }
 
-  claim if succeeds and config.are_ranked(loads) {
-    every i, load in loads { result.forecast.profiles[i].starts_from(load) }
+  // What was learned goes with its own load, in whatever order they're listed.
+  claim if succeeds {
+    every load in loads {
+      every i, switch in result.switches {
+        if switch.name == load.name { result.forecast.profiles[i].starts_from(load) }
+      }
+    }
   }
 
   settings.validate()
