@@ -50,7 +50,7 @@ None.
 - A load isn't resumed if its minimum on time would break any later window. Beyond the next window,
   a load that would still be in its rebound or slow start is judged by its higher rate.
 - A load that never fits stays paused. But if that rests on a single measurement, it's judged by its
-  guess again 24 hours after its pause, at some risk to that window's cap.
+  guess again 24 hours after its pause shows on the meter, at some risk to that window's cap.
 - The windows after the next are planned as one, as if all their runs fell together. So a load whose
   `delay` reaches them may be paused sooner than it had to be.
 - A meter counts whole units, so a rate is uncertain until the readings since a start cover

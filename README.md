@@ -69,15 +69,15 @@ guesses, and its measurements are dropped.
 
 ## After an outage
 With `max_gap` set, a reading that comes more than that after the last accepted one is refused with
-`gap_too_long`, unless there's another reason to refuse it. If the clock was only wrong for a moment,
-the next true reading is accepted as usual. But after a real outage all are refused, and there are
-no orders, until you step in:
+`gap_too_long`, unless there's another reason to refuse it. If the clock was only wrong for a
+moment, the next true reading is accepted as usual. But after a real outage all are refused, and
+there are no orders, until you step in:
 
 1. Check that the clock is right.
 2. Check whether the meter was reset or replaced. If so, call `reset_counter`, or the reset may be
    counted as a wrap.
 3. Pass one reading as `limiter.update(at, total, is_vouched: true)`. That waives `max_gap` for that
-   reading, and nothing else. It closes every window of the outage, each with its share of the units.
+   reading, and nothing else. It closes every window of the outage, and no unit is lost.
 
 Don't vouch for a reading just because it was refused, since that's the same as having no `max_gap`.
 
@@ -85,8 +85,9 @@ These still get through:
 - **A wrong time within `max_gap`.** If it's ahead, true readings are refused as out of order until
   the clock has caught up with it.
 - **A wrong time that's given to `new`.** Start again from a true one.
-- **A reset that a wrap could explain within `max_gap`.** It's counted as a wrap. That's one when the
-  counter was within about `max_rate` times `max_gap` of wrapping, or any at all without `max_rate`.
+- **A reset that a wrap could explain within `max_gap`.** It's counted as a wrap. That can happen
+  when the counter was within about `max_rate` times `max_gap` of `counter_max`, or anywhere below
+  it if there's no `max_rate`.
 
 ## How it decides
 - **Projecting.** Other use is expected to go on at its recent rate. The limiter aims for the cap
