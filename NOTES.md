@@ -13,13 +13,19 @@ None.
    `smoothing` and an `interval` after the start, and the margin has to cover that.
 5. No load is paused while it could wait for the next reading at no cost to a higher one, and none
    is left paused once there's room for everything. The exception is a load whose `delay` is longer
-   than a window, which may be paused sooner than it had to be.
+   than a window, which may be paused sooner than it had to be. Room that's kept for an idle load
+   isn't spare, and a pause that's needed to keep it isn't too soon.
 6. When the cap can no longer be met, I'm warned. Just after a start, a warning that turns on a
    single unit waits, as the pause in rule 4 does.
-7. A reading that's refused changes nothing.
+7. A reading that's refused changes nothing, not even which loads are idle.
 8. A restart loses no finished measurement, and never turns one into a guess.
 9. With `max_gap` set, no reading after a longer gap is accepted unless I vouch for it. That waives
    no other rule.
+10. Nothing that's learned of a load comes from a time when it was idle.
+11. Once other use is known and steady, with true draws, true lists and readings within the
+    `interval`, no waking takes a window past the cap less the margin, if pausing could have
+    prevented it.
+12. Rules 1 to 3 hold whatever loads are listed as idle.
 
 ## Other rules
 - A reading exactly on a boundary belongs to the window that it ends.
@@ -29,7 +35,8 @@ None.
   warning allow for that, but its count doesn't.
 - A reading breaks `max_rate` if it has more units than that rate allows in its time, rounded up.
 - A gap runs from the last accepted reading, or the one given to `new`, and `reset_counter` doesn't
-  restart it. Exactly `max_gap` is accepted. Any other reason to refuse a reading is given first.
+  restart it. Exactly `max_gap` is accepted. Any other reason to refuse a reading is given first,
+  except an unknown name among the idle loads. That comes last, and gives the first such name.
 - Without `max_gap`, a reading that was refused as too fast is accepted once enough time has passed,
   and so is a time far in the future. A load that was switched at such a time is held until then,
   even across a restart.
@@ -41,8 +48,24 @@ None.
 - A plan only takes it that readings are at most `interval` apart, so a load that's held on is
   expected to run a whole interval past its minimum. With even readings, that can pause a higher
   load a little sooner than it turns out to have needed.
-- A plan counts on a load that may be idle. An unplugged 7 kW car hides as much other use, so a
-  higher load can be paused too late for the cap.
+- A plan counts on any load that isn't listed as idle. An unplugged 7 kW car that's left off the
+  list hides as much other use, so a higher load can be paused too late for the cap.
+- A load that's listed twice counts once, and one that was saved without `is_idle` is awake.
+- An idle load uses nothing, in the projection and in the early warning.
+- A running load that has gone idle or woken did so at some time since the last accepted reading.
+  Other use is taken to have stayed as it was, so far as some such time explains the units. A paused
+  load counts as running until its `delay` is over.
+- At the first reading after a start, the list is taken to have held since the start.
+- If a load wakes between the readings on either side of a boundary, its units are known to have
+  come last. If several loads change there, the new window allows for the most that each could have
+  drawn in it, up to what they drew together.
+- Room is kept for what each idle load that may run would use if it woke just after the reading:
+  for the rest of its minimum on time, an `interval` and its `delay`. No more than that is kept from
+  the loads below it.
+- An idle load is paused and resumed just when it would be if it woke now. Once its pause has taken
+  effect, no room is kept for it, and no lower load waits for it, even for `smoothing`.
+- Going idle or waking starts no minimum time and no rebound. A load that wakes soon after a resume
+  has what's left of that resume's rebound.
 - The margin isn't spent to spare a load. A small surprise late in a window can pause a higher one.
 - A window that's already over the cap is still kept as low as it can be.
 - Loads resume from the highest priority down. A lower one may go first only if the higher one is
@@ -64,6 +87,11 @@ None.
 - No order is moved so that a load can be measured alone. Loads that are switched together share a
   measurement in proportion to their sizes. So those that always go together keep the proportions of
   their guesses, and one that's guessed at 0 stays there.
+- A load isn't measured if it's idle at its order, or at any reading until that measurement ends.
+  Awake loads that were switched along with an idle one get the whole measurement. If it only went
+  idle once it was paused, the meter did answer its pause, so they get just their shares.
+- When a running load goes idle or wakes, any measurement under way is dropped, and none starts at
+  that reading. At the first reading, that goes only for a load that started as idle and has woken.
 - A pause during a rebound measures the rebound, but only if nothing else has yet.
 - The reading after a `reset_counter` ends any measurement. It leaves the rates as they were, unless
   the one before did too. If a meter clears whenever it's read, pass in a running sum instead.
