@@ -38,6 +38,8 @@ pub type BadReading =
   | too_fast
   | too_much
   | gap_too_long
+  // This is the first name in the list of idle loads that no load has.
+  | unknown_load(Text)
 
 pub BadReading is Shown {
   fn text(self) -> Text {
@@ -48,6 +50,7 @@ pub BadReading is Shown {
       :too_fast => "the total rose faster than max_rate, so the counter may have been reset"
       :too_much => "the total rose by more than a window can count"
       :gap_too_long => "the reading is more than max_gap after the last one that was accepted"
+      :unknown_load(name) => "{name} is listed as idle, but there's no load of that name"
     }
   }
 }
@@ -157,11 +160,14 @@ pub fn Limiter.new(
     every i, load in loads { result.switches[i].stands_for(load, at) }
   }
 
-  // What was learned goes with its own load, in whatever order they're listed.
+  // What was learned and being idle go with their own load, in whatever order they're listed.
   claim if succeeds {
     every load in loads {
       every i, switch in result.switches {
-        if switch.name == load.name { result.forecast.profiles[i].starts_from(load) }
+        if switch.name == load.name {
+          result.forecast.profiles[i].starts_from(load)
+            and result.forecast.profiles[i].is_idle == load.is_idle
+        }
       }
     }
   }
@@ -198,15 +204,36 @@ pub fn Limiter.new(
 //
 // After a real outage, pass `is_vouched` to say that you've checked this reading's time. That
 // waives `max_gap` for this reading, and nothing else.
-pub fn Limiter.update(edit self, at: Moment, total: u64, is_vouched: Bool = false) -> Report
-    fails BadReading {
+//
+// `idle` names the loads that would draw nothing now even if they were allowed to run. Every other
+// load is awake. List a paused load only if you know that it wouldn't draw.
+pub fn Limiter.update(
+  edit self,
+  at: Moment,
+  total: u64,
+  is_vouched: Bool = false,
+  idle: [Text] = [],
+) -> Report fails BadReading {
   spec units = counter.units_between(old @counter.max, old @counter.total, total)
   spec is_good = (old self).is_good_reading(at, total)
   spec is_late = not is_vouched and old @settings.max_gap is some(gap) and at - old @ledger.at > gap
+  spec are_known = every name in idle { (old self).has_load(name) }
 
-  claim fails == (not is_good or is_late)
+  claim fails == (not is_good or is_late or not are_known)
   claim (fails :gap_too_long) == (is_good and is_late)
+  claim (fails :unknown_load(_)) == (is_good and not is_late and not are_known)
+  claim if fails :unknown_load(name) {
+    not @has_load(name) and any i, listed in idle {
+      listed == name and every j in 0..i { @has_load(idle[j]) }
+    }
+  }
+
   claim if fails { identical(self, old self) }
+
+  // The idle loads are just those that were listed.
+  claim if succeeds {
+    every i, switch in @switches { @forecast.profiles[i].is_idle == idle.has(switch.name) }
+  }
 
   // Unless it's vouched for, a wrong reading can't block the true ones for longer than `max_gap`,
   // or add more use than the supply could have carried in that time.
@@ -274,9 +301,11 @@ pub fn Limiter.update(edit self, at: Moment, total: u64, is_vouched: Bool = fals
   if not @settings.is_plausible(step, at - from) { fail :too_fast }
   if step > u64(Int.max_value() - @ledger.used) { fail :too_much }
   if not is_vouched and @settings.max_gap is some(gap) and at - from > gap { fail :gap_too_long }
+  listed = which_are_listed(@switches, idle)
 
   @counter = meter
   closed = @ledger.record(at, Int(step))
+  @forecast.note_idle(listed)
   if replace(edit @was_reset, false) {
     @forecast.observe_part(from, at, Int(step))
   } else {
@@ -305,6 +334,19 @@ pub fn Limiter.update(edit self, at: Moment, total: u64, is_vouched: Bool = fals
     assumed: @assumed,
     projected: spent + @forecast.total_use(at, end),
   }
+}
+
+// Whether each load is among the names.
+fn which_are_listed(loads: [Switch], names: [Text]) -> List<Bool> fails BadReading {
+  if names.is_empty() { return List.filled(loads.size, false) }
+  known = Set.of(loads.map(load => load.name))
+  if names.first_where(name => not known.has(name)) is some(name) { fail :unknown_load(name) }
+  listed = Set.of(names)
+  loads.map(load => listed.has(load.name))
+}
+
+spec fn Limiter.has_load(self, name: Str) -> Bool {
+  any switch in @switches { switch.name == name }
 }
 
 spec fn Limiter.is_good_reading(self, at: Moment, total: u64) -> Bool {
@@ -344,8 +386,8 @@ pub fn Limiter.reset_counter(edit self, total: u64) fails BadReading {
 }
 
 // The loads as they are now, from the lowest priority up, with the draw and rebound that have been
-// learned. Pass them to `new` after a restart, to keep those, their measurements and the minimum
-// times. A measurement can finish at a reading that has no orders, so save them when they change.
+// learned. Pass them to `new` after a restart, to keep those, their measurements, the minimum times
+// and which are idle. They can change at a reading that has no orders, so save them when they do.
 pub fn Limiter.loads(self) -> List<Load> {
   // Whatever has been learned, `new` accepts these.
   claim config.are_valid(result)
@@ -359,6 +401,7 @@ pub fn Limiter.loads(self) -> List<Load> {
     load.learned is some(saved)
       and saved == @forecast.profiles[i].learned()
       and saved.gives(load.draw, load.rebound)
+      and load.is_idle == @forecast.profiles[i].is_idle
   }
 
   List.filled_by(@switches.size, i => {
@@ -378,6 +421,7 @@ pub fn Limiter.loads(self) -> List<Load> {
       since: switch.since,
       started: profile.started,
       learned,
+      is_idle: profile.is_idle,
     }
   })
 }

@@ -24,8 +24,9 @@ pub type Forecast {
 pub fn Forecast.new(settings: Settings, loads: [Load], now: Moment) -> Forecast {
   proved require every load in loads { load.is_valid() }
 
-  claim result.profiles.size == loads.size
-    and every i, load in loads { result.profiles[i].starts_from(load) }
+  claim result.profiles.size == loads.size and every i, load in loads {
+    result.profiles[i].starts_from(load) and result.profiles[i].is_idle == load.is_idle
+  }
 
   Forecast {
     smoothing: settings.smoothing,
@@ -33,6 +34,13 @@ pub fn Forecast.new(settings: Settings, loads: [Load], now: Moment) -> Forecast 
     profiles: loads.map(load => Profile.new(load, now)),
     read_at: now,
   }
+}
+
+// Takes in whether each load is idle at a reading.
+pub fn Forecast.note_idle(edit self, idle: [Bool]) {
+  require idle.size == @profiles.size
+
+  for i, edit each in @profiles { each.note_idle(idle[i]) }
 }
 
 // Takes in the units that were metered between two readings.

@@ -20,6 +20,8 @@ pub type Profile {
   pub readonly delay: Span,
   pub readonly started: Moment,
   stopped: Moment?,
+  // Whether it would draw nothing even if it were allowed to run, as of the latest reading.
+  pub readonly is_idle: Bool,
   // The part of recent time that it has spent in each phase. Averaging these and not its use lets a
   // rate that's learned correct the past too.
   time_resumed: Average = Average {},
@@ -29,7 +31,7 @@ pub type Profile {
 pub fn Profile.new(load: Load, now: Moment) -> Profile {
   proved require load.is_valid()
 
-  claim result.starts_from(load)
+  claim result.starts_from(load) and result.is_idle == load.is_idle
 
   // A run whose start isn't known is taken to be past its rebound.
   long_ago = now - load.rebound_time
@@ -54,6 +56,7 @@ pub fn Profile.new(load: Load, now: Moment) -> Profile {
     delay: load.delay,
     started,
     stopped: if load.is_paused { switched } else { none },
+    is_idle: load.is_idle,
   }
 }
 
@@ -121,6 +124,9 @@ pub fn Profile.note_switch(edit self, now: Moment) {
     @stopped = none
   }
 }
+
+// Notes what a reading says of it.
+pub fn Profile.note_idle(edit self, is_idle: Bool) { @is_idle = is_idle }
 
 // The phase that a running load is in at a time.
 pub fn Profile.phase_at(self, at: Moment) -> Phase {

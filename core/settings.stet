@@ -112,6 +112,9 @@ pub data Load {
   // The guesses and measurements behind `draw` and `rebound`. `loads()` fills this in too. If you
   // change either of those, it's dropped, and both are fresh guesses.
   learned: Learned? = none,
+  // Whether it would draw nothing even if it were allowed to run. Each reading's list replaces
+  // this.
+  is_idle: Bool = false,
 }
 
 // A little above the fastest rate that readings can show, which is 2^63 units in a microsecond.

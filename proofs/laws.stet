@@ -2,7 +2,7 @@
 part of peaklimiter
 
 // Wherever the meter and the clock stand after a restart, each load has the rank, the state and the
-// minimum times that it had, and all that had been learned of it.
+// minimum times that it had, and all that had been learned of it. It's idle just if it was.
 fn restart(limiter: Limiter, settings: Settings, at: Moment, total: u64) -> Limiter
     fails BadSetting {
   claim succeeds
@@ -13,6 +13,7 @@ fn restart(limiter: Limiter, settings: Settings, at: Moment, total: u64) -> Limi
   claim if succeeds {
     every i, before in limiter.forecast.profiles {
       result.forecast.profiles[i].has_estimates_of(before)
+        and result.forecast.profiles[i].is_idle == before.is_idle
     }
   }
 

@@ -97,6 +97,22 @@ test "a load that was saved without its measurements is all guess" {
   expect after_restart(loaded.loads[0]).learned == all_guess(12_600.0, 0.0)
 }
 
+// The same heater, as it was saved before a Load had `is_idle`.
+const file_without_idle = "gfy6oQyLAKscOCXfMB1RmFztd7WEVZgJv9HIx9sBGwCHkwMbANJJa0ZoZWF0ZXIbAKPhEeIAAAAAAJzIQAHiAAAAAAAAAAAbAKPhEQCC2FyxeoM2A44glJHxAQAAAAAAnMhA4gAAAAAAIKxA4gAAAAAAnMhAgzYDjiCUkfEA4gAAAAAAnMhA4gAAAAAAnMhAO/+jk9Y="
+
+test "a load that was saved without `is_idle` is awake, and keeps its measurements" {
+  file = codec.from_base64(file_without_idle) else panic("it's base64")
+  loaded = bytes.try_decode<Saved>(file) else panic("it still opens")
+  restarted = after_restart(loaded.loads[0])
+  expect not restarted.is_idle and restarted == site_with_a_spoiled_measurement().limiter.loads()[0]
+}
+
+test "that a load is idle can be saved as bytes" {
+  saved = Saved { loads: [after_restart(Load { ..heater, is_idle: true })] }
+  loaded = bytes.try_decode<Saved>(bytes.encode(saved)) else panic("it reads back")
+  expect after_restart(loaded.loads[0]).is_idle
+}
+
 type Minute = Int where 2 <= it <= 1440
 
 test "whenever the restarts come, the day runs from the pause" (restarts: List<Minute>) {

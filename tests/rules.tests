@@ -52,10 +52,17 @@ fn obey(edit loads: [Load], order: Order, now: Moment) {
   loads[i].since = now
 }
 
+// The loads to call idle at one turn, with no regard to what the meter shows.
+fn names_at(turn: Size, lists: [List<u8>], loads: [Load]) -> List<Text> {
+  if lists.is_empty() or loads.is_empty() { return [] }
+  lists[turn % lists.size].map(i => loads[Int(i) % loads.size].name)
+}
+
 test "whatever the meter does, minimum times and priorities hold, and each unit is counted once" (
   sketches: List<Sketch>,
   readings: List<(u8, u8)>,
   restarts: List<Bool>,
+  lists: List<List<u8>>,
 ) {
   var loads = loads_from(sketches), now = after(0s), total = 9000, counted = 0, windows = 0
   settings = Settings { ..tariff, counter_max: 9999 }
@@ -65,7 +72,7 @@ test "whatever the meter does, minimum times and priorities hold, and each unit 
     seconds = 1 + Int(time) * if time % 4 == 0 { 8 } else { 1 }
     now += 1s * seconds
     total += if rate == 255 { 9999 } else { seconds * Int(rate % 9) / 2 }
-    report = limiter.update(now, u64(total % 10_000))
+    report = limiter.update(now, u64(total % 10_000), idle: names_at(turn, lists, loads))
     for order in report.orders { obey(edit loads, order, now) }
     for closed in report.closed {
       expect closed.start == after(15m * windows)
@@ -85,10 +92,12 @@ test "any readings at all give a refusal or a finite projection" (
   sketches: List<Sketch>,
   counter_max: u64?,
   readings: List<(Moment, u64)>,
+  lists: List<List<u8>>,
 ) {
-  var limiter = Limiter.new(Settings { ..tariff, counter_max }, loads_from(sketches), after(0s), 0)
-  for (at, total) in readings {
-    report = limiter.update(at, total) catch _ { continue }
+  loads = loads_from(sketches)
+  var limiter = Limiter.new(Settings { ..tariff, counter_max }, loads, after(0s), 0)
+  for turn, (at, total) in readings {
+    report = limiter.update(at, total, idle: names_at(turn, lists, loads)) catch _ { continue }
     expect report.projected.is_finite() and report.projected >= F64(report.used)
   }
 }
