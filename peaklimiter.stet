@@ -88,7 +88,7 @@ pub data Report {
   used: Int,
   // A guess at what it used before the first reading. It's 0 in every window but the first.
   assumed: F64,
-  // Its total at the end, if no more loads are switched.
+  // Its total at the end, if no more loads are switched and none wakes.
   projected: F64,
 }
 
@@ -305,7 +305,7 @@ pub fn Limiter.update(
 
   @counter = meter
   closed = @ledger.record(at, Int(step))
-  @forecast.note_idle(listed)
+  @forecast.note_idle(listed, from, at, Int(step))
   if replace(edit @was_reset, false) {
     @forecast.observe_part(from, at, Int(step))
   } else {

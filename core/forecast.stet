@@ -36,12 +36,24 @@ pub fn Forecast.new(settings: Settings, loads: [Load], now: Moment) -> Forecast 
   }
 }
 
-// Takes in whether each load is idle at a reading.
-pub fn Forecast.note_idle(edit self, idle: [Bool]) {
+// Takes in whether each load is idle at a reading, before its units are observed. Those that have
+// gone idle or woken are taken to have done so at whatever time best leaves other use as it was.
+pub fn Forecast.note_idle(edit self, idle: [Bool], from: Moment, to: Moment, units: Int) {
   require idle.size == @profiles.size
 
-  for i, edit each in @profiles { each.note_idle(idle[i]) }
+  for i, edit each in @profiles { each.note_idle(idle[i], from) }
+
+  // Before the first reading there's no other use to go by, so its list has held since the start.
+  most = @profiles.sum(each => if each.has_changed { each.use(from, to) } else { 0.0 })
+  if most == 0.0 or @metered.is_empty { return }
+
+  unchanged = @profiles.sum(each => if each.has_changed { 0.0 } else { drawn(each, from, to) })
+  awake_part = ((F64(units) - @base_use(from, to) - unchanged) / most).clamp(0.0, 1.0)
+  for edit each in @profiles { each.place_change(awake_part) }
 }
+
+// The units that a load drew between the last two readings.
+fn drawn(load: Profile, from: Moment, to: Moment) -> F64 { load.use(from, to) * load.awake_part }
 
 // Takes in the units that were metered between two readings.
 pub fn Forecast.observe(edit self, from: Moment, to: Moment, units: Int) {
@@ -84,7 +96,7 @@ fn recent_rate(profiles: [Profile]) -> Average {
 fn Forecast.base(self) -> Average { @metered.plus(@flexible, -1.0) }
 
 fn Forecast.profiled_use(self, from: Moment, to: Moment) -> F64 {
-  @profiles.sum(each => each.use(from, to))
+  @profiles.sum(each => drawn(each, from, to))
 }
 
 // Whether the first reading, or any switch, is too recent for the rates to have been measured.
@@ -109,21 +121,24 @@ pub fn Forecast.sure_base_use(self, from: Moment, to: Moment) -> F64 {
   max(@base().value - doubt, 0.0) * hours(to - from)
 }
 
-// The units that a load uses between two times, if it gets no more orders.
+// The units that a load uses between two times, if it's awake from now on and gets no more orders.
 pub fn Forecast.load_use(self, load: Size, from: Moment, to: Moment) -> F64 {
   require load < @profiles.size
 
   @expected_use(@profiles[load], from, to)
 }
 
-// The meter says nothing of how active a run is until some of it has been read.
+// The meter says nothing of how active a run is until some of it has been read. Nor does it of a
+// load that's idle, or that has only just woken.
 fn Forecast.expected_use(self, load: Profile, from: Moment, to: Moment) -> F64 {
-  load.use(from, to) * if load.started < @read_at { @activity() } else { 1.0 }
+  is_read = load.started < @read_at and load.awake_part == 1.0
+  load.use(from, to) * if is_read { @activity() } else { 1.0 }
 }
 
-// All the units that are expected between two times, if there are no more orders.
+// All the units that are expected between two times, if there are no more orders and none wakes.
 pub fn Forecast.total_use(self, from: Moment, to: Moment) -> F64 {
-  @base_use(from, to) + @profiles.sum(each => @expected_use(each, from, to))
+  @base_use(from, to)
+    + @profiles.sum(each => if each.is_idle { 0.0 } else { @expected_use(each, from, to) })
 }
 
 // How many more of the units between two readings came after `boundary` than would at an even pace.

@@ -77,7 +77,7 @@ fn free_room(
   horizon: Horizon,
   target: F64,
   spent: F64,
-  stop_at: fn(Switch, Duration, Horizon) -> Moment,
+  stop_at: fn(Switch, Profile) -> Moment,
 ) -> Room {
   require switches.size == forecast.profiles.size
 
@@ -86,7 +86,7 @@ fn free_room(
   room.set_aside(horizon.now, horizon.next_end, (from, to) => forecast.sure_base_use(from, to))
   for i, switch in switches {
     profile = forecast.profiles[i]
-    stop = stop_at(switch, profile.delay, horizon)
+    stop = stop_at(switch, profile)
     room.set_aside(horizon.now, stop, (from, to) => forecast.load_use(i, from, to))
     run_end = if switch.is_paused { profile.changes_at() } else { stop }
     room.later -= horizon.later_use(profile, profile.started, run_end)
@@ -95,11 +95,15 @@ fn free_room(
   room
 }
 
-// The fewest units that the rest of the open window can use.
+// The fewest units that the rest of the open window can use. An idle load has as good as stopped.
 pub fn least_use(switches: [Switch], forecast: Forecast, horizon: Horizon) -> F64 {
   require switches.size == forecast.profiles.size
 
-  -free_room(switches, forecast, horizon, 0.0, 0.0, earliest_change).open
+  room = free_room(switches, forecast, horizon, 0.0, 0.0, (switch, profile) => {
+    if profile.is_idle { horizon.now } else { earliest_change(switch, profile.delay, horizon) }
+  })
+
+  -room.open
 }
 
 // `switches` go from the lowest priority to the highest. The open window has used `spent` of its
@@ -113,7 +117,10 @@ pub fn plan(
 ) -> Plan {
   require switches.size == forecast.profiles.size
 
-  var room = free_room(switches, forecast, horizon, target, spent, planned_change)
+  var room = free_room(switches, forecast, horizon, target, spent, (switch, profile) => {
+    planned_change(switch, profile.delay, horizon)
+  })
+
   var resume = Set<Int>()
 
   // A load that's larger than we think looks like a fall in other use when it's paused. If it came

@@ -22,6 +22,10 @@ pub type Profile {
   stopped: Moment?,
   // Whether it would draw nothing even if it were allowed to run, as of the latest reading.
   pub readonly is_idle: Bool,
+  // Whether it went idle or woke between the last two readings, while it could have been drawing.
+  pub readonly has_changed: Bool = false,
+  // The part of its `use` between those readings that it was awake for, from 0 to 1.
+  pub readonly awake_part: F64 = 1.0,
   // The part of recent time that it has spent in each phase. Averaging these and not its use lets a
   // rate that's learned correct the past too.
   time_resumed: Average = Average {},
@@ -75,7 +79,7 @@ pub fn Profile.learned(self) -> Learned { Learned { steady: @steady, resumed: @r
 
 pub fn hours(time: Duration) -> F64 { time.float_seconds() / 3600.0 }
 
-// The units that it uses between two times, if it gets no more orders.
+// The units that it uses between two times, if it's awake and gets no more orders.
 pub fn Profile.use(self, from: Moment, to: Moment) -> F64 {
   @use_of_run(@started, from, min(to, @stopped else to))
 }
@@ -94,8 +98,8 @@ fn Profile.hours_by_phase(self, started: Moment, from: Moment, to: Moment) -> (F
 // Adds the time between two readings to its recent past.
 pub fn Profile.observe(edit self, from: Moment, to: Moment, weight: F64) {
   (resumed, steady) = @hours_by_phase(@started, from, min(to, @stopped else to))
-  @time_resumed.add(resumed / hours(to - from), weight)
-  @time_steady.add(steady / hours(to - from), weight)
+  @time_resumed.add(@awake_part * resumed / hours(to - from), weight)
+  @time_steady.add(@awake_part * steady / hours(to - from), weight)
   if @stopped is some(stopped) and to - stopped >= doubt_after {
     revise(edit @steady, edit @resumed, (edit own) => own.doubt())
     revise(edit @resumed, edit @steady, (edit own) => own.doubt())
@@ -112,6 +116,9 @@ pub fn Profile.time_on(self) -> Average { @time_resumed.plus(@time_steady, 1.0) 
 
 pub fn Profile.is_paused(self) -> Bool { @stopped is not none }
 
+// Whether it's paused, and that has taken effect by a time.
+fn Profile.has_stopped(self, at: Moment) -> Bool { @stopped is some(stopped) and stopped <= at }
+
 // When its latest order shows on the meter.
 pub fn Profile.changes_at(self) -> Moment { @stopped else @started }
 
@@ -125,8 +132,17 @@ pub fn Profile.note_switch(edit self, now: Moment) {
   }
 }
 
-// Notes what a reading says of it.
-pub fn Profile.note_idle(edit self, is_idle: Bool) { @is_idle = is_idle }
+// Notes what a reading says of it, as if that had held since the one at `from`.
+pub fn Profile.note_idle(edit self, is_idle: Bool, from: Moment) {
+  @has_changed = is_idle != @is_idle and not @has_stopped(from)
+  @is_idle = is_idle
+  @awake_part = if is_idle { 0.0 } else { 1.0 }
+}
+
+// Notes how much it was really awake for, if it has gone idle or woken.
+pub fn Profile.place_change(edit self, awake_part: F64) {
+  if @has_changed { @awake_part = awake_part }
+}
 
 // The phase that a running load is in at a time.
 pub fn Profile.phase_at(self, at: Moment) -> Phase {

@@ -6,7 +6,8 @@ import ./helpers { after }
 pub data Event { at: Duration, load: Text, action: Action }
 
 // `loads` are how the loads start and what they really draw, which the limiter may have been told
-// wrongly. `base` is the rate of everything else. `windows` has what each finished window used.
+// wrongly. Set one's `is_idle` at any time, and the next reading tells the limiter. `base` is the
+// rate of everything else. `windows` has what each finished window used.
 pub data Site {
   limiter: Limiter,
   interval: Duration,
@@ -27,6 +28,7 @@ pub fn Site.new(settings: Settings, loads: [Load], base: F64) -> Site {
 
 // A load obeys each order `delay` after it's given.
 fn Site.real_rate(self, load: Load) -> F64 {
+  if load.is_idle { return 0.0 }
   obeyed = @events.last_where(event => event.load == load.name and event.at + load.delay <= @now)
     else return if load.is_paused { 0.0 } else { load.draw }
 
@@ -62,7 +64,8 @@ pub fn Site.restart(edit self, settings: Settings) {
 }
 
 fn Site.take_reading(edit self) {
-  report = @limiter.update(after(@now), @total())
+  idle = @loads.filter(load => load.is_idle).map(load => load.name)
+  report = @limiter.update(after(@now), @total(), idle: idle)
   for order in report.orders {
     @events.push(Event { at: @now, load: order.load, action: order.action })
   }
