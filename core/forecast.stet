@@ -99,9 +99,14 @@ fn Forecast.profiled_use(self, from: Moment, to: Moment) -> F64 {
   @profiles.sum(each => drawn(each, from, to))
 }
 
-// Whether the first reading, or any switch, is too recent for the rates to have been measured.
-pub fn Forecast.is_settling(self, now: Moment) -> Bool {
-  @seen < @smoothing or @profiles.any(each => @is_recent(each, now))
+// How many loads, from the lowest up, needn't wait for the rates to be measured after the first
+// reading or a switch. All wait together, but none for a higher load that's idle and has stopped.
+pub fn Forecast.settled_count(self, now: Moment) -> Size {
+  if @seen < @smoothing { return 0 }
+  lowest = @profiles.find_where(each => @is_recent(each, now)) else return @profiles.size
+  must_all_wait =
+    @profiles.any(each => @is_recent(each, now) and not (each.is_idle and each.has_stopped(now)))
+  if must_all_wait { 0 } else { lowest }
 }
 
 // Whether a load's latest order has yet to show on the meter for `smoothing`.

@@ -4,6 +4,9 @@
 // while its next stretch fits in what remains, and the rest of its run is then set aside before any
 // lower load is looked at. So a load runs until its last safe reading, and never at the cost of a
 // higher one.
+//
+// An idle load is judged as if it woke now. But all that's set aside for it is the stretch that no
+// pause could stop, since the lower loads can make way once it has woken.
 
 import ./forecast { Forecast }
 import ./profile { Profile, hours }
@@ -125,7 +128,7 @@ pub fn plan(
 
   // A load that's larger than we think looks like a fall in other use when it's paused. If it came
   // straight back, it would be switched at every reading and never be measured.
-  is_settling = forecast.is_settling(horizon.now)
+  settled = forecast.settled_count(horizon.now)
   var is_one_waiting = false
   for i, switch in reverse switches {
     profile = forecast.profiles[i]
@@ -138,7 +141,11 @@ pub fn plan(
       can_wait = room.fits(change, next_chance, (from, to) => forecast.load_use(i, from, to))
         and (next_chance <= horizon.next_end or more_later <= room.later)
       if is_free and not can_wait { return Plan { shed: i + 1, resume } }
-      room.set_aside(change, horizon.next_end, (from, to) => forecast.load_use(i, from, to))
+
+      // While it's held on, the room up to `change` already allows for an interval.
+      if profile.is_idle and not is_free { continue }
+      stop = if profile.is_idle { next_chance } else { horizon.next_end }
+      room.set_aside(change, stop, (from, to) => forecast.load_use(i, from, to))
       room.later -= more_later
       continue
     }
@@ -153,10 +160,22 @@ pub fn plan(
     if later_use > max(room.later, 0.0) { continue }
 
     has_room = room.fits(change, change + run, (from, to) => profile.use_of_run(change, from, to))
+    if profile.is_idle {
+      // It needs no room unless it's resumed now, and those below never wait for it.
+      if is_free and has_room and i < settled {
+        resume.add(i)
+        stop = change + switch.min_on + horizon.interval
+        room.set_aside(change, stop, (from, to) => profile.use_of_run(change, from, to))
+        room.later -= horizon.later_use(profile, change, stop)
+      }
+
+      continue
+    }
+
     if is_free and has_room {
       // If its last run reaches the later windows, it has room there already, and can't resume yet.
       if profile.changes_at() <= horizon.next_end { room.later -= later_use }
-      if not is_settling { resume.add(i) }
+      if i < settled { resume.add(i) }
     } else if not room.fits_next_window(profile, run) {
       continue  // Its turn may never come, so waiting for it would starve those below.
     } else if is_free {

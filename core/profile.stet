@@ -117,7 +117,7 @@ pub fn Profile.time_on(self) -> Average { @time_resumed.plus(@time_steady, 1.0) 
 pub fn Profile.is_paused(self) -> Bool { @stopped is not none }
 
 // Whether it's paused, and that has taken effect by a time.
-fn Profile.has_stopped(self, at: Moment) -> Bool { @stopped is some(stopped) and stopped <= at }
+pub fn Profile.has_stopped(self, at: Moment) -> Bool { @stopped is some(stopped) and stopped <= at }
 
 // When its latest order shows on the meter.
 pub fn Profile.changes_at(self) -> Moment { @stopped else @started }

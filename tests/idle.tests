@@ -115,3 +115,122 @@ test "the warning doesn't count on pausing an idle load" {
   expect site.story() == ["pause car at 60s", "pause heater at 60s"]
   expect site.report_at(1).warnings is [:cannot_meet_cap(least)] and is_near(least, 3200.0)
 }
+
+fn site_with_an_idle_heater() -> Site {
+  Site.new(each_minute, [car(4800.0), idle(heater(6000.0))], 7200.0)
+}
+
+fn check_that_one_minute_was_kept(site: Site) {
+  expect is_near(site.report_at(1).projected, 3000.0)
+  expect site.story() == ["pause car at {6m}", "resume car at {15m}"] and site.windows == [2280]
+}
+
+test "room is kept for an idle load until a pause could stop it, restart or not" {
+  var site = site_with_an_idle_heater()
+  site.run(3m)
+  expect site.report_at(3).used == 600 and idle_names(site.limiter) == ["heater"]
+  if each(false, true) { site.restart(each_minute) }
+  site.run(12m)
+  check_that_one_minute_was_kept(site)
+}
+
+test "a reading that's refused for a name leaves no trace" {
+  var site = site_with_an_idle_heater()
+  site.run(2m)
+  saved = site.limiter.loads()
+  names: List<Text> = ["car", "boiler", "pool"]
+  expect site.limiter.update(after(3m), 600, idle: names) fails :unknown_load("boiler")
+  expect site.limiter.loads() == saved
+  expect site.limiter.update(after(2m), 600, idle: names) fails :out_of_order
+
+  // The site's own reading is left out, so that this one can take its place.
+  site.interval = 1h
+  site.run(1m)
+  site.reports.push(site.limiter.update(after(3m), 600, idle: ["heater", "heater"]))
+  expect site.report_at(3).orders.is_empty()
+  site.interval = 1m
+  site.run(12m)
+  check_that_one_minute_was_kept(site)
+}
+
+test "a load that wakes is paused before it has used more than was kept" {
+  var site = site_with_an_idle_heater()
+  site.run(630s)
+  site.loads[1].is_idle = false
+  site.run(270s)
+  expect site.story()[..2] == ["pause car at {6m}", "pause heater at {11m}"]
+  expect site.report_at(11).used == 1850 and is_near(site.report_at(11).projected, 2330.0)
+  expect site.windows == [2330]
+}
+
+test "a load that wakes for the last minute has room for it" {
+  var site = site_with_an_idle_heater()
+  site.run(14m)
+  site.loads[1].is_idle = false
+  site.run(1m)
+  expect site.events.all(event => event.load == "car" or event.at == 15m) and site.windows == [2380]
+}
+
+fn site_with_a_held_heater(base: F64) -> Site {
+  held = Load { ..heater(6000.0), since: after(0s), min_on: 20m }
+  Site.new(each_minute, [car(4800.0), idle(held)], base)
+}
+
+test "room is kept for an idle load's minimum on time, and handed back as that passes" {
+  var site = site_with_a_held_heater(3600.0)
+  site.run(15m)
+  expect site.story() == ["pause car at {1m}", "resume car at {3m}"] and site.windows == [1940]
+  expect is_near(site.report_at(1).projected, 980.0)
+}
+
+test "a load that wakes in its minimum on time has room for all of it" {
+  var site = site_with_a_held_heater(3600.0)
+  site.run(1m)
+  site.loads[1].is_idle = false
+  site.run(14m)
+  expect site.events.filter(event => event.at < 15m).map(event => event.at) == [1m]
+  expect not site.is_paused(heater(6000.0)) and site.windows == [2380]
+}
+
+test "room that can't be kept is no cause for a warning" {
+  var site = site_with_a_held_heater(6000.0)
+  site.run(15m)
+  expect site.reports.all(report => report.warnings.is_empty())
+}
+
+fn paused(load: Load, since: Duration) -> Load {
+  Load { ..load, is_paused: true, since: after(since) }
+}
+
+test "no room is kept for an idle load that's paused" {
+  resting = Load { ..paused(heater(6000.0), 0s), min_off: 5m }
+  var site = Site.new(each_minute, [paused(car(4800.0), -1h), idle(resting)], 6000.0)
+  site.run(5m)
+  expect site.story() == ["resume car at {1m}", "resume heater at {5m}"]
+}
+
+test "a lower load doesn't wait for an idle one that has no room" {
+  waiting = Load { ..paused(heater(6000.0), -1h), min_on: 10m }
+  loads = [paused(car(600.0), -1h), idle(waiting)]
+  var limiter = Limiter.new(each_minute, loads, after(0s), 0, used_so_far: 2000)
+  var awake = copy limiter
+  expect limiter.update(after(1m), 0, idle: ["heater"]).orders.map(order => order.load) == ["car"]
+  expect awake.update(after(1m), 0).orders.is_empty()
+}
+
+test "once an idle load's pause has taken effect, only it and those above wait for smoothing" {
+  slow = Load { ..paused(heater(600.0), 0s), delay: 1m }
+  oven = Load { ..paused(car(600.0), -1h), name: "oven", priority: 3 }
+  var site = Site.new(each_minute, [paused(car(600.0), -1h), idle(slow), oven], 0.0)
+  site.run(2m)
+  expect site.story() == ["resume car at {1m}", "resume oven at {2m}", "resume heater at {2m}"]
+}
+
+test "room is kept for an idle load from the reading that resumes it" {
+  // There's room for 1160 units, of which the heater's minimum and an interval take 1100.
+  returning = Load { ..paused(heater(6000.0), -1h), min_on: 10m }
+  loads = [car(4800.0), idle(returning)]
+  var limiter = Limiter.new(each_minute, loads, after(0s), 0, used_so_far: 1160)
+  orders = limiter.update(after(1m), 80, idle: ["heater"]).orders
+  expect orders.map(order => "{order.action} {order.load}") == ["pause car", "resume heater"]
+}
