@@ -41,7 +41,13 @@ pub fn Forecast.new(settings: Settings, loads: [Load], now: Moment) -> Forecast 
 pub fn Forecast.note_idle(edit self, idle: [Bool], from: Moment, to: Moment, units: Int) {
   require idle.size == @profiles.size
 
-  for i, edit each in @profiles { each.note_idle(idle[i], from) }
+  for i, edit each in @profiles { each.note_idle(idle[i], from, is_first: @metered.is_empty) }
+  if not @profiles.any(each => each.has_changed) {
+    if edit @trial is some(open) { open.leave_out(idle) }
+    return
+  }
+
+  @trial = none
 
   // Before the first reading there's no other use to go by, so its list has held since the start.
   most = @profiles.sum(each => if each.has_changed { each.use(from, to) } else { 0.0 })
@@ -176,9 +182,10 @@ pub fn Forecast.note_switches(edit self, switches: [Switch], now: Moment) {
   if switched.is_empty() { return }
   @finish_trial(now)
 
-  // The error in the other load's guess would be put down to these.
-  if not is_a_guess_showing {
-    steps = switched.map(i => Step.new(i, @profiles[i], now))
+  // The error in the other load's guess would be put down to these. So would the error in when a
+  // load went idle or woke.
+  if not is_a_guess_showing and not @profiles.any(each => each.has_changed) {
+    steps = switched.filter(i => not @profiles[i].is_idle).map(i => Step.new(i, @profiles[i], now))
     @trial = Trial.new(steps, @profiles, @base(), @smoothing)
   }
 

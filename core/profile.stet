@@ -133,8 +133,11 @@ pub fn Profile.note_switch(edit self, now: Moment) {
 }
 
 // Notes what a reading says of it, as if that had held since the one at `from`.
-pub fn Profile.note_idle(edit self, is_idle: Bool, from: Moment) {
-  @has_changed = is_idle != @is_idle and not @has_stopped(from)
+//
+// A load starts awake unless it's said not to, so one that the first list names hasn't changed. But
+// one that started idle has woken, and mustn't be measured against a time when it may not have.
+pub fn Profile.note_idle(edit self, is_idle: Bool, from: Moment, is_first: Bool) {
+  @has_changed = is_idle != @is_idle and not @has_stopped(from) and not (is_first and is_idle)
   @is_idle = is_idle
   @awake_part = if is_idle { 0.0 } else { 1.0 }
 }

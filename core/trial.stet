@@ -96,6 +96,16 @@ pub fn Trial.observe(edit self, units: F64, from: Moment, to: Moment) {
   @watched += to - from
 }
 
+// Stops measuring the loads that are idle. They were awake when they were switched, so they still
+// account for their shares of the change.
+pub fn Trial.leave_out(edit self, idle: [Bool]) {
+  proved require every step in @steps { step.load < idle.size }
+
+  for edit step in @steps {
+    if idle[step.load] { step.phase = none }
+  }
+}
+
 // Whether every load has been watched for long enough.
 fn Trial.is_usable(self, now: Moment) -> Bool {
   @steps.all(step => now - step.shows_at >= @smoothing)

@@ -1,6 +1,6 @@
 // Loads that would draw nothing even if they were allowed to run.
 
-import peaklimiter { BadReading, Limiter, Load, Report, Settings }
+import peaklimiter { BadReading, Estimate, Learned, Limiter, Load, Report, Settings }
 import ./helpers { after, is_near, tariff }
 import ./site { Site }
 
@@ -15,6 +15,13 @@ fn heater(draw: F64) -> Load {
 fn idle(load: Load) -> Load { Load { ..load, is_idle: true } }
 
 fn Site.report_at(self, minute: Int) -> Report { @reports[minute - 1] }
+
+fn Site.learned(self, load: Int) -> Load { @limiter.loads()[load] }
+
+fn Site.is_measured(self, load: Int) -> Bool {
+  learned = @learned(load).learned else panic("`loads` fills it in")
+  not (learned.steady.latest.is_empty() and learned.resumed.latest.is_empty())
+}
 
 fn idle_names(limiter: Limiter) -> List<Text> {
   limiter.loads().filter(load => load.is_idle).map(load => load.name)
@@ -114,6 +121,10 @@ test "the warning doesn't count on pausing an idle load" {
   site.run(1m)
   expect site.story() == ["pause car at 60s", "pause heater at 60s"]
   expect site.report_at(1).warnings is [:cannot_meet_cap(least)] and is_near(least, 3200.0)
+
+  // The heater gets the whole of the measurement.
+  site.run(1m)
+  expect is_near(site.learned(1).draw, 4800.0) and site.learned(0).draw == 7200.0
 }
 
 fn site_with_an_idle_heater() -> Site {
@@ -202,11 +213,13 @@ fn paused(load: Load, since: Duration) -> Load {
   Load { ..load, is_paused: true, since: after(since) }
 }
 
-test "no room is kept for an idle load that's paused" {
+test "no room is kept for an idle load that's paused, and its resume measures nothing" {
   resting = Load { ..paused(heater(6000.0), 0s), min_off: 5m }
   var site = Site.new(each_minute, [paused(car(4800.0), -1h), idle(resting)], 6000.0)
   site.run(5m)
   expect site.story() == ["resume car at {1m}", "resume heater at {5m}"]
+  site.run(10m)
+  expect site.learned(1).draw == 6000.0 and site.learned(1).rebound == 0.0
 }
 
 test "a lower load doesn't wait for an idle one that has no room" {
@@ -233,4 +246,73 @@ test "room is kept for an idle load from the reading that resumes it" {
   var limiter = Limiter.new(each_minute, loads, after(0s), 0, used_so_far: 1160)
   orders = limiter.update(after(1m), 80, idle: ["heater"]).orders
   expect orders.map(order => "{order.action} {order.load}") == ["pause car", "resume heater"]
+}
+
+test "an unplugged car costs neither the cap nor its own draw" {
+  var site = Site.new(each_minute, [idle(car(7200.0)), heater(4800.0)], 7200.0)
+  site.run(15m)
+  expect site.story()[..2] == ["pause car at {1m}", "pause heater at {7m}"]
+  expect site.windows == [2360] and site.reports.all(report => report.warnings.is_empty())
+  expect site.learned(0).draw == 7200.0
+}
+
+test "a load that goes idle while it's paused isn't measured, and leaves the others their shares" {
+  var site = Site.new(each_minute, [car(3000.0), heater(3000.0)], 10_800.0)
+  for edit load in site.loads { load.draw = 3600.0 }
+  site.run(1m)
+  expect site.events.size == 2
+  site.loads[0].is_idle = true
+  site.run(1m)
+  expect not site.is_measured(0) and is_near(site.learned(1).draw, 3600.0)
+}
+
+test "a load that's idle at just one reading of its measurement isn't measured" {
+  var site = Site.new(tariff, [heater(3600.0)], 10_800.0)
+  idle_at = each(10s, 20s, 30s, 40s, 50s)
+  while site.now < 1m {
+    site.loads[0].is_idle = site.now + 10s == idle_at
+    site.run(10s)
+  }
+
+  // The measurement ends at 40 seconds.
+  expect site.story() == ["pause heater at 10s"] and site.is_measured(0) == (idle_at > 40s)
+}
+
+test "a running load that goes idle or wakes spoils a measurement, or keeps it from starting" {
+  was_idle = each(false, true)
+  change_at = each(90s, 150s, 210s)
+  held = Load { ..heater(3000.0), min_on: 2h, is_idle: was_idle }
+  var site = Site.new(each_minute, [Load { ..car(3600.0), min_on: 62m }, held], 10_800.0)
+  site.run(change_at)
+  site.loads[1].is_idle = not was_idle
+  site.run(3m)
+  expect site.story() == ["pause car at {2m}"] and site.is_measured(0) == (change_at > 3m)
+}
+
+test "a paused load that goes idle or wakes spoils a measurement only while it could still draw" {
+  was_idle = each(false, true)
+  delay = each(1m, 61s)
+  resting = Load { ..paused(heater(0.0), 0s), min_off: 1h, delay, is_idle: was_idle }
+  measured = Estimate { value: 0.0, guess: 0.0, latest: [0.0] }
+  known = Load { ..resting, learned: Learned { steady: measured, resumed: measured } }
+  var site = Site.new(each_minute, [car(3600.0), known], 10_800.0)
+  site.run(1m)
+  site.loads[1].is_idle = not was_idle
+  site.run(1m)
+  expect site.story() == ["pause car at {1m}"] and site.is_measured(0) == (delay == 1m)
+}
+
+test "a load that started idle isn't measured against a first reading that it may have slept in" {
+  var site = Site.new(each_minute, [idle(car(7200.0))], 14_400.0)
+  site.run(30s)
+  site.loads[0].is_idle = false
+  site.run(90s)
+  expect site.story() == ["pause car at {1m}"] and not site.is_measured(0)
+}
+
+test "a load that the first list names needn't have started idle for another to be measured" {
+  var site = Site.new(each_minute, [car(7200.0), heater(3000.0)], 10_800.0)
+  site.loads = [idle(car(7200.0)), heater(4800.0)]
+  site.run(2m)
+  expect is_near(site.learned(1).draw, 4800.0) and not site.is_measured(0)
 }
