@@ -92,6 +92,8 @@ None.
   idle once it was paused, the meter did answer its pause, so they get just their shares.
 - When a running load goes idle or wakes, any measurement under way is dropped, and none starts at
   that reading. At the first reading, that goes only for a load that started as idle and has woken.
+  Nor does one start while the time in which a switched load woke counts for over a hundredth of
+  the averaged rates. That ends with the next reading, unless it comes sooner than `smoothing`.
 - A pause during a rebound measures the rebound, but only if nothing else has yet.
 - The reading after a `reset_counter` ends any measurement. It leaves the rates as they were, unless
   the one before did too. If a meter clears whenever it's read, pass in a running sum instead.

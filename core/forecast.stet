@@ -6,6 +6,10 @@ import ./settings { Load, Settings }
 import ./switches { Switch }
 import ./trial { Step, Trial }
 
+// The most that the time when a load woke may still count for in the rates, if it's to be measured.
+// About that part of the error in its guess then gets into the measurement.
+const max_time_changing = 0.01
+
 // Rates are averaged over about `smoothing`, of which the readings have covered `seen` so far. The
 // profiles account for `flexible` of the `metered` rate, and the rest is the base rate.
 pub type Forecast {
@@ -182,10 +186,15 @@ pub fn Forecast.note_switches(edit self, switches: [Switch], now: Moment) {
   if switched.is_empty() { return }
   @finish_trial(now)
 
-  // The error in the other load's guess would be put down to these. So would the error in when a
-  // load went idle or woke.
-  if not is_a_guess_showing and not @profiles.any(each => each.has_changed) {
-    steps = switched.filter(i => not @profiles[i].is_idle).map(i => Step.new(i, @profiles[i], now))
+  // When a load went idle or woke is only a guess too. For one that's switched, that matters for as
+  // long as the rates are averaged over that time.
+  awake = switched.filter(i => not @profiles[i].is_idle)
+  is_a_change_showing = @profiles.any(each => each.has_changed)
+    or awake.any(i => @profiles[i].time_changing.value > max_time_changing)
+
+  // The error in either guess would be put down to these.
+  if not is_a_guess_showing and not is_a_change_showing {
+    steps = awake.map(i => Step.new(i, @profiles[i], now))
     @trial = Trial.new(steps, @profiles, @base(), @smoothing)
   }
 

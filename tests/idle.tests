@@ -316,3 +316,34 @@ test "a load that the first list names needn't have started idle for another to 
   site.run(2m)
   expect is_near(site.learned(1).draw, 4800.0) and not site.is_measured(0)
 }
+
+type Tens = Int where 0 <= it <= 20
+type Second = Int where 0 <= it <= 9
+
+// The car wakes `second` into the interval that ends at 70s, and is paused `wait` after that.
+fn site_paused_after_waking(guess: F64, second: Int, wait: Duration) -> Site {
+  held = Load { ..car(guess), since: after(0s), min_on: 70s + wait }
+  var site = Site.new(tariff, [idle(held)], 18_000.0)
+  site.loads[0].draw = 7200.0
+  site.run(60s + 1s * second)
+  site.loads[0].is_idle = false
+  site.run(5m)
+  expect site.story() == ["pause car at {70s + wait}"]
+  site
+}
+
+test "a load isn't measured against rates that are averaged over the time when it woke" {
+  wait = 10s * each(0..12)
+  expect site_paused_after_waking(3600.0, 2, wait).is_measured(0) == (wait >= 90s)
+}
+
+test "however soon after waking a load is paused, it's measured well or not at all" (
+  guess: Tens,
+  second: Second,
+  wait: Tens,
+) {
+  site = site_paused_after_waking(720.0 * F64(guess), second, 10s * wait)
+
+  // The guess is out by 7200 at most, and a hundredth of that may get through.
+  if site.is_measured(0) { expect is_near(site.learned(0).draw, 7200.0, 72.0) }
+}
