@@ -158,8 +158,26 @@ pub fn Forecast.total_use(self, from: Moment, to: Moment) -> F64 {
 
 // How many more of the units between two readings came after `boundary` than would at an even pace.
 pub fn Forecast.use_above_even_pace(self, from: Moment, boundary: Moment, to: Moment) -> F64 {
-  even = @total_use(from, to) * hours(to - boundary) / hours(to - from)
-  max(@total_use(boundary, to) - even, 0.0)
+  // Of the loads that went idle or woke, it's only known what they drew together.
+  changed = @profiles.sum(each => if each.has_changed { drawn(each, from, to) } else { 0.0 })
+  late = min(changed, @profiles.sum(each => most_after(each, changed, from, boundary, to)))
+  even = (@unchanged_use(from, to) + changed) * hours(to - boundary) / hours(to - from)
+  max(@unchanged_use(boundary, to) + late - even, 0.0)
+}
+
+// The units that are expected between two times, but for the loads that have just changed.
+fn Forecast.unchanged_use(self, from: Moment, to: Moment) -> F64 {
+  @base_use(from, to) + @profiles.sum(each => {
+    if each.is_idle or each.has_changed { 0.0 } else { @expected_use(each, from, to) }
+  })
+}
+
+// The most of `units` that a load can have drawn after `boundary`, if it has gone idle or woken.
+// One that woke drew its units last, and one that went idle drew them first.
+fn most_after(load: Profile, units: F64, from: Moment, boundary: Moment, to: Moment) -> F64 {
+  if not load.has_changed { return 0.0 }
+  left = if load.is_idle { max(units - load.use(from, boundary), 0.0) } else { units }
+  min(left, load.use(boundary, to))
 }
 
 // A load that may run doesn't have to, as when its thermostat is satisfied. Where the meter shows

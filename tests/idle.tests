@@ -347,3 +347,21 @@ test "however soon after waking a load is paused, it's measured well or not at a
   // The guess is out by 7200 at most, and a hundredth of that may get through.
   if site.is_measured(0) { expect is_near(site.learned(0).draw, 7200.0, 72.0) }
 }
+
+test "a load that wakes near a boundary has its units allowed for in the window that they're in" {
+  // The readings are at 14m 30s and 15m 30s, and the count splits the heater's units evenly.
+  (units, really_after, counted_after) = each((0, 0, 0), (40, 40, 20), (50, 50, 25), (80, 50, 40))
+  var limiter = Limiter.new(each_minute, [idle(heater(6000.0))], after(810s), 0, used_so_far: 0)
+  _ = limiter.update(after(870s), 20, idle: ["heater"])
+  report = limiter.update(after(930s), u64(40 + units))
+  expect report.used == 10 + counted_after
+  expect is_near(report.projected, F64(10 + really_after) + 14.5 * 120.0)
+}
+
+test "a load that goes idle near a boundary adds nothing to what's counted" {
+  units = each(0, 40, 80, 100)
+  var limiter = Limiter.new(each_minute, [heater(6000.0)], after(810s), 0, used_so_far: 0)
+  _ = limiter.update(after(870s), 120)
+  report = limiter.update(after(930s), u64(140 + units), idle: ["heater"])
+  expect is_near(report.projected, F64(report.used) + 14.5 * 20.0)
+}
