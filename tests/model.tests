@@ -12,6 +12,9 @@ const forever = 1_000_000
 // The times of the orders that began and ended a run.
 pub data Run { from: Int, to: Int = forever }
 
+// It draws nothing from just after `from` until `to`, even if it may run.
+pub data Nap { from: Int, to: Int = forever }
+
 pub data Appliance {
   name: Text,
   priority: Int,
@@ -24,6 +27,19 @@ pub data Appliance {
   is_paused: Bool = false,
   since: Int = -forever,
   past: List<Run> = [],
+  naps: List<Nap> = [],
+}
+
+pub fn Appliance.is_idle(self, at: Int) -> Bool { @naps.any(nap => nap.from < at <= nap.to) }
+
+// Has it stay as it is at `now`, or else be awake from then on.
+fn Appliance.drop_naps(edit self, now: Int, wakes: Bool) {
+  @naps.retain(nap => nap.from < now)
+  for edit nap in @naps {
+    if nap.to >= now {
+      nap.to = if wakes { now } else { forever }
+    }
+  }
 }
 
 // When its minimum time is over.
@@ -38,6 +54,10 @@ pub fn Appliance.switch(edit self, at: Int) {
 }
 
 fn Appliance.use(self, from: Int, to: Int) -> Int {
+  @use_if_awake(from, to) - @naps.sum(nap => @use_if_awake(max(from, nap.from), min(to, nap.to)))
+}
+
+fn Appliance.use_if_awake(self, from: Int, to: Int) -> Int {
   current = if @is_paused { 0 } else { @use_in(Run { from: @since }, from, to) }
   current + @past.sum(run => @use_in(run, from, to))
 }
@@ -48,7 +68,7 @@ fn Appliance.use_in(self, run: Run, from: Int, to: Int) -> Int {
   @draw * max(last - first, 0) + @rebound * max(min(last, run.from + @rebound_time) - first, 0)
 }
 
-fn Appliance.described(self) -> Load {
+fn Appliance.described(self, at: Int) -> Load {
   Load {
     name: @name,
     priority: @priority,
@@ -60,6 +80,7 @@ fn Appliance.described(self) -> Load {
     min_off: 1s * @min_off,
     is_paused: @is_paused,
     since: after(1s * @since),
+    is_idle: @is_idle(at),
   }
 }
 
@@ -83,14 +104,22 @@ pub fn Building.use(self, from: Int, to: Int) -> Int {
 
 pub fn Building.window_use(self, nth: Int) -> Int { @use(nth * window, (nth + 1) * window) }
 
+// The building with no more changes after `now`, except that every idle load may wake just then.
+pub fn Building.without_later_naps(self, now: Int, all_wake: Bool = false) -> Building {
+  var other = copy self
+  for edit each in other.appliances { each.drop_naps(now, all_wake) }
+  other
+}
+
 // Obeys a Limiter that has been told the truth, and calls `judge` after each reading's orders.
 pub fn Building.run(edit self, judge: fn(Building, Int, Report)) {
   settings = Settings { window: 1s * window, cap: @cap, margin: @margin, interval: 1s * @interval }
-  loads = @appliances.map(appliance => appliance.described())
+  loads = @appliances.map(appliance => appliance.described(@readings[0]))
   used = @use(0, @readings[0])
   var limiter = Limiter.new(settings, loads, after(1s * @readings[0]), u64(used), used)
   for now in copy @readings[1..] {
-    report = limiter.update(after(1s * now), u64(@use(0, now)))
+    idle = @appliances.filter(each => each.is_idle(now)).map(each => each.name)
+    report = limiter.update(after(1s * now), u64(@use(0, now)), idle: idle)
     for order in report.orders {
       edit named =
         @appliances.first_where(each => each.name == order.load) else panic("there's no such load")
@@ -127,6 +156,33 @@ pub fn Building.random(seed: u64) -> Building {
     base: rng.below(106),
     appliances: appliances.sorted_by(appliance => appliance.priority),
   }
+}
+
+// A random building whose loads go idle and wake. None does so before the first reading has shown
+// other use, or twice between two readings. Several do so at once only if `in_groups`.
+pub fn Building.napping(seed: u64, in_groups: Bool = false) -> Building {
+  var building = Building.random(seed), rng = random.new(~seed)
+  for edit each in building.appliances {
+    if rng.below(2) == 0 { each.naps.push(Nap { from: -forever }) }
+  }
+
+  rarity = [1, 4, 20][rng.below(3)]
+  for turn in 2..building.readings.size {
+    if rng.below(rarity) > 0 { continue }
+    (from, to) = (building.readings[turn - 1], building.readings[turn])
+    chosen = rng.below(building.appliances.size)
+    for i, edit each in building.appliances {
+      if i != chosen and not (in_groups and rng.below(3) > 0) { continue }
+      at = from + sometimes_below(edit rng, to - from)
+      if each.is_idle(from) {
+        each.naps[each.naps.size - 1].to = at
+      } else {
+        each.naps.push(Nap { from: at })
+      }
+    }
+  }
+
+  building
 }
 
 fn random_appliance(edit rng: Rng, name: Str) -> Appliance {

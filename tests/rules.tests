@@ -128,6 +128,36 @@ test "with room for everything, nothing is paused and everything comes back" (
   expect site.loads.all(load => not site.is_paused(load))
 }
 
+test "an idle load gets just the order that it would if it woke at that reading" (
+  sketches: [Sketch; 4],
+  are_idle: [Bool; 4],
+  base: Base,
+) {
+  // A waking would explain a unit that the meter had rounded, and so tip a close call. Here every
+  // use is a whole, even number of units, and the target is odd.
+  var loads = loads_from(sketches)
+  for i, edit load in loads {
+    load = Load { ..load, draw: 4.0 * load.draw, rebound: 4.0 * load.rebound, is_idle: are_idle[i] }
+  }
+
+  idle = loads.filter(load => load.is_idle).map(load => load.name)
+  var site = Site.new(Settings { ..tariff, cap: 10_000, margin: 399 }, loads, 1440.0 * F64(base))
+
+  // A load that's left off the first list has been awake since the start.
+  site.run(10s)
+  while site.now < 35m {
+    before = copy site.limiter
+    site.run(10s)
+    orders = site.reports[site.reports.size - 1].orders
+    for name in idle {
+      var woken = copy before
+      report = woken.update(after(site.now), site.total(), idle: idle.filter(each => each != name))
+      expect report.orders.filter(order => order.load == name)
+        == orders.filter(order => order.load == name)
+    }
+  }
+}
+
 test "over a noisy day with wrong guesses, the cap holds and the loads are learned" {
   guessed = [
     Load { name: "car", priority: 1, draw: 3000.0, min_on: 2m, min_off: 2m, delay: 10s },

@@ -53,7 +53,7 @@ pub fn Site.run(edit self, time: Duration) {
   }
 }
 
-fn Site.total(self) -> u64 {
+pub fn Site.total(self) -> u64 {
   u64((@metered / 3600.0).to_int() else panic("the total is finite"))
 }
 

@@ -1,7 +1,7 @@
 // The rules in NOTES.md that rest on estimates, tried on buildings whose use is known exactly. The
 // readings come unevenly and miss the boundaries.
 
-import peaklimiter { Report }
+import peaklimiter { Order, Report }
 import ./model { Appliance, Building, window }
 
 // For its first 30 seconds, the limiter takes it that the meter may have counted a unit too many.
@@ -113,6 +113,17 @@ test "a window that pausing can keep under the cap stays under" (seed: u64) {
   for i in 0..batch { check_the_cap(Building.random(seed *% batch +% u64(i))) }
 }
 
+test "no waking takes a window past its target, if pausing could have prevented it" (seed: u64) {
+  for i in 0..batch {
+    var building = Building.napping(seed *% batch +% u64(i), in_groups: true)
+    if i % 4 == 0 {
+      for edit each in building.appliances { each.delay *= 27 }
+    }
+
+    check_the_cap(building)
+  }
+}
+
 // What the open window's count is above its real use, by how the units at its start were split.
 fn overcount(building: Building, now: Int, report: Report) -> Int {
   max(report.used - building.use(now - now % window, now), 0)
@@ -123,23 +134,39 @@ fn last_first_chance(building: Building, load: Appliance, now: Int) -> Int {
   if load.free_at() <= now { now } else { load.free_at() + building.interval }
 }
 
-// Whether resumes are waiting, as they do for 30 seconds after the start or after an order's delay.
-fn is_measuring(building: Building, now: Int) -> Bool {
-  is_starting(building, now) or building.appliances.any(each => now < each.since + each.delay + 30)
+// Whether a load's resume is waiting, as it does for 30 seconds after the start or after an order's
+// delay. It doesn't wait for a higher load that's idle, once that one's pause has taken effect.
+fn is_measuring(building: Building, load: Int, now: Int) -> Bool {
+  for i, each in building.appliances {
+    shows = each.since + each.delay
+    is_excused = i > load and each.is_idle(now) and each.is_paused and now >= shows
+    if now < shows + 30 and not is_excused { return true }
+  }
+
+  is_starting(building, now)
+}
+
+fn position(building: Building, order: Order) -> Int {
+  building.appliances.find_where(each => each.name == order.load) else panic("there's no such load")
 }
 
 // What would happen if one load ran for another interval, those below it were paused, and those
-// above it ran whenever only a lack of room would stop them.
+// above it ran whenever only a lack of room would stop them. Every idle load wakes, but a higher
+// one runs only until a pause could stop it.
 fn with_pause_put_off(before: Building, after: Building, load: Int, now: Int) -> Building {
-  var other = copy before
+  var other = before.without_later_naps(now, all_wake: true)
   for i, edit each in other.appliances {
     if i == load {
       each.switch(now + before.interval)
     } else if i < load {
       if not each.is_paused { each.switch(last_first_chance(before, each, now)) }
+    } else if each.is_idle(now) {
+      if after.appliances[i].is_paused { continue }
+      if each.is_paused { each.switch(now) }
+      each.switch(max(each.free_at(), now) + before.interval)
     } else if each.is_paused {
       wait = max(each.free_at() - now, 0).round_up(before.interval)
-      if wait > 0 or is_measuring(before, now) or not after.appliances[i].is_paused {
+      if wait > 0 or is_measuring(before, i, now) or not after.appliances[i].is_paused {
         each.switch(now + wait)
       }
     }
@@ -154,8 +181,7 @@ fn check_the_pauses(take building: Building) {
   var before = copy building
   building.run((after, now, report) => {
     if report.orders.last_where(order => order.action == :pause) is some(order) {
-      load = before.appliances.find_where(each => each.name == order.load)
-        else panic("there's no such load")
+      load = position(before, order)
       other = with_pause_put_off(before, after, load, now)
       shows = now + before.appliances[load].delay
       expect [shows / window, (shows + before.interval - 1) / window].any(nth => {
@@ -172,6 +198,10 @@ test "no load is paused that could have waited for the next reading" (seed: u64)
   for i in 0..batch { check_the_pauses(Building.random(seed *% batch +% u64(i))) }
 }
 
+test "no more room is kept for idle loads than they'd use if all woke" (seed: u64) {
+  for i in 0..batch { check_the_pauses(Building.napping(seed *% batch +% u64(i))) }
+}
+
 // The second half of rule 5, under a cap that has one unit to spare with every load at its highest.
 fn check_the_resumes(take building: Building) {
   most = building.base + building.appliances.sum(each => each.draw + max(each.rebound, 0))
@@ -179,15 +209,21 @@ fn check_the_resumes(take building: Building) {
   var before = copy building
   building.run((after, now, report) => {
     expect report.orders.all(order => order.action == :resume)
-    expect report.orders.is_empty() or not is_measuring(before, now)
-    expect is_measuring(before, now)
-      or after.appliances.all(each => not each.is_paused or now < each.free_at())
+    expect report.orders.all(order => not is_measuring(before, position(before, order), now))
+    for i, each in after.appliances {
+      expect is_measuring(before, i, now) or not each.is_paused or now < each.free_at()
+    }
+
     before = after
   })
 }
 
 test "with just enough room for everything, each load comes back at its first chance" (seed: u64) {
   for i in 0..batch { check_the_resumes(Building.random(seed *% batch +% u64(i))) }
+}
+
+test "with just enough room for everything, going idle and waking hold no load back" (seed: u64) {
+  for i in 0..batch { check_the_resumes(Building.napping(seed *% batch +% u64(i))) }
 }
 
 test "with delays of up to three windows, the cap holds and no load is paused while all fit" (
@@ -214,7 +250,8 @@ fn use_if_paused(building: Building, now: Int, pause_at: fn(Appliance) -> Int) -
 // Rule 6. The least that a window can use depends on when the readings will come, so it's known to
 // be between the luckiest case and the unluckiest. Those are the same unless a load is held on.
 fn check_the_warnings(take building: Building) {
-  building.run((after, now, report) => {
+  building.run((real, now, report) => {
+    after = real.without_later_naps(now)
     extra = overcount(after, now, report)
     doubted = doubt(after, now) * F64(window - now % window)
     lucky = F64(extra + use_if_paused(after, now, each => max(each.free_at(), now))) - doubted
@@ -241,6 +278,14 @@ test "there's a warning whenever the cap can no longer be met, and none while it
   for i in 0..batch { check_the_warnings(Building.random(seed *% batch +% u64(i))) }
 }
 
+test "the projection and the warning count an idle load as nothing, whenever it changed" (
+  seed: u64,
+) {
+  for i in 0..batch {
+    check_the_warnings(Building.napping(seed *% batch +% u64(i)))
+  }
+}
+
 // A report doesn't say what was miscounted at its window's start, so these restart in the first.
 fn check_a_restart(take building: Building, turn: Int) {
   early = building.readings.filter(at => at < window)
@@ -249,7 +294,10 @@ fn check_a_restart(take building: Building, turn: Int) {
   building.run((after, now, report) => {
     real = overcount(after, now, report) + after.window_use(now / window)
     expect -0.001 < report.projected - F64(real) < 1.0
-    expect report.orders.all(order => order.action == :pause) or not is_measuring(before, now)
+    expect report.orders.all(order => {
+      order.action == :pause or not is_measuring(before, position(before, order), now)
+    })
+
     before = after
   })
 }
