@@ -235,6 +235,11 @@ pub fn Limiter.update(
     every i, switch in @switches { @forecast.profiles[i].is_idle == idle.has(switch.name) }
   }
 
+  // A load that's idle gains no measurement, and loses none.
+  claim every i, was in old @forecast.profiles {
+    if @forecast.profiles[i].is_idle { @forecast.profiles[i].has_measurements_of(was) }
+  }
+
   // Unless it's vouched for, a wrong reading can't block the true ones for longer than `max_gap`,
   // or add more use than the supply could have carried in that time.
   claim if not is_vouched and @settings.max_gap is some(gap) { @ledger.at - old @ledger.at <= gap }

@@ -25,6 +25,10 @@ pub type Forecast {
 }
   claim @trial is not some(open) or every step in open.steps { step.load < @profiles.size }
 
+  // No idle load is being measured.
+  claim @trial is not some(open)
+    or every step in open.steps { step.phase is none or not @profiles[step.load].is_idle }
+
 pub fn Forecast.new(settings: Settings, loads: [Load], now: Moment) -> Forecast {
   proved require every load in loads { load.is_valid() }
 
@@ -44,6 +48,10 @@ pub fn Forecast.new(settings: Settings, loads: [Load], now: Moment) -> Forecast 
 // gone idle or woken are taken to have done so at whatever time best leaves other use as it was.
 pub fn Forecast.note_idle(edit self, idle: [Bool], from: Moment, to: Moment, units: Int) {
   require idle.size == @profiles.size
+
+  claim @profiles.size == idle.size and every i, was in old @profiles {
+    @profiles[i].is_idle == idle[i] and @profiles[i].has_measurements_of(was)
+  }
 
   for i, edit each in @profiles { each.note_idle(idle[i], from, is_first: @metered.is_empty) }
   if not @profiles.any(each => each.has_changed) {
@@ -67,6 +75,8 @@ fn drawn(load: Profile, from: Moment, to: Moment) -> F64 { load.use(from, to) * 
 
 // Takes in the units that were metered between two readings.
 pub fn Forecast.observe(edit self, from: Moment, to: Moment, units: Int) {
+  claim leaves_idle_loads(old @profiles, @profiles)
+
   @read_at = to
   @seen = min(@seen + (to - from), @smoothing)
   weight = min(hours(to - from) / hours(@seen), 1.0)
@@ -87,11 +97,22 @@ pub fn Forecast.observe(edit self, from: Moment, to: Moment, units: Int) {
 // The same, for a count that may lack some units. They would look like a fall in use, so the rates
 // stay as they were. That's never done twice in a row, or they might stay so for good.
 pub fn Forecast.observe_part(edit self, from: Moment, to: Moment, units: Int) {
+  claim leaves_idle_loads(old @profiles, @profiles)
+
   @trial = none
   if from > @read_at { @observe(from, to, units) }
 }
 
+// The same loads are idle, and each of those has just the measurements that it had.
+pub spec fn leaves_idle_loads(before: [Profile], after: [Profile]) -> Bool {
+  after.size == before.size and every i, was in before {
+    after[i].is_idle == was.is_idle and if was.is_idle { after[i].has_measurements_of(was) }
+  }
+}
+
 fn Forecast.finish_trial(edit self, now: Moment) {
+  claim leaves_idle_loads(old @profiles, @profiles)
+
   finished = @trial.take() else return
   for found in finished.measurements(now) { @profiles[found.load].learn(found.phase, found.rate) }
   @flexible = recent_rate(@profiles)
@@ -190,6 +211,8 @@ fn Forecast.activity(self) -> F64 {
 // they do. That cuts short any trial that's under way.
 pub fn Forecast.note_switches(edit self, switches: [Switch], now: Moment) {
   require switches.size == @profiles.size
+
+  claim leaves_idle_loads(old @profiles, @profiles)
 
   var switched = List<Size>(), is_a_guess_showing = false
   for i, switch in switches {

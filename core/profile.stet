@@ -174,6 +174,10 @@ pub spec fn Profile.has_estimates_of(self, other: Profile) -> Bool {
   @steady == other.steady and @resumed == other.resumed
 }
 
+pub spec fn Profile.has_measurements_of(self, other: Profile) -> Bool {
+  @steady.latest == other.steady.latest and @resumed.latest == other.resumed.latest
+}
+
 // Whether it has what was learned of the load, if that still gives the load's rates, and otherwise
 // just those rates, as guesses.
 pub spec fn Profile.starts_from(self, load: Load) -> Bool {
