@@ -53,8 +53,13 @@ pub fn Forecast.note_idle(edit self, idle: [Bool], from: Moment, to: Moment, uni
     @profiles[i].is_idle == idle[i] and @profiles[i].has_measurements_of(was)
   }
 
-  for i, edit each in @profiles { each.note_idle(idle[i], from, is_first: @metered.is_empty) }
-  if not @profiles.any(each => each.has_changed) {
+  var has_any_changed = false
+  for i, edit each in @profiles {
+    each.note_idle(idle[i], from, is_first: @metered.is_empty)
+    if each.has_changed { has_any_changed = true }
+  }
+
+  if not has_any_changed {
     if edit @trial is some(open) { open.leave_out(idle) }
     return
   }
@@ -83,6 +88,7 @@ pub fn Forecast.observe(edit self, from: Moment, to: Moment, units: Int) {
   @metered.add(F64(units) / hours(to - from), weight)
   for edit each in @profiles { each.observe(from, to, weight) }
   @flexible = recent_rate(@profiles)
+  if @trial is none { return }
 
   unexplained = F64(units) - @profiled_use(from, to)
   edit open = @trial else return
@@ -135,8 +141,9 @@ fn Forecast.profiled_use(self, from: Moment, to: Moment) -> F64 {
 pub fn Forecast.settled_count(self, now: Moment) -> Size {
   if @seen < @smoothing { return 0 }
   lowest = @profiles.find_where(each => @is_recent(each, now)) else return @profiles.size
-  must_all_wait =
-    @profiles.any(each => @is_recent(each, now) and not (each.is_idle and each.has_stopped(now)))
+  must_all_wait = @profiles[lowest..].any(
+    each => @is_recent(each, now) and not (each.is_idle and each.has_stopped(now))
+  )
   if must_all_wait { 0 } else { lowest }
 }
 
@@ -231,7 +238,7 @@ pub fn Forecast.note_switches(edit self, switches: [Switch], now: Moment) {
   // long as the rates are averaged over that time.
   awake = switched.filter(i => not @profiles[i].is_idle)
   is_a_change_showing = @profiles.any(each => each.has_changed)
-    or awake.any(i => @profiles[i].time_changing.value > max_time_changing)
+    or awake.any(i => @profiles[i].time_changing > max_time_changing)
 
   // The error in either guess would be put down to these.
   if not is_a_guess_showing and not is_a_change_showing {

@@ -42,7 +42,8 @@ fn Room.fits_next_window(self, profile: Profile, run: Duration) -> Bool {
   @fits(start, start + run, (from, to) => profile.use_of_run(start, from, to))
 }
 
-fn Room.set_aside(edit self, from: Moment, to: Moment, use: fn(Moment, Moment) -> F64) {
+// This runs several times for each load, and a call would make `update` about 5% slower.
+inline fn Room.set_aside(edit self, from: Moment, to: Moment, use: fn(Moment, Moment) -> F64) {
   end = @horizon.end
   if from < end { @open -= use(from, min(to, end)) }
   if to > end { @next -= use(max(from, end), min(to, @horizon.next_end)) }

@@ -31,7 +31,7 @@ pub type Profile {
   time_resumed: Average = Average {},
   time_steady: Average = Average {},
   // The part of recent time that lies between readings where it had changed.
-  pub readonly time_changing: Average = Average {},
+  pub readonly time_changing: F64 = 0.0,
 }
 
 pub fn Profile.new(load: Load, now: Moment) -> Profile {
@@ -102,7 +102,7 @@ pub fn Profile.observe(edit self, from: Moment, to: Moment, weight: F64) {
   (resumed, steady) = @hours_by_phase(@started, from, min(to, @stopped else to))
   @time_resumed.add(@awake_part * resumed / hours(to - from), weight)
   @time_steady.add(@awake_part * steady / hours(to - from), weight)
-  @time_changing.add(if @has_changed { 1.0 } else { 0.0 }, weight)
+  @time_changing = (1.0 - weight) * @time_changing + if @has_changed { weight } else { 0.0 }
   if @stopped is some(stopped) and to - stopped >= doubt_after {
     revise(edit @steady, edit @resumed, (edit own) => own.doubt())
     revise(edit @resumed, edit @steady, (edit own) => own.doubt())
