@@ -53,9 +53,10 @@ pub fn Forecast.note_idle(edit self, idle: [Bool], from: Moment, to: Moment, uni
     @profiles[i].is_idle == idle[i] and @profiles[i].has_measurements_of(was)
   }
 
+  is_first = @metered.is_empty and from == @read_at
   var has_any_changed = false
   for i, edit each in @profiles {
-    each.note_idle(idle[i], from, is_first: @metered.is_empty)
+    each.note_idle(idle[i], from, is_first)
     if each.has_changed { has_any_changed = true }
   }
 

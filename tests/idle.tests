@@ -365,3 +365,15 @@ test "a load that goes idle near a boundary adds nothing to what's counted" {
   report = limiter.update(after(930s), u64(140 + units), idle: ["heater"])
   expect is_near(report.projected, F64(report.used) + 14.5 * 20.0)
 }
+
+test "a reset just after the start doesn't make the second list count as the first" {
+  held = Load { ..heater(3000.0), min_on: 2h }
+  var limiter = Limiter.new(each_minute, [Load { ..car(3600.0), min_on: 62m }, held], after(0s), 0)
+  limiter.reset_counter(0)
+  _ = limiter.update(after(1m), 290)
+
+  // The heater goes idle halfway to the reading that pauses the car.
+  expect limiter.update(after(2m), 555, idle: ["heater"]).orders.size == 1
+  _ = limiter.update(after(3m), 735, idle: ["heater"])
+  expect limiter.loads()[0].draw == 3600.0
+}
