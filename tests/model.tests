@@ -54,7 +54,10 @@ pub fn Appliance.switch(edit self, at: Int) {
 }
 
 fn Appliance.use(self, from: Int, to: Int) -> Int {
-  @use_if_awake(from, to) - @naps.sum(nap => @use_if_awake(max(from, nap.from), min(to, nap.to)))
+  @use_if_awake(from, to) - @naps.sum(nap => {
+    (first, last) = (max(from, nap.from), min(to, nap.to))
+    if first < last { @use_if_awake(first, last) } else { 0 }
+  })
 }
 
 fn Appliance.use_if_awake(self, from: Int, to: Int) -> Int {
