@@ -63,7 +63,7 @@ None.
   for the rest of its minimum on time, an `interval` and its `delay`. No more than that is kept from
   the loads below it.
 - An idle load is paused and resumed just when it would be if it woke now. Once its pause has taken
-  effect, no room is kept for it, and no lower load waits for it, even for `smoothing`.
+  effect, no room is kept for it while it's idle, and no lower load waits for it.
 - Going idle or waking starts no minimum time and no rebound. A load that wakes soon after a resume
   has what's left of that resume's rebound.
 - The margin isn't spent to spare a load. A small surprise late in a window can pause a higher one.
@@ -80,7 +80,7 @@ None.
   `smoothing`. Until then nothing is resumed, and pauses and the early warning go by one unit less
   than was counted. `projected` goes by what was counted.
 - After any order, resumes wait for `smoothing` plus the load's `delay`, so that it can be measured.
-  Pauses never wait for that.
+  Pauses never wait for that, and nor does a load below an idle one whose pause has taken effect.
 - A learned rate is the median of its last five measurements. None is taken if other use was moving
   just before, or if the next switch comes too soon, or if another load that's still partly a guess
   has just been switched, or if a gap in the readings runs past the measurement's end.

@@ -28,12 +28,15 @@ fn main() {
 
   start = Moment.epoch()
   var limiter = Limiter.new(settings, loads, start, 999_000)
-  for minute in 1..=9 {
+  for minute in 1..=8 {
     total = u64((999_000 + 200 * minute) % 1_000_000)  // Read your meter here.
+
+    // Ask your equipment which loads would draw nothing even if they were allowed to run.
+    idle: List<Text> = ["heat pump"]  // Its thermostat is satisfied.
 
     // A reading that's refused changes nothing, so carry on with the next. But if they keep being
     // refused, find out why: see "After an outage".
-    report = limiter.update(start + 1m * minute, total) catch e {
+    report = limiter.update(start + 1m * minute, total, idle: idle) catch e {
       Log.line("{e}")
       continue
     }
@@ -44,20 +47,35 @@ fn main() {
   }
 }
 ```
-At 12 kW the window is headed for 3000 Wh, and the car gets to charge for nine minutes before
-`pause car`.
+At 12 kW the window is headed for 3000 Wh, and the car gets to charge for eight minutes before
+`pause car`. That keeps room for the heat pump, in case it wakes during its minimum on time.
 
 demo/main.stet runs a simulated evening in a house: `stet run demo/main.stet`.
 
 | Call | What it does |
 |-|-|
 | `Limiter.new(settings, loads, at, total)` | Starts from a first reading. Add `used_so_far` if you know what the open window has used. |
-| `update(at, total)` | Takes a reading, and returns orders, warnings, the projection and the windows that have ended. Add `is_vouched: true` to accept one after an outage. |
+| `update(at, total)` | Takes a reading, and returns orders, warnings, the projection and the windows that have ended. Add `idle` to name the loads that are idle, and `is_vouched: true` to accept one after an outage. |
 | `loads()` | Returns the loads with their state and what's been learned. Save them whenever they change, and pass them to `new` after a restart. |
 | `set_cap(cap, margin)` | Changes the cap. |
 | `reset_counter(total)` | Carries on after the meter was reset or replaced. |
 
 core/settings.stet describes each field of `Settings` and `Load`.
+
+## Idle loads
+A load is idle if it would draw nothing even if it were allowed to run, like a car that's unplugged.
+List those with every reading, since any load that isn't listed is awake. A name that no load has
+refuses the reading with `unknown_load`. Set `is_idle` for a load that starts so, as `loads()` does.
+
+An idle load counts for nothing in the projection and the warning, and isn't measured. But it can
+wake at any moment, so it gets the orders that it would if it woke now. While it may run, room is
+kept for what it would use before a pause could stop it.
+
+There are limits:
+- **A change that's undone between two readings looks like other use.**
+- **Room that's kept may go unused.** A long `min_on` or `delay` keeps a lot of it from other loads.
+- **List a paused load only if you know that it wouldn't draw.** A charger that shows 0 W because
+  it's paused isn't idle. If it's listed, lower loads take its room, and it isn't measured.
 
 ## After a restart
 The loads that `loads()` returns carry their guesses and finished measurements in `learned`, so save
@@ -107,11 +125,12 @@ it has gone all the way around. Orders only come with readings, so decide what y
 if the meter goes silent. If it's reset, call `reset_counter`: without `max_gap`, `max_rate` only
 refuses its readings until enough time has passed for a wrap to explain them.
 
-It sees only the meter, so it can't tell when a load that may run is idle, like a car that's
-unplugged. It may then count on a pause that saves nothing, and miss the cap with little warning.
+It can't tell from the meter that a load is idle. If you don't list one, it may count on a pause
+that saves nothing, and miss the cap with little warning.
 
 ## What's proved
-These hold whatever the readings are, vouched for or not, and however wrong the estimates.
+These hold whatever the readings are, vouched for or not, whichever loads are listed as idle, and
+however wrong the estimates.
 
 **Orders**
 - No load is ordered to switch before it has had its minimum on or off time.
@@ -127,6 +146,12 @@ These hold whatever the readings are, vouched for or not, and however wrong the 
 - A load whose saved `draw` or `rebound` was changed, or that has no `learned`, starts with just the
   rates that it's given, as guesses.
 
+**Idle loads**
+- After a reading that's accepted, the idle loads are just those that it listed. `loads()` says
+  which they are, and a restart keeps that.
+- A load gains no measurement at a reading that lists it, and loses none. The rest of what keeps
+  idle time out of a measurement is only tested.
+
 **Units**
 - The units in the closed windows and the open one add up to exactly what the counter has advanced,
   wraps included, plus any `used_so_far`. Windows close in order, each once, with none skipped.
@@ -137,8 +162,9 @@ These hold whatever the readings are, vouched for or not, and however wrong the 
 **Refusals**
 - A reading is refused exactly when it's out of order, or the counter can't have shown it, or it
   breaks `max_rate`, or its units and the open window's would together overflow an Int, or it
-  comes after more than `max_gap` and isn't vouched for. The gap is given as the reason exactly when
-  it's the only one.
+  comes after more than `max_gap` and isn't vouched for, or it lists a name that no load has. The
+  gap is given as the reason exactly when none of those before it holds. An unknown name is given
+  exactly when it's the only reason, and it's the first such name in the list.
 - With `max_gap` set, a reading that isn't vouched for moves the limiter's time on by at most that.
   With `max_rate` too, it adds no more units than that rate allows in `max_gap`, rounded up.
 - A meter whose use stays within `max_rate` never breaks it, though it shows only whole units.
@@ -167,17 +193,25 @@ so may a pause or a warning that turns on a single unit.
 - The projection is right to within a unit, plus any that were counted in the window from before its
   start. A restart in the first window doesn't change that.
 
-The first and third are also tested with delays of up to three windows. Other generated tests have
-one or two loads and steady other use:
+The first and third are also tested with delays of up to three windows. All five, but for the
+restart, are tested with loads that go idle and wake, and are listed truly, once a reading has shown
+other use. There, a pause that's needed to keep room isn't too soon, and only the first is tested
+with several loads changing between the same two readings. On other generated sites, an idle load
+gets just the order that it would if it woke at that reading.
+
+Other generated tests have one or two loads and steady other use:
 - Readings that come very soon after a start cause no needless order or warning.
 - A lone load that keeps being switched is learned, from any guess.
 - A wrong guess moves the measurement of the next load to be paused by a tenth at most.
 - A load that one bad measurement made too large is tried again 24 hours after its pause, whenever
   the restarts come.
+- A load that's paused soon after it wakes is measured well or not at all. If readings are closer
+  together than `smoothing`, a hundredth of the error in its guess can get through.
 - A counter's reset doesn't move the projected rate or what's been learned.
 
 Learning rebounds or several loads at once, and changes in other use, are tested on fixed examples
-and one noisy day. A refusal's reason, other than the gap, has only fixed examples too.
+and one noisy day. Which measurements an idle load spoils has only fixed examples, and so does a
+refusal's reason, other than the gap or an unknown name.
 
 Generated readings get the same reports with `max_gap` as without it, apart from those that it
 refuses.
