@@ -1,7 +1,9 @@
 # Notes
 
 ## Open questions
-None.
+- Should a load whose `min_off` is longer than its `max_pause` be refused at the start? It can't have
+  both. The spec says that minimum times are always honored, and the ticket for `max_pause` neither
+  waives them nor refuses such a load. So it's accepted, and resumed once its `min_off` is over.
 
 ## Rules that must always hold
 1. No load is switched before it has had its minimum on or off time, even to save the cap.
@@ -10,11 +12,12 @@ None.
 3. Each metered unit is counted in exactly one window, even when the counter wraps around.
 4. If use goes as projected and pausing can keep a window under the cap, it stays under. The
    exception is just after a start, when a pause that turns on a single unit waits. It comes at most
-   `smoothing` and an `interval` after the start, and the margin has to cover that.
+   `smoothing` and an `interval` after the start, and the margin has to cover that. Pausing can't
+   stop a run that a `max_pause` forces, so the other loads make room for it beforehand.
 5. No load is paused while it could wait for the next reading at no cost to a higher one, and none
    is left paused once there's room for everything. The exception is a load whose `delay` is longer
    than a window, which may be paused sooner than it had to be. Room that's kept for an idle load
-   isn't spare, and a pause that's needed to keep it isn't too soon.
+   or a forced run isn't spare, and a pause that's needed to keep it isn't too soon.
 6. When the cap can no longer be met, I'm warned. Just after a start, a warning that turns on a
    single unit waits, as the pause in rule 4 does.
 7. A reading that's refused changes nothing, not even which loads are idle.
@@ -26,6 +29,9 @@ None.
     `interval`, no waking takes a window past the cap less the margin, if pausing could have
     prevented it.
 12. Rules 1 to 3 hold whatever loads are listed as idle.
+13. No accepted reading leaves a load paused that has had its `max_pause`, whatever restarts came in
+    between. Only rule 1 comes before this.
+14. If no load has a `max_pause`, nothing about it changes any report.
 
 ## Other rules
 - A reading exactly on a boundary belongs to the window that it ends.
@@ -63,19 +69,35 @@ None.
   for the rest of its minimum on time, an `interval` and its `delay`. No more than that is kept from
   the loads below it.
 - An idle load is paused and resumed just when it would be if it woke now. Once its pause has taken
-  effect, no room is kept for it while it's idle, and no lower load waits for it.
+  effect, no room is kept for it while it's idle, except for a forced run, and no lower load waits
+  for it.
 - Going idle or waking starts no minimum time and no rebound. A load that wakes soon after a resume
   has what's left of that resume's rebound.
+- A `max_pause` runs from the order to pause, whatever the load's `delay`. For a load that starts
+  paused it runs from `since`, even one in the future, or else from the start.
+- A forced resume waits for nothing but `min_off`: not for room, a higher load or `smoothing`. So the
+  rules below on when a load is resumed are about the other resumes.
+- A report can pause a higher load and then force a lower one back on. The lower one wasn't running
+  at that pause, so rule 2 holds.
+- Room is kept for a forced run, ahead of every priority: for its minimum on time and an `interval`,
+  with its rebound, starting at the worst time that a reading could bring it. That room never keeps
+  the load itself from coming back sooner.
+- In the windows after the open one, room is also kept for the forced run that could follow a load's
+  next pause, as if that pause came at the worst time.
+- The early warning counts an awake load's forced run, as if readings came evenly. `projected`
+  counts it only once the load has been resumed.
 - The margin isn't spent to spare a load. A small surprise late in a window can pause a higher one.
 - A window that's already over the cap is still kept as low as it can be.
 - Loads resume from the highest priority down. A lower one may go first only if the higher one is
   in its minimum off time, when its room is kept for it, or wouldn't fit even in a fresh window.
 - A load isn't resumed if its minimum on time would break any later window. Beyond the next window,
   a load that would still be in its rebound or slow start is judged by its higher rate.
-- A load that never fits stays paused. But if that rests on a single measurement, it's judged by its
-  guess again 24 hours after its pause shows on the meter, at some risk to that window's cap.
+- A load that never fits stays paused, unless it has a `max_pause`. But if that rests on a single
+  measurement, it's judged by its guess again 24 hours after its pause shows on the meter, at some
+  risk to that window's cap.
 - The windows after the next are planned as one, as if all their runs fell together. So a load whose
-  `delay` reaches them may be paused sooner than it had to be.
+  `delay` reaches them may be paused sooner than it had to be. A forced run counts there if it could
+  start in a window that any load's `delay` and shortest run would reach from now.
 - A meter counts whole units, so a rate is uncertain until the readings since a start cover
   `smoothing`. Until then nothing is resumed, and pauses and the early warning go by one unit less
   than was counted. `projected` goes by what was counted.
