@@ -109,6 +109,7 @@ pub type Limiter {
   claim @settings.is_valid()
   claim @counter.max == @settings.counter_max and @ledger.length == @settings.window
   claim switches.is_ranked(@switches) and switches.have_unique_names(@switches)
+  claim switches.can_pause_for(@switches, @settings.window)
   claim @forecast.profiles.size == @switches.size
 
 // Starts from a first reading. Pass `used_so_far` if you know what the open window has used
@@ -123,6 +124,7 @@ pub fn Limiter.new(
   claim succeeds
     == (settings.is_valid()
       and config.are_valid(loads)
+      and config.can_pause_for(loads, settings.window)
       and total <= (settings.counter_max else total)
       and (used_so_far else 0) >= 0
       and ledger.has_window(settings.window, settings.origin, at))
@@ -173,7 +175,7 @@ pub fn Limiter.new(
   }
 
   settings.validate()
-  config.validate_loads(loads)
+  config.validate_loads(loads, settings.window)
   used = used_so_far else 0
   if used < 0 {
     fail BadSetting { name: "used_so_far", must: "not be negative" }
@@ -394,10 +396,10 @@ pub fn Limiter.reset_counter(edit self, total: u64) fails BadReading {
 // learned. Pass them to `new` after a restart, to keep those, their measurements, the minimum times
 // and which are idle. They can change at a reading that has no orders, so save them when they do.
 pub fn Limiter.loads(self) -> List<Load> {
-  // Whatever has been learned, `new` accepts these.
-  claim config.are_valid(result)
+  // Whatever has been learned, `new` accepts these with the same window.
+  claim config.are_valid(result) and config.can_pause_for(result, @settings.window)
 
-  // Each has its own minimum times, and the time that they run from.
+  // Each has its own minimum times and longest pause, and the time that they run from.
   claim result.size == @switches.size and every i, load in result {
     load.since is some(since) and @switches[i].stands_for(load, since)
   }
@@ -427,6 +429,7 @@ pub fn Limiter.loads(self) -> List<Load> {
       started: profile.started,
       learned,
       is_idle: profile.is_idle,
+      max_pause: switch.max_pause,
     }
   })
 }

@@ -115,6 +115,9 @@ pub data Load {
   // Whether it would draw nothing even if it were allowed to run. Each reading's list replaces
   // this.
   is_idle: Bool = false,
+  // The longest that it's left paused, from the order to pause it. It's then resumed whatever that
+  // costs, though never before its `min_off` is over. It's at least a window.
+  max_pause: Duration? = none,
 }
 
 // A little above the fastest rate that readings can show, which is 2^63 units in a microsecond.
@@ -163,12 +166,16 @@ pub fn Load.validate(self) fails BadSetting {
   }
 }
 
-pub fn validate_loads(loads: [Load]) fails BadSetting {
-  claim succeeds == are_valid(loads)
+pub fn validate_loads(loads: [Load], window: Duration) fails BadSetting {
+  claim succeeds == (are_valid(loads) and can_pause_for(loads, window))
 
   var names = Set<Text>()
   for load in loads {
     load.validate()
+    if load.max_pause is some(longest) and longest < window {
+      fail BadSetting { name: "{load.name}.max_pause", must: "not be shorter than the window" }
+    }
+
     if not names.add(load.name) {
       fail BadSetting { name: "{load.name}.name", must: "be unique" }
     }
@@ -177,6 +184,10 @@ pub fn validate_loads(loads: [Load]) fails BadSetting {
 
 pub spec fn are_valid(loads: [Load]) -> Bool {
   have_unique_names(loads) and every load in loads { load.is_valid() }
+}
+
+pub spec fn can_pause_for(loads: [Load], window: Duration) -> Bool {
+  every load in loads { (load.max_pause else window) >= window }
 }
 
 pub spec fn have_unique_names(loads: [Load]) -> Bool {

@@ -15,6 +15,7 @@ pub data Switch {
   min_off: Span,
   is_paused: Bool,
   since: Moment,
+  max_pause: Duration? = none,
 }
 
 pub fn Switch.new(load: Load, now: Moment) -> Switch {
@@ -27,6 +28,7 @@ pub fn Switch.new(load: Load, now: Moment) -> Switch {
     min_off: load.min_off,
     is_paused: load.is_paused,
     since: load.since else now,
+    max_pause: load.max_pause,
   }
 }
 
@@ -105,12 +107,17 @@ pub spec fn Switch.stands_for(self, load: Load, now: Moment) -> Bool {
     and @min_on == load.min_on
     and @min_off == load.min_off
     and @since == (load.since else now)
+    and @max_pause == load.max_pause
 }
 
 pub spec fn is_ranked(switches: [Switch]) -> Bool {
   every j in 0..switches.size {
     every i in 0..j { switches[i].priority <= switches[j].priority }
   }
+}
+
+pub spec fn can_pause_for(switches: [Switch], window: Duration) -> Bool {
+  every switch in switches { (switch.max_pause else window) >= window }
 }
 
 pub spec fn have_unique_names(switches: [Switch]) -> Bool {

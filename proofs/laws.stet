@@ -1,12 +1,15 @@
 // Rules about several calls. These functions are only here to be proved.
 part of peaklimiter
 
-// Wherever the meter and the clock stand after a restart, each load has the rank, the state and the
-// minimum times that it had, and all that had been learned of it. It's idle just if it was.
+// Wherever the meter and the clock stand after a restart, each load has the rank, the state, the
+// minimum times and the longest pause that it had, and all that had been learned of it. It's idle
+// just if it was. Only a window that's been made longer can be too long for a load's pauses.
 fn restart(limiter: Limiter, settings: Settings, at: Moment, total: u64) -> Limiter
     fails BadSetting {
   claim succeeds
     == (settings.is_valid()
+      and (settings.window <= limiter.settings.window
+        or switches.can_pause_for(limiter.switches, settings.window))
       and total <= (settings.counter_max else total)
       and ledger.has_window(settings.window, settings.origin, at))
   claim if succeeds { result.switches == limiter.switches }

@@ -113,6 +113,23 @@ test "that a load is idle can be saved as bytes" {
   expect after_restart(loaded.loads[0]).is_idle
 }
 
+test "a longest pause can be saved as bytes" {
+  saved = Saved { loads: [after_restart(Load { ..heater, max_pause: 20m })] }
+  loaded = bytes.try_decode<Saved>(bytes.encode(saved)) else panic("it reads back")
+  expect after_restart(loaded.loads[0]).max_pause == 20m
+}
+
+// A heater of 6000 W that was paused at minute 0, as it was saved before a Load had `max_pause`.
+const file_without_max_pause = "gfy6oQ2LABoLqxw4Jd8wHVGYXO13tYRVmAm/0cjH2wEAABsAo+ERRmhlYXRlchsAo+ER4gAAAAAAcLdAAuIAAAAAAAAAAAAAgthcsXqDNgOOIJSR8QDiAAAAAABwt0DiAAAAAABwt0CDNgOOIJSR8QDiAAAAAABwt0DiAAAAAABwt0A7/6LhEQ=="
+
+test "a load that was saved without `max_pause` has none" {
+  file = codec.from_base64(file_without_max_pause) else panic("it's base64")
+  loaded = bytes.try_decode<Saved>(file) else panic("it still opens")
+  var site = Site.new(each_minute, loaded.loads, 10_800.0)
+  site.run(1h)
+  expect site.events.is_empty() and site.limiter.loads()[0].max_pause is none
+}
+
 type Minute = Int where 2 <= it <= 1440
 
 test "whenever the restarts come, the day runs from the pause" (restarts: List<Minute>) {
