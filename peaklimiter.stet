@@ -258,6 +258,9 @@ pub fn Limiter.update(
       and switches.are_the_changes(result.orders, old @switches, @switches)
   }
 
+  // No load is left paused for too long.
+  claim if succeeds { switches.keeps_max_pauses(@switches, at) }
+
   // Callers carry out the orders one at a time, so their sequence matters too.
   claim if succeeds {
     switches.name_each_load_once(result.orders)

@@ -1,4 +1,5 @@
-// Switches loads. Whatever a plan asks for, this module keeps to minimum times and to priorities.
+// Switches loads. Whatever a plan asks for, this module keeps to minimum times, longest pauses and
+// priorities.
 
 import ./settings { Load, Span }
 
@@ -39,12 +40,21 @@ pub fn Switch.held_for(self, now: Moment) -> Duration {
   if elapsed >= minimum { 0s } else { minimum - elapsed }
 }
 
+// The time from a pause until the load has to be resumed. Its minimum off time always comes first.
+pub fn Switch.pause_limit(self) -> Duration? { max(try @max_pause, @min_off) }
+
+// Whether it has to be resumed now.
+pub fn Switch.is_due(self, now: Moment) -> Bool {
+  @is_paused and @pause_limit() is some(limit) and now - @since >= limit
+}
+
 // What the planner would like, by position in the list of switches. It can only ask for the first
 // `shed` loads to be off, so it has no way to skip one of lower priority.
 pub data Plan { shed: Size, resume: Set<Int> }
 
-// Carries out as much of the plan as minimum times allow. Pauses come first, from the lowest
-// priority up, so that the use never rises on the way. Resumes follow, from the highest down.
+// Carries out as much of the plan as minimum times allow, and resumes each load that's due. Pauses
+// come first, from the lowest priority up, so that the use never rises on the way. Resumes follow,
+// from the highest down.
 pub fn apply(edit switches: [Switch], plan: Plan, now: Moment) -> List<Order> {
   proved require is_ranked(switches), have_unique_names(switches)
 
@@ -55,10 +65,13 @@ pub fn apply(edit switches: [Switch], plan: Plan, now: Moment) -> List<Order> {
   claim are_in_sequence(result, old switches)
   claim never_skip_a_lower_load(result, old switches, now)
 
-  // Those would all hold with no orders. But a load that's had its minimum time follows the plan.
+  // Those would all hold with no orders. But a load that's had its minimum time follows the plan,
+  // unless it's had its longest pause too.
   claim every i, was in old switches {
     if now - was.since >= if was.is_paused { was.min_off } else { was.min_on } {
-      switches[i].is_paused == (i < plan.shed or (was.is_paused and not plan.resume.has(i)))
+      switches[i].is_paused
+        == (not was.has_had_max_pause(now)
+          and (i < plan.shed or (was.is_paused and not plan.resume.has(i))))
     }
   }
 
@@ -69,7 +82,9 @@ pub fn apply(edit switches: [Switch], plan: Plan, now: Moment) -> List<Order> {
     invariant go_up(pauses, :pause, paused, (old switches)[..i])
     invariant go_up(resumes, :resume, resumed, (old switches)[..i])
 
-    is_wanted = if i < plan.shed {
+    is_wanted = if switch.is_due(now) {
+      true
+    } else if i < plan.shed {
       not switch.is_paused
     } else {
       switch.is_paused and plan.resume.has(i)
@@ -110,6 +125,10 @@ pub spec fn Switch.stands_for(self, load: Load, now: Moment) -> Bool {
     and @max_pause == load.max_pause
 }
 
+pub spec fn Switch.has_had_max_pause(self, now: Moment) -> Bool {
+  @is_paused and @max_pause is some(longest) and now - @since >= longest
+}
+
 pub spec fn is_ranked(switches: [Switch]) -> Bool {
   every j in 0..switches.size {
     every i in 0..j { switches[i].priority <= switches[j].priority }
@@ -135,14 +154,23 @@ pub spec fn keeps_minimums(before: [Switch], after: [Switch], now: Moment) -> Bo
   }
 }
 
-// If a load was paused just now, then each one of lower priority is paused too, or else is running
-// as before and hasn't had its minimum on time.
+// No load that's had its longest pause is still paused, unless its minimum off time holds it.
+pub spec fn keeps_max_pauses(switches: [Switch], now: Moment) -> Bool {
+  every switch in switches {
+    if switch.has_had_max_pause(now) { now - switch.since < switch.min_off }
+  }
+}
+
+// If a load was paused just now, then each one of lower priority is paused too, or is running as
+// before and hasn't had its minimum on time, or was paused until now and has had its longest pause.
 pub spec fn keeps_priorities(before: [Switch], after: [Switch], now: Moment) -> Bool {
   after.size == before.size and every i, high in after {
     if high.is_paused and not before[i].is_paused {
       every j, low in after {
         if low.priority < high.priority {
-          low.is_paused or (low == before[j] and now - low.since < low.min_on)
+          low.is_paused
+            or (low == before[j] and now - low.since < low.min_on)
+            or before[j].has_had_max_pause(now)
         }
       }
     }

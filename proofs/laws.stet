@@ -47,6 +47,21 @@ fn orders_around_restart(
     }
   }
 
+  // A restart doesn't make a pause last longer. A load that the one paused, the other resumes, if
+  // it has had its longest pause by then and may be switched.
+  claim if succeeds {
+    every load in old limiter.switches {
+      every before in result.0 {
+        if before.load == load.name
+            and before.action == :pause
+            and load.max_pause is some(longest)
+            and next.at - last.at >= max(longest, load.min_off) {
+          any after in result.1 { after.load == load.name and after.action == :resume }
+        }
+      }
+    }
+  }
+
   earlier = limiter.update(last.at, last.total, last.is_vouched).orders
   var restarted = restart(limiter, limiter.settings, start.at, start.total)
   (earlier, restarted.update(next.at, next.total, next.is_vouched).orders)

@@ -1,7 +1,8 @@
 // Loads that are resumed after their longest pause, whether or not there's room.
 
 import peaklimiter { BadSetting, Limiter, Load, Settings }
-import ./helpers { after, tariff }
+import ./helpers { after, is_near, tariff }
+import ./site { Site }
 
 const each_minute = Settings { ..tariff, interval: 1m }
 
@@ -13,6 +14,120 @@ const heater = Load {
   is_paused: true,
   since: after(0s),
   max_pause: 20m,
+}
+
+const car = Load { ..heater, name: "car", priority: 1, draw: 4800.0, min_on: 0s }
+
+// Other use alone is over the cap.
+fn run_in_a_peak(loads: [Load], time: Duration) -> Site {
+  var site = Site.new(each_minute, loads, 10_800.0)
+  site.run(time)
+  site
+}
+
+// The orders so far, as in "resume heater at 20", by the minute.
+fn Site.orders(self) -> List<Text> {
+  @events.map(event => "{event.action} {event.load} at {event.at / 1m}")
+}
+
+// Runs with no readings.
+fn Site.run_unread(edit self, time: Duration) {
+  interval = replace(edit @interval, 24h)
+  @run(time)
+  @interval = interval
+}
+
+test "a load is resumed after each longest pause, and paused again after its minimum on time" {
+  site = run_in_a_peak([heater], 1h)
+  expect site.orders()
+    == ["resume heater at 20", "pause heater at 25", "resume heater at 45", "pause heater at 50"]
+  expect site.windows == [2700, 3200, 2700, 3200]
+}
+
+test "a load without a longest pause stays paused through a peak" {
+  site = run_in_a_peak([Load { ..heater, max_pause: none }], 1h)
+  expect site.events.is_empty() and site.windows == [2700, 2700, 2700, 2700]
+}
+
+test "with no minimum on time, a forced run lasts until the next reading" {
+  expect run_in_a_peak([Load { ..heater, min_on: 0s }], 1h).orders()
+    == ["resume heater at 20", "pause heater at 21", "resume heater at 41", "pause heater at 42"]
+}
+
+test "an idle load is resumed after its longest pause too" {
+  site = run_in_a_peak([Load { ..heater, is_idle: true }], 30m)
+  expect site.orders() == ["resume heater at 20", "pause heater at 25"]
+  expect site.windows == [2700, 2700]
+}
+
+test "the resume comes at the first reading that has had the whole of the longest pause" {
+  (max_pause, minute) = each((15m, 15), (20m + 1us, 21), (20m + 30s, 21))
+  expect run_in_a_peak([Load { ..heater, max_pause }], 21m).orders()[0]
+    == "resume heater at {minute}"
+}
+
+test "a pause overruns while readings are missing" {
+  var site = run_in_a_peak([heater], 19m)
+  site.run_unread(3m)
+  site.run(1m)
+  expect site.orders() == ["resume heater at 23"]
+}
+
+test "a pause overruns while readings are refused" {
+  var site = run_in_a_peak([heater], 19m)
+  site.run_unread(1m)
+  expect site.limiter.update(after(20m), site.total(), idle: ["pool"]) fails :unknown_load("pool")
+  site.run(1m)
+  expect site.orders() == ["resume heater at 21"]
+}
+
+test "restarts don't make a pause longer, even one just before it's over" {
+  var site = run_in_a_peak([heater], 12m)
+  site.restart(each_minute)
+  site.run(7m + 50s)
+  site.limiter = Limiter.new(each_minute, site.limiter.loads(), after(site.now), site.total())
+  site.run(10s)
+  expect site.orders() == ["resume heater at 20"] and site.limiter.loads()[0].max_pause == 20m
+}
+
+test "a pause with no `since` runs from the start, and not from a restart" {
+  var site = run_in_a_peak([Load { ..heater, since: none }], 10m)
+  if each(false, true) { site.restart(each_minute) }
+  site.run(10m)
+  expect site.orders() == ["resume heater at 20"]
+}
+
+test "a load that's overdue at the start is resumed at the first reading" {
+  expect run_in_a_peak([Load { ..heater, since: after(-1h) }], 30m).orders()
+    == ["resume heater at 1", "pause heater at 6", "resume heater at 26"]
+}
+
+test "forced resumes go from the highest priority down, and wait for no higher load" {
+  expect run_in_a_peak([car, heater], 20m).orders() == ["resume heater at 20", "resume car at 20"]
+  expect run_in_a_peak([car, Load { ..heater, max_pause: none }], 20m).orders()
+    == ["resume car at 20"]
+}
+
+test "a forced resume follows the pauses of its report, and doesn't wait for them to settle" {
+  held = Load { ..heater, is_paused: false, min_on: each(19m, 20m), delay: 2m }
+  expect run_in_a_peak([car, held], 20m).orders()
+    == ["pause heater at {held.min_on / 1m}", "resume car at 20"]
+}
+
+test "before its longest pause, a load comes back when there's room" {
+  var site = Site.new(each_minute, [Load { ..heater, min_off: 5m }], 1200.0)
+  site.run(1h)
+  expect site.orders() == ["resume heater at 5"]
+}
+
+test "a forced resume starts the rebound" {
+  site = run_in_a_peak([Load { ..heater, rebound: 1200.0 }], 20m)
+  expect is_near(site.reports[19].projected, 2700.0 + 1000.0 + 100.0)
+}
+
+test "a minimum off time that's longer than the longest pause is still kept" {
+  expect run_in_a_peak([Load { ..heater, min_off: 30m }], 70m).orders()
+    == ["resume heater at 30", "pause heater at 35", "resume heater at 65", "pause heater at 70"]
 }
 
 test "a longest pause that's shorter than a window is refused" {

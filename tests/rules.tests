@@ -38,6 +38,21 @@ fn is_free(load: Load, now: Moment) -> Bool {
   now >= (load.since else after(0s)) + if load.is_paused { load.min_off } else { load.min_on }
 }
 
+// Some of the loads get a longest pause, which may be shorter than their minimum off time.
+fn with_max_pauses(take loads: List<Load>, extras: [Minutes?]) -> List<Load> {
+  for i, edit load in loads {
+    if i < extras.size and extras[i] is some(extra) { load.max_pause = tariff.window + 1m * extra }
+  }
+
+  loads
+}
+
+fn is_overdue(load: Load, now: Moment) -> Bool {
+  load.is_paused
+    and load.max_pause is some(longest)
+    and now >= (load.since else after(0s)) + longest
+}
+
 // Carries out one order, and checks it against the loads as the earlier orders left them.
 fn obey(edit loads: [Load], order: Order, now: Moment) {
   i = loads.find_where(load => load.name == order.load) else panic("there's no such load")
@@ -60,11 +75,13 @@ fn names_at(turn: Size, lists: [List<u8>], loads: [Load]) -> List<Text> {
 
 test "whatever the meter does, minimum times and priorities hold, and each unit is counted once" (
   sketches: List<Sketch>,
+  pauses: List<Minutes?>,
   readings: List<(u8, u8)>,
   restarts: List<Bool>,
   lists: List<List<u8>>,
 ) {
-  var loads = loads_from(sketches), now = after(0s), total = 9000, counted = 0, windows = 0
+  var loads = with_max_pauses(loads_from(sketches), pauses)
+  var now = after(0s), total = 9000, counted = 0, windows = 0
   settings = Settings { ..tariff, counter_max: 9999 }
   var limiter = Limiter.new(settings, loads, now, u64(total))
   for turn, (time, rate) in readings {
@@ -74,6 +91,7 @@ test "whatever the meter does, minimum times and priorities hold, and each unit 
     total += if rate == 255 { 9999 } else { seconds * Int(rate % 9) / 2 }
     report = limiter.update(now, u64(total % 10_000), idle: names_at(turn, lists, loads))
     for order in report.orders { obey(edit loads, order, now) }
+    expect not loads.any(load => is_overdue(load, now) and is_free(load, now))
     for closed in report.closed {
       expect closed.start == after(15m * windows)
       windows += closed.count
@@ -90,11 +108,12 @@ test "whatever the meter does, minimum times and priorities hold, and each unit 
 
 test "any readings at all give a refusal or a finite projection" (
   sketches: List<Sketch>,
+  pauses: List<Minutes?>,
   counter_max: u64?,
   readings: List<(Moment, u64)>,
   lists: List<List<u8>>,
 ) {
-  loads = loads_from(sketches)
+  loads = with_max_pauses(loads_from(sketches), pauses)
   var limiter = Limiter.new(Settings { ..tariff, counter_max }, loads, after(0s), 0)
   for turn, (at, total) in readings {
     report = limiter.update(at, total, idle: names_at(turn, lists, loads)) catch _ { continue }
