@@ -66,12 +66,19 @@ fn planned_change(switch: Switch, delay: Duration, horizon: Horizon) -> Moment {
   horizon.now + wait + delay
 }
 
+// How long a run lasts if it's stopped as soon as it may be, and the readings come evenly.
+fn even_run(switch: Switch, interval: Duration) -> Duration {
+  require interval > 0s
+
+  max(switch.min_on, interval).round_up(interval)
+}
+
 // The run that a resume has to have room for. The spare interval keeps a load that was just paused
 // from coming straight back on a flicker of the meter.
 fn shortest_run(switch: Switch, interval: Duration) -> Duration {
   require interval > 0s
 
-  max(switch.min_on, interval).round_up(interval) + interval
+  even_run(switch, interval) + interval
 }
 
 // What's left of `target` if every load stops at the time that `stop_at` gives, and stays so.
@@ -99,13 +106,34 @@ fn free_room(
   room
 }
 
-// The fewest units that the rest of the open window can use. An idle load has as good as stopped.
+// The fewest units that the rest of the open window can use, once this reading's orders are given.
+// An idle load has as good as stopped. A longest pause is at least a window, so only a load that's
+// paused already can be forced back on in this one.
 pub fn least_use(switches: [Switch], forecast: Forecast, horizon: Horizon) -> F64 {
   require switches.size == forecast.profiles.size
 
-  room = free_room(switches, forecast, horizon, 0.0, 0.0, (switch, profile) => {
-    if profile.is_idle { horizon.now } else { earliest_change(switch, profile.delay, horizon) }
+  var room = free_room(switches, forecast, horizon, 0.0, 0.0, (switch, profile) => {
+    if profile.is_idle {
+      horizon.now
+    } else if switch.max_pause is not none
+        and not switch.is_paused
+        and switch.since == horizon.now {
+      // Even with no minimum on time, a run that was just forced lasts until the next reading.
+      horizon.now + even_run(switch, horizon.interval) + profile.delay
+    } else {
+      earliest_change(switch, profile.delay, horizon)
+    }
   })
+
+  for i, switch in switches {
+    limit = switch.pause_limit() else continue
+    profile = forecast.profiles[i]
+    if profile.is_idle or not switch.is_paused { continue }
+    wait = (switch.since + limit - horizon.now).round_up(horizon.interval)
+    start = horizon.now + wait + profile.delay
+    stop = start + even_run(switch, horizon.interval)
+    room.set_aside(start, stop, (from, to) => profile.use_of_run(start, from, to))
+  }
 
   -room.open
 }

@@ -150,3 +150,33 @@ test "a saved longest pause is refused only if the window has been made longer t
     0,
   ) fails BadSetting { name: "heater.max_pause", .. }
 }
+
+// The least that each report says its window can use, or 0 if it gives no early warning.
+fn Site.early_warnings(self) -> List<F64> {
+  @reports.map(report => {
+    if report.warnings.last() is some(:cannot_meet_cap(least)) { least.round() } else { 0.0 }
+  })
+}
+
+test "a forced run that will break the cap is warned of from its window's start" {
+  (min_on, least) = each((5m, 2930.0), (0s, 2530.0))
+  var site = Site.new(each_minute, [Load { ..heater, min_on }], 9720.0)
+  site.run(24m)
+  expect site.early_warnings() == List.filled(14, 0.0) + List.filled(10, least)
+
+  // The projection is still for no more orders.
+  expect is_near(site.reports[18].projected, 2430.0)
+}
+
+test "the warning counts just the part of a forced run that's in the window, rebound and all" {
+  late = Load { ..heater, max_pause: 26m + 30s, delay: 1m, rebound: 1200.0 }
+  var site = Site.new(each_minute, [late], 9600.0)
+  site.run(15m)
+  expect site.early_warnings()[14] == 2400.0 + 2.0 * 120.0
+}
+
+test "an idle load's forced run is no cause for a warning" {
+  var site = Site.new(each_minute, [Load { ..heater, is_idle: true }], 9720.0)
+  site.run(30m)
+  expect site.reports.all(report => report.warnings.is_empty())
+}
