@@ -7,6 +7,9 @@
 //
 // An idle load is judged as if it woke now. But all that's set aside for it is the stretch that no
 // pause could stop, since the lower loads can make way once it has woken.
+//
+// Nor can a pause stop a run that a longest pause forces, so room is kept for those before any is
+// handed out.
 
 import ./forecast { Forecast }
 import ./profile { Profile, hours }
@@ -22,6 +25,25 @@ fn Horizon.later_use(self, profile: Profile, started: Moment, stop: Moment) -> F
   if stop <= @next_end { return 0.0 }
   from = max(started, @next_end)
   profile.highest_rate(started, from) * hours(min(stop - from, @next_end - @end))
+}
+
+// The most units that something can use in the open window, the next, and any one after those.
+data Need { open: F64 = 0.0, next: F64 = 0.0, later: F64 = 0.0 }
+
+// What a run needs, if it may start at any time from `first` to `last`.
+fn Horizon.need_of_run(self, profile: Profile, first: Moment, last: Moment, run: Duration) -> Need {
+  // The next window gets the most at one of those, or if the run starts or ends along with it.
+  var next = 0.0
+  for time in [first, last, @end, @next_end - run] {
+    start = min(max(time, first), last)
+    next = max(next, profile.use_of_run(start, @end, min(start + run, @next_end)))
+  }
+
+  Need {
+    open: profile.use_of_run(first, first, min(first + run, @end)),
+    next,
+    later: @later_use(profile, last, last + run),
+  }
 }
 
 // The units that are still free in the open window and in the next. They go negative when more is
@@ -47,6 +69,18 @@ inline fn Room.set_aside(edit self, from: Moment, to: Moment, use: fn(Moment, Mo
   end = @horizon.end
   if from < end { @open -= use(from, min(to, end)) }
   if to > end { @next -= use(max(from, end), min(to, @horizon.next_end)) }
+}
+
+fn Room.add(edit self, need: Need, times: F64) {
+  @open += need.open * times
+  @next += need.next * times
+  @later += need.later * times
+}
+
+fn Room.limit_to(edit self, other: Room) {
+  @open = min(@open, other.open)
+  @next = min(@next, other.next)
+  @later = min(@later, other.later)
 }
 
 // When an order would show on the meter, if it's given at the first reading that allows one, and
@@ -81,6 +115,64 @@ fn shortest_run(switch: Switch, interval: Duration) -> Duration {
   even_run(switch, interval) + interval
 }
 
+// The most that a load's latest run uses in any window after the next. `stop` is when that ends, if
+// the load is still running.
+fn later_use_so_far(switch: Switch, profile: Profile, horizon: Horizon, stop: Moment) -> F64 {
+  run_end = if switch.is_paused { profile.changes_at() } else { stop }
+  horizon.later_use(profile, profile.started, run_end)
+}
+
+// The end of the last window that an order given now could commit any load to.
+fn end_of_reach(switches: [Switch], forecast: Forecast, horizon: Horizon) -> Moment {
+  require switches.size == forecast.profiles.size
+
+  var furthest = horizon.next_end
+  for i, switch in switches {
+    run = shortest_run(switch, horizon.interval)
+    furthest = max(furthest, horizon.now + forecast.profiles[i].delay + run)
+  }
+
+  length = horizon.next_end - horizon.end
+  if length <= 0s { return furthest }  // Time has run out, at the last Moment.
+  horizon.next_end + (furthest - horizon.next_end).round_up(length)
+}
+
+// What a load's forced runs need, beyond what its latest run does, if they can start before
+// `reach`. A longest pause is at least a window, so no window has more than one of them.
+fn forced_need(switch: Switch, profile: Profile, horizon: Horizon, reach: Moment) -> Need {
+  limit = switch.pause_limit() else return Need {}
+  run = switch.min_on + horizon.interval
+  var need = Need {}
+
+  // The run that ends this pause starts with the first reading at which it's due.
+  due = max(switch.since + limit, horizon.now) + profile.delay
+  if switch.is_paused and due < reach {
+    wait = if switch.is_due(horizon.now) { 0s } else { horizon.interval }
+    need = horizon.need_of_run(profile, due, due + wait, run)
+  }
+
+  // Its next pause may come at any time that its minimum times allow, and forces another.
+  wait_for_pause = switch.held_for(horizon.now) + if switch.is_paused { switch.min_on } else { 0s }
+  soonest = horizon.now + wait_for_pause + limit + profile.delay
+  if soonest < reach {
+    again = horizon.need_of_run(profile, soonest, max(soonest, horizon.next_end), run)
+    need.next = max(need.next, again.next)
+    need.later = max(need.later, again.later)
+  }
+
+  stop = planned_change(switch, profile.delay, horizon)
+  Need { ..need, later: max(need.later - later_use_so_far(switch, profile, horizon, stop), 0.0) }
+}
+
+// What each load's forced runs need. It's empty if no load has a longest pause.
+fn forced_needs(switches: [Switch], forecast: Forecast, horizon: Horizon) -> List<Need> {
+  require switches.size == forecast.profiles.size
+
+  if switches.all(switch => switch.max_pause is none) { return [] }
+  reach = end_of_reach(switches, forecast, horizon)
+  List.filled_by(switches.size, i => forced_need(switches[i], forecast.profiles[i], horizon, reach))
+}
+
 // What's left of `target` if every load stops at the time that `stop_at` gives, and stays so.
 fn free_room(
   switches: [Switch],
@@ -99,8 +191,7 @@ fn free_room(
     profile = forecast.profiles[i]
     stop = stop_at(switch, profile)
     room.set_aside(horizon.now, stop, (from, to) => forecast.load_use(i, from, to))
-    run_end = if switch.is_paused { profile.changes_at() } else { stop }
-    room.later -= horizon.later_use(profile, profile.started, run_end)
+    room.later -= later_use_so_far(switch, profile, horizon, stop)
   }
 
   room
@@ -153,6 +244,10 @@ pub fn plan(
     planned_change(switch, profile.delay, horizon)
   })
 
+  forced = forced_needs(switches, forecast, horizon)
+  for need in forced { room.add(need, -1.0) }
+  var before_turn = room
+
   var resume = Set<Int>()
 
   // A load that's larger than we think looks like a fall in other use when it's paused. If it came
@@ -160,6 +255,13 @@ pub fn plan(
   settled = forecast.settled_count(horizon.now)
   var is_one_waiting = false
   for i, switch in reverse switches {
+    // A load may use the room that's kept for its own forced runs, but never passes it on.
+    if forced.get(i) is some(need) {
+      room.limit_to(before_turn)
+      before_turn = room
+      room.add(need, 1.0)
+    }
+
     profile = forecast.profiles[i]
     is_free = switch.held_for(horizon.now) == 0s
     change = planned_change(switch, profile.delay, horizon)
@@ -176,6 +278,15 @@ pub fn plan(
       stop = if profile.is_idle { next_chance } else { horizon.next_end }
       room.set_aside(change, stop, (from, to) => forecast.load_use(i, from, to))
       room.later -= more_later
+      continue
+    }
+
+    // It's resumed whatever the plan says, and then comes before those below like any that runs.
+    if switch.is_due(horizon.now) {
+      if not profile.is_idle {
+        room.set_aside(change, horizon.next_end, (from, to) => profile.use_of_run(change, from, to))
+      }
+
       continue
     }
 

@@ -180,3 +180,53 @@ test "an idle load's forced run is no cause for a warning" {
   site.run(30m)
   expect site.reports.all(report => report.warnings.is_empty())
 }
+
+fn running(load: Load) -> Load { Load { ..load, is_paused: false, since: after(-1h) } }
+
+const oven = Load { name: "oven", priority: 3, draw: 6000.0, since: after(-1h) }
+
+test "room is kept for a forced run, even from a higher load, and even if it's idle" {
+  // The heater is due at minute 10, and 500 Wh are kept for it. That leaves 445 for the oven.
+  was_idle = each(false, true)
+  var site =
+    Site.new(each_minute, [Load { ..heater, since: after(-10m), is_idle: was_idle }, oven], 5820.0)
+  site.run(10m)
+  site.loads[0].is_idle = false
+  site.run(5m)
+  expect site.orders()[..2] == ["pause oven at 4", "resume heater at 10"]
+  expect site.windows == [2355] and site.reports.all(report => report.warnings.is_empty())
+}
+
+test "the room that's kept for a forced run doesn't stop that load from coming back sooner" {
+  // There's room for one run of the heater, but not for two.
+  var site = Site.new(each_minute, [Load { ..heater, since: after(-12m) }], 7000.0)
+  site.run(1m)
+  expect site.orders() == ["resume heater at 1"]
+}
+
+test "a load isn't resumed for a run that a forced one would take past the next window's cap" {
+  // Without the heater, the oven's run fits in both windows.
+  slow = Load { ..oven, draw: 3600.0, min_on: 20m, min_off: 5m, is_paused: true, since: after(0s) }
+  max_pause: Duration? = if each(true, false) { 20m } else { none }
+  var site = Site.new(each_minute, [Load { ..heater, min_off: 20m, max_pause }, slow], 6000.0)
+  site.run(30m)
+  expect (site.orders()[0] == "resume oven at 5") == (max_pause is none)
+  expect site.windows.all(used => used <= 2400)
+}
+
+test "a forced run keeps a long run from starting only if that could reach it" {
+  long = Load { ..oven, draw: 3000.0, min_on: 1h, is_paused: true }
+  (pause, is_resumed) = each((50m, false), (74m, false), (75m, true), (8h, true))
+  var site =
+    Site.new(each_minute, [Load { ..heater, min_off: pause, max_pause: pause }, long], 6000.0)
+  site.run(1m)
+  expect site.is_paused(long) != is_resumed
+}
+
+test "room is kept for the forced run that follows a pause which is still to come" {
+  // The heater will be paused as soon as the oven is resumed, and be back before the oven can stop.
+  long = Load { ..oven, draw: 3000.0, min_on: 1h, is_paused: true }
+  var site = Site.new(each_minute, [running(heater), long], 6000.0)
+  site.run(2h)
+  expect site.is_paused(long) and site.windows.all(used => used <= 2400)
+}
