@@ -96,8 +96,8 @@
   measurement, it's judged by its guess again 24 hours after its pause shows on the meter, at some
   risk to that window's cap.
 - The windows after the next are planned as one, as if all their runs fell together. So a load whose
-  `delay` reaches them may be paused sooner than it had to be. A forced run counts there if it could
-  start in a window that any load's `delay` and shortest run would reach from now.
+  `delay` and an `interval` reach them may be paused sooner than it had to be. A forced run counts
+  there if it could start in a window that any load's `delay` and shortest run would reach from now.
 - A meter counts whole units, so a rate is uncertain until the readings since a start cover
   `smoothing`. Until then nothing is resumed, and pauses and the early warning go by one unit less
   than was counted. `projected` goes by what was counted.

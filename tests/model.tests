@@ -28,6 +28,9 @@ pub data Appliance {
   since: Int = -forever,
   past: List<Run> = [],
   naps: List<Nap> = [],
+  max_pause: Int? = none,
+  // The times at which it was resumed because it had had its longest pause.
+  forced: List<Int> = [],
 }
 
 pub fn Appliance.is_idle(self, at: Int) -> Bool { @naps.any(nap => nap.from < at <= nap.to) }
@@ -47,13 +50,21 @@ pub fn Appliance.free_at(self) -> Int {
   @since + if @is_paused { @min_off } else { @min_on }
 }
 
+// When it has to be resumed, if it's paused and has a longest pause.
+pub fn Appliance.due_at(self) -> Int? {
+  if @is_paused { max(@since + (try @max_pause), @free_at()) } else { none }
+}
+
+pub fn Appliance.is_due(self, at: Int) -> Bool { @due_at() is some(due) and at >= due }
+
 pub fn Appliance.switch(edit self, at: Int) {
+  if @is_due(at) { @forced.push(at) }
   if not @is_paused { @past.push(Run { from: @since, to: at }) }
   @is_paused = not @is_paused
   @since = at
 }
 
-fn Appliance.use(self, from: Int, to: Int) -> Int {
+pub fn Appliance.use(self, from: Int, to: Int) -> Int {
   @use_if_awake(from, to) - @naps.sum(nap => {
     (first, last) = (max(from, nap.from), min(to, nap.to))
     if first < last { @use_if_awake(first, last) } else { 0 }
@@ -65,7 +76,7 @@ fn Appliance.use_if_awake(self, from: Int, to: Int) -> Int {
   current + @past.sum(run => @use_in(run, from, to))
 }
 
-fn Appliance.use_in(self, run: Run, from: Int, to: Int) -> Int {
+pub fn Appliance.use_in(self, run: Run, from: Int, to: Int) -> Int {
   first = max(run.from, from - @delay)
   last = min(run.to, to - @delay)
   @draw * max(last - first, 0) + @rebound * max(min(last, run.from + @rebound_time) - first, 0)
@@ -84,6 +95,7 @@ fn Appliance.described(self, at: Int) -> Load {
     is_paused: @is_paused,
     since: after(1s * @since),
     is_idle: @is_idle(at),
+    max_pause: @max_pause.map(longest => 1s * longest),
   }
 }
 
@@ -131,6 +143,7 @@ pub fn Building.run(edit self, judge: fn(Building, Int, Report)) {
       named.switch(now)
     }
 
+    expect not @appliances.any(each => each.is_due(now))
     judge(self, now, report)
     if @restart_at == now {
       total = u64(@use(0, now))
@@ -182,6 +195,19 @@ pub fn Building.napping(seed: u64, in_groups: Bool = false) -> Building {
       } else {
         each.naps.push(Nap { from: at })
       }
+    }
+  }
+
+  building
+}
+
+// A random building, most of whose loads have a longest pause. If the seed is odd they go idle too.
+pub fn Building.impatient(seed: u64) -> Building {
+  var building = if seed % 2 == 0 { Building.random(seed) } else { Building.napping(seed) }
+  var rng = random.new(seed ^ 0x5eed)
+  for edit each in building.appliances {
+    if rng.below(4) > 0 {
+      each.max_pause = window + sometimes_below(edit rng, 2 * window)
     }
   }
 

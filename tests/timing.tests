@@ -2,7 +2,7 @@
 // readings come unevenly and miss the boundaries.
 
 import peaklimiter { Order, Report }
-import ./model { Appliance, Building, window }
+import ./model { Appliance, Building, Run, window }
 
 // For its first 30 seconds, the limiter takes it that the meter may have counted a unit too many.
 fn is_starting(building: Building, now: Int) -> Bool { now < building.readings[0] + 30 }
@@ -24,16 +24,29 @@ fn with_everything_paused(building: Building, readings: [Int]) -> Building {
   frugal
 }
 
+// Adds the runs that were forced in `real`, each paused at the first of `readings` that allows it.
+fn add_forced_runs(edit frugal: Building, real: Building, readings: [Int]) {
+  for i, each in real.appliances {
+    for from in each.forced {
+      stop = readings.first_where(at => at > from and at >= from + each.min_on)
+      frugal.appliances[i].past.push(if stop is some(to) { Run { from, to } } else { Run { from } })
+    }
+  }
+}
+
 // Rule 4. A window ends within the cap less the margin, or else as low as any orders could keep it.
 // Doubt at the start may put a pause off, but only until it's over, and for no more than is in
 // doubt.
 fn check_the_cap(take building: Building) {
-  readings = building.readings[1..]
-  frugal = with_everything_paused(building, readings)
-  patient = with_everything_paused(building, readings.filter(at => not is_starting(building, at)))
+  readings = copy building.readings[1..]
+  settled = readings.filter(at => not is_starting(building, at))
+  var frugal = with_everything_paused(building, readings)
+  var patient = with_everything_paused(building, settled)
   first_gap = readings[0] - building.readings[0]
   target = building.cap - building.margin
   building.run((_, _, _) => {})
+  add_forced_runs(edit frugal, building, readings)
+  add_forced_runs(edit patient, building, settled)
   for nth in 0..(building.readings.last() else 0) / window {
     with_doubt = min(target + window / first_gap, patient.window_use(nth))
     expect building.window_use(nth) <= max(max(target, frugal.window_use(nth)), with_doubt)
@@ -124,6 +137,10 @@ test "no waking takes a window past its target, if pausing could have prevented 
   }
 }
 
+test "a window ends over its target only by what forced runs and minimum times add" (seed: u64) {
+  for i in 0..batch { check_the_cap(Building.impatient(seed *% batch +% u64(i))) }
+}
+
 // What the open window's count is above its real use, by how the units at its start were split.
 fn overcount(building: Building, now: Int, report: Report) -> Int {
   max(report.used - building.use(now - now % window, now), 0)
@@ -175,6 +192,48 @@ fn with_pause_put_off(before: Building, after: Building, load: Int, now: Int) ->
   other
 }
 
+// The most that a run which is forced on a load can use in a window, whenever the readings come. It
+// either ends the pause that the load is in, or follows its next one.
+fn most_forced_use(load: Appliance, now: Int, interval: Int, nth: Int) -> Int {
+  longest = load.max_pause else return 0
+  next_pause = max(load.free_at(), now) + if load.is_paused { load.min_on } else { 0 }
+  var starts: List<Int> = [next_pause + max(longest, load.min_off)]
+  if load.due_at() is some(due) {
+    starts.push(max(due, now))
+
+    // A later start can only add to a later window.
+    if due > now and nth > now / window { starts += List.filled_by(interval, i => due + i + 1) }
+  }
+
+  uses = starts.map(from => {
+    load.use_in(Run { from, to: from + load.min_on + interval }, nth * window, (nth + 1) * window)
+  })
+
+  uses.max() else 0
+}
+
+// What forced runs could add to a window of `other`, for the loads that use less than that there.
+fn forced_excess(before: Building, other: Building, now: Int, nth: Int) -> Int {
+  (from, to) = (nth * window, (nth + 1) * window)
+  var excess = 0
+  for i, each in before.without_later_naps(now, all_wake: true).appliances {
+    if each.max_pause is none { continue }
+
+    // The windows after the next are planned as one, with each run at its highest rate.
+    if nth > now / window + 1 {
+      excess += (each.draw + max(each.rebound, 0)) * min(each.min_on + before.interval, window)
+      continue
+    }
+
+    var stopped = copy each
+    if not stopped.is_paused { stopped.switch(last_first_chance(before, each, now)) }
+    forced = stopped.use(from, to) + most_forced_use(each, now, before.interval, nth)
+    excess += max(forced - other.appliances[i].use(from, to), 0)
+  }
+
+  excess
+}
+
 // The first half of rule 5. Only the highest pause of a report is judged, as rule 2 forces the
 // rest.
 fn check_the_pauses(take building: Building) {
@@ -186,7 +245,8 @@ fn check_the_pauses(take building: Building) {
       shows = now + before.appliances[load].delay
       expect [shows / window, (shows + before.interval - 1) / window].any(nth => {
         extra = if nth == now / window { overcount(before, now, report) } else { 0 }
-        other.window_use(nth) + extra >= before.cap - before.margin
+        short = before.cap - before.margin - other.window_use(nth) - extra
+        short <= 0 or forced_excess(before, other, now, nth) >= short
       })
     }
 
@@ -202,6 +262,12 @@ test "no more room is kept for idle loads than they'd use if all woke" (seed: u6
   for i in 0..batch { check_the_pauses(Building.napping(seed *% batch +% u64(i))) }
 }
 
+test "no more room is kept for forced runs than they could use" (seed: u64) {
+  for i in 0..batch / 4 {
+    check_the_pauses(Building.impatient(seed *% batch +% u64(i)))
+  }
+}
+
 // The second half of rule 5, under a cap that has one unit to spare with every load at its highest.
 fn check_the_resumes(take building: Building) {
   most = building.base + building.appliances.sum(each => each.draw + max(each.rebound, 0))
@@ -209,7 +275,11 @@ fn check_the_resumes(take building: Building) {
   var before = copy building
   building.run((after, now, report) => {
     expect report.orders.all(order => order.action == :resume)
-    expect report.orders.all(order => not is_measuring(before, position(before, order), now))
+    for order in report.orders {
+      load = position(before, order)
+      expect before.appliances[load].is_due(now) or not is_measuring(before, load, now)
+    }
+
     for i, each in after.appliances {
       expect is_measuring(before, i, now) or not each.is_paused or now < each.free_at()
     }
@@ -226,6 +296,12 @@ test "with just enough room for everything, going idle and waking hold no load b
   for i in 0..batch { check_the_resumes(Building.napping(seed *% batch +% u64(i))) }
 }
 
+test "with just enough room for everything, longest pauses hold no load back" (seed: u64) {
+  for i in 0..batch / 4 {
+    check_the_resumes(Building.impatient(seed *% batch +% u64(i)))
+  }
+}
+
 test "with delays of up to three windows, the cap holds and no load is paused while all fit" (
   seed: u64,
 ) {
@@ -237,25 +313,40 @@ test "with delays of up to three windows, the cap holds and no load is paused wh
   }
 }
 
-// The open window's use if each running load is paused at the time that `pause_at` gives.
-fn use_if_paused(building: Building, now: Int, pause_at: fn(Appliance) -> Int) -> Int {
+// The open window's use if each load runs for as little as it may, with the readings that make that
+// least or most. Luck starts a forced run late, and ends every run as soon as it may end.
+fn use_if_paused(building: Building, now: Int, is_lucky: Bool) -> Int {
   var frugal = copy building
   for edit each in frugal.appliances {
-    if not each.is_paused { each.switch(pause_at(each)) }
+    if each.due_at() is some(due) {
+      each.switch(if is_lucky { due + building.interval } else { due })
+    }
+
+    if each.is_paused { continue }
+    each.switch(
+      if is_lucky {
+        max(each.free_at(), now)
+      } else if each.forced.last() == each.since and each.since >= now {
+        each.free_at() + building.interval
+      } else {
+        last_first_chance(building, each, now)
+      }
+    )
   }
 
   frugal.window_use(now / window)
 }
 
 // Rule 6. The least that a window can use depends on when the readings will come, so it's known to
-// be between the luckiest case and the unluckiest. Those are the same unless a load is held on.
+// be between the luckiest case and the unluckiest. Those are the same unless a load is held on, or
+// will be forced on.
 fn check_the_warnings(take building: Building) {
   building.run((real, now, report) => {
     after = real.without_later_naps(now)
     extra = overcount(after, now, report)
     doubted = doubt(after, now) * F64(window - now % window)
-    lucky = F64(extra + use_if_paused(after, now, each => max(each.free_at(), now))) - doubted
-    unlucky = extra + use_if_paused(after, now, each => last_first_chance(after, each, now))
+    lucky = F64(extra + use_if_paused(after, now, is_lucky: true)) - doubted
+    unlucky = extra + use_if_paused(after, now, is_lucky: false)
 
     // The count at a window's start is rounded up, which can add a part of a unit.
     match report.warnings.filter(warning => warning is not :closed_over_cap(_)) {
@@ -283,6 +374,12 @@ test "the projection and the warning count an idle load as nothing, whenever it 
 ) {
   for i in 0..batch {
     check_the_warnings(Building.napping(seed *% batch +% u64(i)))
+  }
+}
+
+test "the warning counts forced runs, and the projection doesn't until they start" (seed: u64) {
+  for i in 0..batch / 4 {
+    check_the_warnings(Building.impatient(seed *% batch +% u64(i)))
   }
 }
 
