@@ -120,7 +120,8 @@
 - The reading after a `reset_counter` ends any measurement. It leaves the rates as they were, unless
   the one before did too. If a meter clears whenever it's read, pass in a running sum instead.
 - A restart from `loads()` keeps each load's guesses and finished measurements, and the 24 hours
-  still run from its pause. A measurement that's under way is lost.
+  still run from its pause. A measurement that's under way is lost. Only a load's latest run is
+  saved, so if its `delay` is longer than its `max_pause`, an earlier one may look like other use.
 - If a saved load's `draw` or `rebound` is changed, by however little, both are fresh guesses and
   its measurements are dropped. A change to any other field keeps them. A load without `learned`,
   such as one that's written by hand, is all guess.

@@ -160,6 +160,11 @@ fn forced_need(switch: Switch, profile: Profile, horizon: Horizon, reach: Moment
     need.later = max(need.later, again.later)
   }
 
+  // With a long delay, runs before the latest may reach those windows too.
+  for earlier in profile.earlier {
+    need.later = max(need.later, horizon.later_use(profile, earlier.started, earlier.stopped))
+  }
+
   stop = planned_change(switch, profile.delay, horizon)
   Need { ..need, later: max(need.later - later_use_so_far(switch, profile, horizon, stop), 0.0) }
 }

@@ -10,6 +10,9 @@ const doubt_after = 24h
 
 pub type Phase = resumed | steady
 
+// The ends of a run, as the meter sees them.
+pub data Run { started: Moment, stopped: Moment }
+
 // The load draws `resumed` for the first `rebound_time` of a run, and `steady` after that.
 // `started` and `stopped` are the ends of its latest run as the meter sees them, `delay` after each
 // order.
@@ -20,6 +23,9 @@ pub type Profile {
   pub readonly delay: Span,
   pub readonly started: Moment,
   stopped: Moment?,
+  // Runs before that one which the meter has yet to finish showing. There are none unless a resume
+  // was forced within the `delay` of a pause.
+  pub readonly earlier: List<Run> = [],
   // Whether it would draw nothing even if it were allowed to run, as of the latest reading.
   pub readonly is_idle: Bool,
   // Whether it went idle or woke between the last two readings, while it could have been drawing.
@@ -83,7 +89,8 @@ pub fn hours(time: Duration) -> F64 { time.float_seconds() / 3600.0 }
 
 // The units that it uses between two times, if it's awake and gets no more orders.
 pub fn Profile.use(self, from: Moment, to: Moment) -> F64 {
-  @use_of_run(@started, from, min(to, @stopped else to))
+  (resumed, steady) = @hours_running(from, to)
+  @resumed.value * resumed + @steady.value * steady
 }
 
 // The units that it would use between two times, in a run that began at `started`.
@@ -97,9 +104,21 @@ fn Profile.hours_by_phase(self, started: Moment, from: Moment, to: Moment) -> (F
   (hours(max(min(to, settled) - max(from, started), 0s)), hours(max(to - max(from, settled), 0s)))
 }
 
+// The hours that its runs spend in each phase between two times.
+fn Profile.hours_running(self, from: Moment, to: Moment) -> (F64, F64) {
+  var total = @hours_by_phase(@started, from, min(to, @stopped else to))
+  for run in @earlier {
+    (resumed, steady) = @hours_by_phase(run.started, from, min(to, run.stopped))
+    total = (total.0 + resumed, total.1 + steady)
+  }
+
+  total
+}
+
 // Adds the time between two readings to its recent past.
 pub fn Profile.observe(edit self, from: Moment, to: Moment, weight: F64) {
-  (resumed, steady) = @hours_by_phase(@started, from, min(to, @stopped else to))
+  @earlier.retain(run => run.stopped > from)
+  (resumed, steady) = @hours_running(from, to)
   @time_resumed.add(@awake_part * resumed / hours(to - from), weight)
   @time_steady.add(@awake_part * steady / hours(to - from), weight)
   @time_changing = (1.0 - weight) * @time_changing + if @has_changed { weight } else { 0.0 }
@@ -127,11 +146,12 @@ pub fn Profile.changes_at(self) -> Moment { @stopped else @started }
 
 // Notes an order to pause it if it's running, or else to resume it.
 pub fn Profile.note_switch(edit self, now: Moment) {
-  if @stopped is none {
-    @stopped = now + @delay
-  } else {
+  if @stopped is some(stopped) {
+    if stopped > now { @earlier.push(Run { started: @started, stopped }) }
     @started = now + @delay
     @stopped = none
+  } else {
+    @stopped = now + @delay
   }
 }
 

@@ -313,6 +313,18 @@ test "with delays of up to three windows, the cap holds and no load is paused wh
   }
 }
 
+test "with delays longer than a longest pause, the cap, the warning and the projection hold" (
+  seed: u64,
+) {
+  for i in 0..batch / 4 {
+    var building = Building.impatient(seed *% batch +% u64(i))
+    for edit each in building.appliances { each.delay *= 27 }
+    check_the_cap(building)
+    check_the_resumes(building)
+    check_the_warnings(building)
+  }
+}
+
 // The open window's use if each load runs for as little as it may, with the readings that make that
 // least or most. Luck starts a forced run late, and ends every run as soon as it may end.
 fn use_if_paused(building: Building, now: Int, is_lucky: Bool) -> Int {
