@@ -106,6 +106,7 @@
 - A learned rate is the median of its last five measurements. None is taken if other use was moving
   just before, or if the next switch comes too soon, or if another load that's still partly a guess
   has just been switched, or if a gap in the readings runs past the measurement's end.
+- A resume that's forced before the readings since a start cover `smoothing` isn't measured.
 - No order is moved so that a load can be measured alone. Loads that are switched together share a
   measurement in proportion to their sizes. So those that always go together keep the proportions of
   their guesses, and one that's guessed at 0 stays there.

@@ -241,8 +241,11 @@ pub fn Forecast.note_switches(edit self, switches: [Switch], now: Moment) {
   is_a_change_showing = @profiles.any(each => each.has_changed)
     or awake.any(i => @profiles[i].time_changing > max_time_changing)
 
-  // The error in either guess would be put down to these.
-  if not is_a_guess_showing and not is_a_change_showing {
+  // A forced resume can come before other use is known.
+  is_too_soon = @seen < @smoothing and awake.any(i => @profiles[i].is_paused())
+
+  // The error in any of those would be put down to these.
+  if not is_a_guess_showing and not is_a_change_showing and not is_too_soon {
     steps = awake.map(i => Step.new(i, @profiles[i], now))
     @trial = Trial.new(steps, @profiles, @base(), @smoothing)
   }

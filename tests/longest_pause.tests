@@ -230,3 +230,17 @@ test "room is kept for the forced run that follows a pause which is still to com
   site.run(2h)
   expect site.is_paused(long) and site.windows.all(used => used <= 2400)
 }
+
+test "a resume that's forced just after a start isn't measured against so little of other use" {
+  // By the first reading, the meter may not have counted a single unit.
+  first = each(100ms, 30s - 1ms, 30s)
+  var limiter = Limiter.new(each_minute, [Load { ..heater, since: after(-1h) }], after(0s), 0)
+  expect limiter.update(after(first), u64(3 * first.ms() / 1000)).orders.size == 1
+  for minute in 1..=5 {
+    _ = limiter.update(after(first + 1m * minute), u64(3 * first.ms() / 1000 + 280 * minute))
+  }
+
+  learned = limiter.loads()[0].learned else panic("`loads` fills it in")
+  expect is_near(learned.resumed.value, 6000.0)
+  expect learned.resumed.latest.is_empty() == (first < 30s)
+}
