@@ -104,9 +104,15 @@ fn Profile.hours_by_phase(self, started: Moment, from: Moment, to: Moment) -> (F
   (hours(max(min(to, settled) - max(from, started), 0s)), hours(max(to - max(from, settled), 0s)))
 }
 
-// The hours that its runs spend in each phase between two times.
-fn Profile.hours_running(self, from: Moment, to: Moment) -> (F64, F64) {
-  var total = @hours_by_phase(@started, from, min(to, @stopped else to))
+// The hours that its runs spend in each phase between two times. This runs several times for each
+// load, so the rare case is kept out of line.
+inline fn Profile.hours_running(self, from: Moment, to: Moment) -> (F64, F64) {
+  latest = @hours_by_phase(@started, from, min(to, @stopped else to))
+  if @earlier.is_empty() { latest } else { @with_earlier_runs(latest, from, to) }
+}
+
+fn Profile.with_earlier_runs(self, latest: (F64, F64), from: Moment, to: Moment) -> (F64, F64) {
+  var total = latest
   for run in @earlier {
     (resumed, steady) = @hours_by_phase(run.started, from, min(to, run.stopped))
     total = (total.0 + resumed, total.1 + steady)
