@@ -244,3 +244,14 @@ test "a resume that's forced just after a start isn't measured against so little
   expect is_near(learned.resumed.value, 6000.0)
   expect learned.resumed.latest.is_empty() == (first < 30s)
 }
+
+test "once a load is forced back on, a lower one doesn't get the room that it needs to stay on" {
+  // The oven is waiting for room, and what's left of the window is just enough for the heater.
+  // it.
+  waiting = Load { ..oven, draw: 8000.0, min_on: 13m, is_paused: true }
+  low = Load { ..car, is_paused: false, max_pause: none }
+  loads = [low, Load { ..heater, since: after(-1h) }, waiting]
+  var limiter = Limiter.new(each_minute, loads, after(0s), 0, used_so_far: 900)
+  orders = limiter.update(after(1m), 80).orders
+  expect orders.map(order => "{order.action} {order.load}") == ["pause car", "resume heater"]
+}
