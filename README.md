@@ -77,6 +77,28 @@ There are limits:
 - **List a paused load only if you know that it wouldn't draw.** A charger that shows 0 W because
   it's paused isn't idle. If it's listed, lower loads take its room, and it isn't measured.
 
+## A longest pause
+A load that doesn't fit stays paused for as long as the peak lasts. If that would cost more than the
+peak, give it a `max_pause`:
+
+```stet fragment
+Load { name: "freezer", priority: 3, draw: 300.0, min_on: 10m, max_pause: 45m }
+```
+It's resumed at the first accepted reading at which it has been paused for that long, even if it's
+idle or there's no room. The time runs from each order to pause it. For a load that starts paused it
+runs from `since`, or else from the start, and `loads()` carries it across a restart. The resume is
+an ordinary one, so the load can be paused again after its `min_on`. `new` refuses a `max_pause`
+that's shorter than a window.
+
+Room is kept for that run beforehand, so other loads may be paused sooner, even higher ones. If it
+will break the cap all the same, the early warning says so. `projected` counts it once it's ordered.
+
+There are limits:
+- **A pause can overrun.** Orders only come with readings, so it can last an `interval` longer, or
+  for as long as readings are missing or refused.
+- **`min_off` comes first.** If that's the longer of the two, the load is resumed when it's over.
+- **Only `min_on` keeps the load running.** With none, it can be paused again at the next reading.
+
 ## After a restart
 The loads that `loads()` returns carry their guesses and finished measurements in `learned`, so save
 every field, and don't round the rates. A measurement finishes some time after its order, so look
@@ -113,7 +135,7 @@ These still get through:
 - **Pausing.** Lower priority numbers go first. A load runs until the last reading at which pausing
   it is enough to spare every higher load.
 - **Resuming.** A load comes back when there's room for its minimum on time and its rebound, in this
-  window and each later one that they reach.
+  window and each later one that they reach, or else when it has had its `max_pause`.
 - **Learning.** A load's `draw` starts as your guess, and is measured by how the meter answers a
   pause. Its `rebound` is measured as the extra draw over the `rebound_time` after a resume. A load
   has to stand out from the changes in other use to be measured well. Until it's measured, a guess
@@ -134,12 +156,16 @@ however wrong the estimates.
 
 **Orders**
 - No load is ordered to switch before it has had its minimum on or off time.
+- No accepted reading leaves a load paused that has had its `max_pause`, unless it's still in its
+  minimum off time.
 - When a load is paused, each one of lower priority has been paused already, by an earlier order of
-  that report or before it, unless it's still in its minimum on time.
+  that report or before it, unless it's still in its minimum on time. One that has had its
+  `max_pause` may then be resumed by a later order of the same report.
 - A report has at most one order for each load. Pauses come first, from the lowest priority up, and
   then resumes, from the highest down. Of equal loads, the one listed first counts as lower.
-- `new` never refuses the loads that `loads()` returns, and gives each the rank, state and minimum
-  times that it had. So those times hold across a restart, if you saved after the last order.
+- `new` never refuses the loads that `loads()` returns, unless the window has been made longer than
+  a `max_pause`. It gives each the rank, state, minimum times and `max_pause` that it had. So those
+  times hold across a restart, if you saved after the last order.
 
 **Restarts**
 - A restart from `loads()` gives each load the rates, guesses and finished measurements that it had.
@@ -168,16 +194,17 @@ however wrong the estimates.
 - With `max_gap` set, a reading that isn't vouched for moves the limiter's time on by at most that.
   With `max_rate` too, it adds no more units than that rate allows in `max_gap`, rounded up.
 - A meter whose use stays within `max_rate` never breaks it, though it shows only whole units.
-- `new` refuses just a setting or load that's out of range, a repeated name, a total above
-  `counter_max`, a negative `used_so_far`, or a window that would start before the earliest Moment.
+- `new` refuses just a setting or load that's out of range, a `max_pause` that's shorter than the
+  window, a repeated name, a total above `counter_max`, a negative `used_so_far`, or a window that
+  would start before the earliest Moment.
   `set_cap` refuses just a margin that isn't from 0 to the cap, and `reset_counter` just a total
   above `counter_max`.
 - A call that's refused changes nothing. No call panics, short of running out of memory.
 
 The proofs stop at the report: they take it that its orders are carried out. They say when a load
-may be switched, and that the plan is followed then, but not that the plan ever asks for it. They
-count units within one Limiter, so across a restart or a `reset_counter` the count is only as good
-as what you pass in.
+may be switched, and that the plan is followed then unless a `max_pause` overrules it, but not that
+the plan ever asks for it. They count units within one Limiter, so across a restart or a
+`reset_counter` the count is only as good as what you pass in.
 
 ## What's only tested
 Everything that rests on estimates, and so the cap itself. It hasn't been tried on a real meter.
@@ -198,6 +225,10 @@ restart, are tested with loads that go idle and wake, and are listed truly, once
 other use. There, a pause that's needed to keep room isn't too soon, and only the first is tested
 with several loads changing between the same two readings. On other generated sites, an idle load
 gets just the order that it would if it woke at that reading.
+
+All five, but for the restart, are also tested with longest pauses, and all but the second with long
+delays too. There, forced runs are taken as they fell: the limiter doesn't move a pause or a resume
+to steer one into a better window. A pause that's needed to keep room for one isn't too soon.
 
 Other generated tests have one or two loads and steady other use:
 - Readings that come very soon after a start cause no needless order or warning.
