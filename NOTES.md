@@ -1,9 +1,9 @@
 # Notes
 
 ## Open questions
-- Should a load whose `min_off` is longer than its `max_pause` be refused at the start? It can't have
-  both. The spec says that minimum times are always honored, and the ticket for `max_pause` neither
-  waives them nor refuses such a load. So it's accepted, and resumed once its `min_off` is over.
+- Should a load whose `min_off` is longer than its `max_pause` be refused at the start? It can't
+  have both. The spec says that minimum times are always honored, and the ticket for `max_pause`
+  neither waives them nor refuses such a load. So it's accepted, and resumed once `min_off` is over.
 
 ## Rules that must always hold
 1. No load is switched before it has had its minimum on or off time, even to save the cap.
@@ -84,6 +84,7 @@
   the load itself from coming back sooner.
 - In the windows after the open one, room is also kept for the forced run that could follow a load's
   next pause, as if that pause came at the worst time.
+- No pause or resume is moved so that a forced run falls in a window that has more room.
 - The early warning counts an awake load's forced run, as if readings came evenly. `projected`
   counts it only once the load has been resumed.
 - The margin isn't spent to spare a load. A small surprise late in a window can pause a higher one.

@@ -81,7 +81,7 @@ There are limits:
 A load that doesn't fit stays paused for as long as the peak lasts. If that would cost more than the
 peak, give it a `max_pause`:
 
-```stet fragment
+```stet
 Load { name: "freezer", priority: 3, draw: 300.0, min_on: 10m, max_pause: 45m }
 ```
 It's resumed at the first accepted reading at which it has been paused for that long, even if it's
