@@ -75,8 +75,8 @@
   has what's left of that resume's rebound.
 - A `max_pause` runs from the order to pause, whatever the load's `delay`. For a load that starts
   paused it runs from `since`, even one in the future, or else from the start.
-- A forced resume waits for nothing but `min_off`: not for room, a higher load or `smoothing`. So the
-  rules below on when a load is resumed are about the other resumes.
+- A forced resume waits for nothing but `min_off`: not for room, a higher load or `smoothing`. So
+  the rules below on when a load is resumed are about the other resumes.
 - A report can pause a higher load and then force a lower one back on. The lower one wasn't running
   at that pause, so rule 2 holds.
 - Room is kept for a forced run, ahead of every priority: for its minimum on time and an `interval`,
