@@ -152,15 +152,16 @@ that saves nothing, and miss the cap with little warning.
 
 ## What's proved
 These hold whatever the readings are, vouched for or not, whichever loads are listed as idle, and
-however wrong the estimates.
+however wrong the estimates. Keeping under the cap isn't among them, and nor are the early warning
+or resuming a load when there's room: a limiter that never paused anything would meet every rule
+here. See "What's only tested".
 
 **Orders**
 - No load is ordered to switch before it has had its minimum on or off time.
 - No accepted reading leaves a load paused that has had its `max_pause`, unless it's still in its
   minimum off time.
-- When a load is paused, each one of lower priority has been paused already, by an earlier order of
-  that report or before it, unless it's still in its minimum on time. One that has had its
-  `max_pause` may then be resumed by a later order of the same report.
+- By the time that a load is paused, each one of lower priority is paused too, unless it's still in
+  its minimum on time. The same report may go on to resume one that has had its `max_pause`.
 - A report has at most one order for each load. Pauses come first, from the lowest priority up, and
   then resumes, from the highest down. Of equal loads, the one listed first counts as lower.
 - `new` never refuses the loads that `loads()` returns, unless the window has been made longer than
@@ -183,28 +184,38 @@ however wrong the estimates.
   wraps included, plus any `used_so_far`. Windows close in order, each once, with none skipped.
 - The units between two readings go to each window in proportion to its part of that time, rounded
   up or down, however long the gap.
-- A window whose count is over the cap gets a warning, while it's open and when it closes.
+- A window whose count is over the cap gets a warning, in each report while it's open and in the one
+  that closes it.
 
 **Refusals**
-- A reading is refused exactly when it's out of order, or the counter can't have shown it, or it
-  breaks `max_rate`, or its units and the open window's would together overflow an Int, or it
-  comes after more than `max_gap` and isn't vouched for, or it lists a name that no load has. The
-  gap is given as the reason exactly when none of those before it holds. An unknown name is given
-  exactly when it's the only reason, and it's the first such name in the list.
+- A reading is refused exactly when one of these holds:
+  1. It isn't later than the last accepted one, or the counter can't have shown it, or it breaks
+     `max_rate`, or it would overflow the open window's count.
+  2. It comes after more than `max_gap`, and isn't vouched for.
+  3. It lists a name that no load has.
+- The reason is `gap_too_long` exactly when 2 holds and 1 doesn't. It's `unknown_load`, with the
+  first such name, exactly when only 3 holds.
 - With `max_gap` set, a reading that isn't vouched for moves the limiter's time on by at most that.
   With `max_rate` too, it adds no more units than that rate allows in `max_gap`, rounded up.
-- A meter whose use stays within `max_rate` never breaks it, though it shows only whole units.
+- If use stays within `max_rate`, and each total is the one at the time that you give, no reading
+  breaks it, though the meter shows only whole units.
 - `new` refuses just a setting or load that's out of range, a `max_pause` that's shorter than the
   window, a repeated name, a total above `counter_max`, a negative `used_so_far`, or a window that
   would start before the earliest Moment.
-  `set_cap` refuses just a margin that isn't from 0 to the cap, and `reset_counter` just a total
+- `set_cap` refuses just a margin that isn't from 0 to the cap, and `reset_counter` just a total
   above `counter_max`.
 - A call that's refused changes nothing. No call panics, short of running out of memory.
 
-The proofs stop at the report: they take it that its orders are carried out. They say when a load
-may be switched, and that the plan is followed then unless a `max_pause` overrules it, but not that
-the plan ever asks for it. They count units within one Limiter, so across a restart or a
-`reset_counter` the count is only as good as what you pass in.
+**What the proofs take on trust**
+- **That each order is carried out.**
+- **The times that you pass in,** including each load's `since`. A load that was paused while the
+  clock was a year ahead stays paused for that year, whatever its `max_pause`, even after a restart
+  with the true time. Correct its saved `since` too.
+- **The totals.** With `counter_max` set, a total that has gone down and isn't refused counts as one
+  wrap, even if the meter was reset. A whole turn of the counter between two readings is missed.
+- **What was used before a start.** Without `used_so_far`, the first window counts only what comes
+  after the start or restart, so it can go over the cap with no warning. Nor is anything counted
+  that the old counter added between its last reading and a `reset_counter`.
 
 ## What's only tested
 Everything that rests on estimates, and so the cap itself. It hasn't been tried on a real meter.
