@@ -221,6 +221,9 @@ pub fn Profile.highest_rate(self, started: Moment, from: Moment) -> F64 {
 
 // Takes in a measurement of one phase.
 pub fn Profile.learn(edit self, phase: Phase, measured: F64) {
+  // A rebound says nothing of the rate that follows it.
+  claim if phase == :resumed { identical(@steady, old @steady) }
+
   match phase {
     :resumed => revise(edit @resumed, edit @steady, (edit own) => own.add(measured))
     :steady => revise(edit @steady, edit @resumed, (edit own) => own.add(measured))
