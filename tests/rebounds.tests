@@ -33,3 +33,30 @@ test "runs that end with their rebound measure only that" {
   expect site.learned().draw == 3000.0 and is_near(site.learned().rebound, 3000.0)
   expect site.learned().learned is some(saved) and saved.steady.latest.is_empty()
 }
+
+fn Site.run_with_draw(edit self, time: Duration, draw: F64) {
+  for _ in 0..time / 1m {
+    @run(1m)
+    expect is_near(@learned().draw, draw)
+  }
+}
+
+test "a true draw stays true if the rebound is all in its first minute" {
+  running = Load { name: "heater", priority: 1, draw: 6000.0, min_on: 2m, since: after(-1h) }
+  var site = Site.new(each_minute, [Load { ..running, rebound: 600.0 }], 7800.0)
+  site.loads[0] = Load { ..running, rebound: 3000.0, rebound_time: 1m }
+  site.run_with_draw(24h, 6000.0)
+  expect site.windows.all(used => used <= 2500)
+}
+
+test "a true draw stays true if the load takes 30 seconds to start" {
+  forced = Load { ..paused_heater(6000.0), min_on: 5m, max_pause: 20m }
+  var site = Site.new(each_minute, [Load { ..forced, rebound: -600.0 }], 10_800.0)
+  site.loads[0] = Load { ..forced, rebound: -6000.0, rebound_time: 30s }
+  for (base, time) in [(10_800.0, 8h), (1200.0, 12h), (7200.0, 4h)] {
+    site.base = base
+    site.run_with_draw(time, 6000.0)
+  }
+
+  expect site.windows[80..].all(used => used <= 2500)
+}
