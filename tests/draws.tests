@@ -48,3 +48,41 @@ test "a true draw is kept while the load's rebound is learned" (seed: u64) {
   site.loads[0] = real
   site.run_checked(2h)
 }
+
+// Five minutes of surges and lulls, in steps of 10 seconds.
+fn random_start(edit rng: Rng, draw: F64) -> List<F64> {
+  var rates = List.filled(30, draw)
+  for _ in 0..=rng.below(3) {
+    length = 1 + rng.below(12)
+    first = [0, 30 - length, rng.below(30 - length)][rng.below(3)]
+    rate = draw * F64(rng.below(9)) / 2.0
+    for i in first..first + length { rates[i] = rate }
+  }
+
+  rates
+}
+
+// Up to three loads, each of which is described by its rebound's true average, or has none.
+fn uneven_site(edit rng: Rng, settings: Settings) -> Site {
+  var loads = List<Load>(), starts = Map<Text, List<F64>>()
+  for priority in 0..=rng.below(3) {
+    load = random_load(edit rng, priority)
+    if rng.below(5) == 0 {
+      loads.push(Load { ..load, rebound: 0.0, rebound_time: 0s })
+      continue
+    }
+
+    start = random_start(edit rng, load.draw)
+    loads.push(Load { ..load, rebound: start.sum() / 30.0 - load.draw })
+    starts[load.name] = start
+  }
+
+  Site { ..Site.new(settings, loads, random_base(edit rng)), starts }
+}
+
+test "each truly described load keeps its draw, however uneven the rebounds" (seed: u64) {
+  var rng = random.new(seed)
+  settings = random_settings(edit rng)
+  var site = uneven_site(edit rng, settings)
+  site.run_checked(2h)
+}

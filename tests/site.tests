@@ -13,6 +13,8 @@ pub data Site {
   interval: Duration,
   loads: List<Load>,
   base: F64,
+  // What some loads draw in each 10 seconds after a resume, in place of an even rebound.
+  starts: Map<Text, List<F64>> = Map(),
   now: Duration = 0s,
   // In units per hour times seconds, so that whole rates add up exactly.
   metered: F64 = 0.0,
@@ -33,11 +35,9 @@ fn Site.real_rate(self, load: Load) -> F64 {
     else return if load.is_paused { 0.0 } else { load.draw }
 
   if obeyed.action == :pause { return 0.0 }
-  if @now - obeyed.at - load.delay < load.rebound_time {
-    load.draw + load.rebound
-  } else {
-    load.draw
-  }
+  age = @now - obeyed.at - load.delay
+  if @starts.get(load.name) is some(rates) { return rates.get(age / 10s) else load.draw }
+  if age < load.rebound_time { load.draw + load.rebound } else { load.draw }
 }
 
 pub fn Site.is_paused(self, load: Load) -> Bool {
