@@ -32,6 +32,8 @@
 13. No accepted reading leaves a load paused that has had its `max_pause`, whatever restarts came in
     between. Only rule 1 comes before this.
 14. If no load has a `max_pause`, nothing about it changes any report.
+15. With steady other use, a truly described load that the meter shows well keeps its draw to within
+    5%, however uneven its rebound, through starts, outages and resets.
 
 ## Other rules
 - A reading exactly on a boundary belongs to the window that it ends.
@@ -107,6 +109,8 @@
 - A learned rate is the median of its last five measurements. None is taken if other use was moving
   just before, or if the next switch comes too soon, or if another load that's still partly a guess
   has just been switched, or if a gap in the readings runs past the measurement's end.
+- No `draw` is measured while any awake load is in its `rebound_time`, or while readings with that in
+  them count for over a hundredth of the averaged rates.
 - A resume that's forced before the readings since a start cover `smoothing` isn't measured.
 - No order is moved so that a load can be measured alone. Loads that are switched together share a
   measurement in proportion to their sizes. So those that always go together keep the proportions of

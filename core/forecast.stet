@@ -6,9 +6,9 @@ import ./settings { Load, Settings }
 import ./switches { Switch }
 import ./trial { Step, Trial }
 
-// The most that the time when a load woke may still count for in the rates, if it's to be measured.
-// About that part of the error in its guess then gets into the measurement.
-const max_time_changing = 0.01
+// The most that a misleading time, such as when a load woke, may still count for in the rates, if
+// they're to be relied on. About that part of its error then gets through.
+const negligible = 0.01
 
 // Rates are averaged over about `smoothing`, of which the readings have covered `seen` so far. The
 // profiles account for `flexible` of the `metered` rate, and the rest is the base rate.
@@ -19,6 +19,9 @@ pub type Forecast {
   metered: Average = Average {},
   flexible: Average = Average {},
   seen: Duration = 0s,
+  // The part of the rates that comes from readings with a rebound in them. Only a rebound's average
+  // is known, so what it drew above or below that has been taken for other use.
+  time_blurred: F64 = 0.0,
   // The time of the latest reading that the rates include.
   read_at: Moment,
   trial: Trial? = none,
@@ -89,11 +92,13 @@ pub fn Forecast.observe(edit self, from: Moment, to: Moment, units: Int) {
   @metered.add(F64(units) / hours(to - from), weight)
   for edit each in @profiles { each.observe(from, to, weight) }
   @flexible = recent_rate(@profiles)
+  has_rebound = @profiles.any(each => each.has_rebound(from, to))
+  @time_blurred = (1.0 - weight) * @time_blurred + if has_rebound { weight } else { 0.0 }
   if @trial is none { return }
 
   unexplained = F64(units) - @profiled_use(from, to)
   edit open = @trial else return
-  open.observe(unexplained, from, to)
+  open.observe(unexplained, from, to, has_rebound)
   if to - open.ends_at > @interval * 2 {
     @trial = none  // Readings were missed, and other use has had too long to change.
   } else if to >= open.ends_at {
@@ -239,7 +244,7 @@ pub fn Forecast.note_switches(edit self, switches: [Switch], now: Moment) {
   // long as the rates are averaged over that time.
   awake = switched.filter(i => not @profiles[i].is_idle)
   is_a_change_showing = @profiles.any(each => each.has_changed)
-    or awake.any(i => @profiles[i].time_changing > max_time_changing)
+    or awake.any(i => @profiles[i].time_changing > negligible)
 
   // A forced resume can come before other use is known.
   is_too_soon = @seen < @smoothing and awake.any(i => @profiles[i].is_paused())
@@ -247,7 +252,8 @@ pub fn Forecast.note_switches(edit self, switches: [Switch], now: Moment) {
   // The error in any of those would be put down to these.
   if not is_a_guess_showing and not is_a_change_showing and not is_too_soon {
     steps = awake.map(i => Step.new(i, @profiles[i], now))
-    @trial = Trial.new(steps, @profiles, @base(), @smoothing)
+    is_blurred = @time_blurred > negligible
+    @trial = Trial.new(steps, @profiles, @base(), @smoothing, is_blurred)
   }
 
   for i in switched { @profiles[i].note_switch(now) }

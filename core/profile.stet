@@ -134,6 +134,11 @@ pub fn Profile.observe(edit self, from: Moment, to: Moment, weight: F64) {
   }
 }
 
+// Whether any of a rebound can have shown on the meter between the last two readings.
+pub fn Profile.has_rebound(self, from: Moment, to: Moment) -> Bool {
+  (@has_changed or not @is_idle) and @hours_running(from, to).0 > 0.0
+}
+
 // Its rate over the recent past, by what's known of it now.
 pub fn Profile.recent_rate(self) -> Average {
   Average {}.plus(@time_resumed, @resumed.value).plus(@time_steady, @steady.value)

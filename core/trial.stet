@@ -1,7 +1,8 @@
 // Measures loads by how the meter answers when they're switched.
 //
 // If the profiles are right, the base rate is the same after a switch as before it. Whatever it
-// seems to move by is put down to the loads that were switched.
+// seems to move by is put down to the loads that were switched. But a load may draw anything at any
+// one time in its rebound, so no steady rate is measured from a time that has one in it.
 
 import ./average { Average }
 import ./profile { Phase, Profile, hours }
@@ -27,8 +28,11 @@ pub data Measurement { load: Size, phase: Phase, rate: F64 }
 pub type Trial {
   pub readonly steps: List<Step>,
   baseline: Average,
+  // Whether the baseline is too far in doubt to measure a steady rate against.
+  is_blurred: Bool,
   surprise: F64 = 0.0,
   watched: Duration = 0s,
+  has_watched_rebound: Bool = false,
   smoothing: Duration,
   pub readonly ends_at: Moment,
 }
@@ -77,6 +81,7 @@ pub fn Trial.new(
   profiles: [Profile],
   baseline: Average,
   smoothing: Duration,
+  is_blurred: Bool = false,
 ) -> Trial? {
   proved require every step in steps { step.load < profiles.size }
 
@@ -86,14 +91,16 @@ pub fn Trial.new(
     .map(step => step.shows_at + profiles[step.load].rebound_time)
     .min()
 
-  Trial { steps, baseline, smoothing, ends_at: max(earliest, first_settled else earliest) }
+  ends_at = max(earliest, first_settled else earliest)
+  Trial { steps, baseline, is_blurred, smoothing, ends_at }
 }
 
 // Takes in the units between two readings that no profile accounts for.
-pub fn Trial.observe(edit self, units: F64, from: Moment, to: Moment) {
+pub fn Trial.observe(edit self, units: F64, from: Moment, to: Moment, has_rebound: Bool) {
   if @steps.all(step => to <= (step.unseen_start else step.shows_at)) { return }
   @surprise += units - @baseline.value * hours(to - from)
   @watched += to - from
+  if has_rebound { @has_watched_rebound = true }
 }
 
 // Stops measuring the loads that are idle. They were awake when they were switched, so they still
@@ -133,6 +140,7 @@ pub fn Trial.measurements(self, now: Moment) -> List<Measurement> {
   if baseline.drift() > max_drift * max(expected, measured) { return [] }
 
   @steps.filter_map(step => {
+    if step.phase == :steady and (@is_blurred or @has_watched_rebound) { return none }
     Measurement { load: step.load, phase: try step.phase, rate: step.corrected(error, expected) }
   })
 }
