@@ -123,6 +123,11 @@
   Nor does one start while the time in which a switched load woke counts for over a hundredth of
   the averaged rates. That ends with the next reading, unless it comes sooner than `smoothing`.
 - A pause during a rebound measures the rebound, but only if nothing else has yet.
+- A resume measures the rate during the rebound, or as much of that as the run lasts, and that never
+  moves `draw`. If `draw` is still a guess, the `smoothing` after the rebound measures it, against
+  other use as it was before the resume. That's lost if there's another order first.
+- Once a rebound has been measured, its load's resume isn't while a `draw` that's still a guess counts
+  for over a hundredth of the averaged rates.
 - The reading after a `reset_counter` ends any measurement. It leaves the rates as they were, unless
   the one before did too. If a meter clears whenever it's read, pass in a running sum instead.
 - A restart from `loads()` keeps each load's guesses and finished measurements, and the 24 hours

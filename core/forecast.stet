@@ -102,7 +102,9 @@ pub fn Forecast.observe(edit self, from: Moment, to: Moment, units: Int) {
   if to - open.ends_at > @interval * 2 {
     @trial = none  // Readings were missed, and other use has had too long to change.
   } else if to >= open.ends_at {
+    sequel = open.sequel(@profiles, to)
     @finish_trial(to)
+    @trial = sequel
   }
 }
 
@@ -231,6 +233,7 @@ pub fn Forecast.note_switches(edit self, switches: [Switch], now: Moment) {
   for i, switch in switches {
     if switch.is_paused != @profiles[i].is_paused() {
       switched.push(i)
+      if @profiles[i].time_unmeasured() > negligible { is_a_guess_showing = true }
     } else if @is_recent(@profiles[i], now)
         and Phase.all.any(phase => @profiles[i].is_guess(phase)) {
       is_a_guess_showing = true

@@ -129,8 +129,8 @@ pub fn Profile.observe(edit self, from: Moment, to: Moment, weight: F64) {
   @time_steady.add(@awake_part * steady / hours(to - from), weight)
   @time_changing = (1.0 - weight) * @time_changing + if @has_changed { weight } else { 0.0 }
   if @stopped is some(stopped) and to - stopped >= doubt_after {
-    revise(edit @steady, edit @resumed, (edit own) => own.doubt())
-    revise(edit @resumed, edit @steady, (edit own) => own.doubt())
+    @revise_steady((edit own) => own.doubt())
+    @resumed.doubt()
   }
 }
 
@@ -146,6 +146,16 @@ pub fn Profile.recent_rate(self) -> Average {
 
 // The part of the recent past that it has been drawing for.
 pub fn Profile.time_on(self) -> Average { @time_resumed.plus(@time_steady, 1.0) }
+
+// The part of that in which a paused load drew a rate that's still a guess, though the one that its
+// resume would measure isn't. The error in the first would be put down to the second.
+pub fn Profile.time_unmeasured(self) -> F64 {
+  if @is_paused() and @steady.is_guess() and not @resumed.is_guess() {
+    @time_steady.value
+  } else {
+    0.0
+  }
+}
 
 pub fn Profile.is_paused(self) -> Bool { @stopped is not none }
 
@@ -230,14 +240,14 @@ pub fn Profile.learn(edit self, phase: Phase, measured: F64) {
   claim if phase == :resumed { identical(@steady, old @steady) }
 
   match phase {
-    :resumed => revise(edit @resumed, edit @steady, (edit own) => own.add(measured))
-    :steady => revise(edit @steady, edit @resumed, (edit own) => own.add(measured))
+    :resumed => @resumed.add(measured)
+    :steady => @revise_steady((edit own) => own.add(measured))
   }
 }
 
-// Changes one phase's rate. Until the other has been measured too, it moves by as much.
-fn revise(edit own: Estimate, edit other: Estimate, change: fn(edit Estimate)) {
-  before = own.value
-  change(edit own)
-  other.shift_guess(own.value - before)
+// Changes the steady rate. Until the rebound has been measured too, it stays as far above that.
+fn Profile.revise_steady(edit self, change: fn(edit Estimate)) {
+  before = @steady.value
+  change(edit @steady)
+  @resumed.shift_guess(@steady.value - before)
 }

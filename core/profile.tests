@@ -21,7 +21,7 @@ test "a running load is in its rebound only if it's known to have just been resu
   expect recent.use(minute(0), minute(2)).round() == 250.0
 }
 
-test "a phase follows the other until it has been measured itself" {
+test "a rebound follows the draw until it has been measured itself" {
   var profile = Profile.new(heater(), minute(0))
   profile.learn(:steady, 4000.0)
   expect profile.rate(:steady) == 4000.0 and profile.rate(:resumed) == 7000.0

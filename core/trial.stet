@@ -55,7 +55,7 @@ pub fn Step.new(load: Size, profile: Profile, now: Moment) -> Step {
 
   // A pause partway through a rebound shows neither the rebound's average nor the steady rate. But
   // it's better than a guess, and it's all there is if the runs are too short to measure.
-  measures: Phase? = if profile.phase_at(now) == :steady {
+  measures: Phase? = if profile.phase_at(max(now, profile.started)) == :steady {
     :steady
   } else if profile.phase_at(shows_at) == :resumed and profile.is_guess(:resumed) {
     :resumed
@@ -93,6 +93,21 @@ pub fn Trial.new(
 
   ends_at = max(earliest, first_settled else earliest)
   Trial { steps, baseline, is_blurred, smoothing, ends_at }
+}
+
+// What follows a trial of resumes that has run its course, if a rebound hid their steady rates.
+// Its baseline is old by now, so it's only for those that are still guesses.
+pub fn Trial.sequel(self, profiles: [Profile], now: Moment) -> Trial? {
+  proved require every step in @steps { step.load < profiles.size }
+
+  if not @has_watched_rebound or @steps.any(step => step.sign < 0.0) { return none }
+  steps = @steps
+    .filter(step => step.phase is not none and profiles[step.load].is_guess(:steady))
+    .map(step => {
+      Step { ..step, rate: profiles[step.load].rate(:steady), shows_at: now, phase: :steady }
+    })
+
+  Trial.new(steps, profiles, @baseline, @smoothing, @is_blurred)
 }
 
 // Takes in the units between two readings that no profile accounts for.

@@ -344,8 +344,10 @@ test "however soon after waking a load is paused, it's measured well or not at a
 ) {
   site = site_paused_after_waking(720.0 * F64(guess), second, 10s * wait)
 
-  // The guess is out by 7200 at most, and a hundredth of that may get through.
-  if site.is_measured(0) { expect is_near(site.learned(0).draw, 7200.0, 72.0) }
+  // The guess is out by 7200 at most, and a hundredth of that may get through. The pause comes
+  // within the car's `rebound_time`, so that's the rate which it measures.
+  Load { draw, rebound, .. } = site.learned(0)
+  if site.is_measured(0) { expect is_near(draw + rebound, 7200.0, 72.0) }
 }
 
 test "a load that wakes near a boundary has its units allowed for in the window that they're in" {

@@ -154,19 +154,50 @@ test "a load that's described truly stays near that, however wrong the one pause
   expect site.events.size == 2 and is_near(site.limiter.loads()[1].draw, 720.0, 72.0)
 }
 
+// Runs that end within `rebound_time` can't tell a wrong draw from a rebound, so the guess stays.
+fn check_short_runs(site: Site, guess: F64) {
+  Load { draw, rebound, rebound_time, .. } = learned(site)
+  expect is_near(draw + rebound, site.loads[0].draw, 1.0)
+  expect is_near(draw, if rebound_time == 0s { site.loads[0].draw } else { guess }, 1.0)
+}
+
 test "a load that's paused again soon after each resume is still learned" {
   (draw, guess, delay) = each((6480.0, 4860.0, 0s), (6480.0, 432.0, 20s), (3600.0, 360.0, 0s))
-  var site = Site.new(tariff, [Load { ..heater, draw: guess, delay, is_paused: true }], 8640.0)
+  told = Load { ..heater, draw: guess, delay, rebound_time: each(0s, 5m), is_paused: true }
+  var site = Site.new(tariff, [told], 8640.0)
   site.loads[0].draw = draw
   site.run(2h)
-  expect is_near(learned(site).draw, draw, 1.0)
+  check_short_runs(site, guess)
 }
 
 test "a load that's always paused before its resume has shown is still learned" {
-  var site = Site.new(tariff, [Load { ..heater, delay: 100s, is_paused: true }], 9360.0)
+  told = Load { ..heater, delay: 100s, rebound_time: each(0s, 5m), is_paused: true }
+  var site = Site.new(tariff, [told], 9360.0)
   site.loads[0].draw = 0.0
   site.run(1h)
-  expect is_near(learned(site).draw, 0.0, 1.0)
+  check_short_runs(site, heater.draw)
+}
+
+test "a draw that's still a guess doesn't spoil what's known of the rebound" {
+  // Each long run is cut short just after its rebound, and a short one follows.
+  var site = Site.new(tariff, [Load { ..heater, draw: 720.0, is_paused: true }], 7920.0)
+  site.loads[0].draw = 4320.0
+  site.run(1h)
+  expect is_near(learned(site).draw + learned(site).rebound, 4320.0, 1.0)
+}
+
+// Whether a lone load has had a run that outlasted its rebound by `smoothing`, after a pause that
+// was long enough for the run before to have left the averaged rates.
+fn has_shown_its_draw(site: Site) -> Bool {
+  delay = site.loads[0].delay
+  for i, event in site.events {
+    if event.action == :pause { continue }
+    is_rested = i == 0 or event.at - site.events[i - 1].at >= delay + 2m
+    stop = site.events.get(i + 1)?.at else site.now
+    if is_rested and stop - event.at - delay >= 5m + 30s { return true }
+  }
+
+  false
 }
 
 type Base = Int where 0 <= it <= 26
@@ -177,13 +208,26 @@ test "with steady other use, a load that keeps being switched is learned, whatev
   delay: Tens,
   base: Base,
   is_paused: Bool,
+  may_rebound: Bool,
 ) {
-  told = Load { ..heater, draw: 360.0 * F64(guess), delay: 10s * delay, is_paused }
-  var site = Site.new(tariff, [told], 360.0 * F64(base))
-  site.loads[0].draw = 360.0 * F64(draw)
-  site.run(1h)
-  if site.events.size >= 4 {
-    expect is_near(learned(site).draw, site.loads[0].draw, 1.0)
-    expect is_near(learned(site).rebound, 0.0, 1.0)
+  told = Load {
+    ..heater,
+    draw: 360.0 * F64(guess),
+    rebound_time: if may_rebound { 5m } else { 0s },
+    delay: 10s * delay,
+    is_paused,
   }
+
+  real = 360.0 * F64(draw)
+  var site = Site.new(tariff, [told], 360.0 * F64(base))
+  site.loads[0].draw = real
+  site.run(1h)
+  if site.events.size < 4 { return }
+
+  // The two rates are learned apart, and a hundredth of the error in one may get into the other.
+  slip = 1.0 + if may_rebound { (told.draw - real).abs() / 100.0 } else { 0.0 }
+  found = learned(site)
+  expect is_near(found.draw + found.rebound, real, slip)
+  expect min(told.draw, real) - slip <= found.draw <= max(told.draw, real) + slip
+  if not may_rebound or has_shown_its_draw(site) { expect is_near(found.draw, real, slip) }
 }
