@@ -128,7 +128,15 @@ fn Forecast.finish_trial(edit self, now: Moment) {
   claim leaves_idle_loads(old @profiles, @profiles)
 
   finished = @trial.take() else return
-  for found in finished.measurements(now) { @profiles[found.load].learn(found.phase, found.rate) }
+  for found in finished.measurements(now) {
+    edit profile = @profiles[found.load]
+    if found.is_rough {
+      profile.guess_draw(found.rate)
+    } else {
+      profile.learn(found.phase, found.rate)
+    }
+  }
+
   @flexible = recent_rate(@profiles)
 }
 

@@ -245,6 +245,11 @@ pub fn Profile.learn(edit self, phase: Phase, measured: F64) {
   }
 }
 
+// Replaces the guess at its steady rate, if that's all that there is.
+pub fn Profile.guess_draw(edit self, rate: F64) {
+  @revise_steady((edit own) => own.shift_guess(rate - own.value))
+}
+
 // Changes the steady rate. Until the rebound has been measured too, it stays as far above that.
 fn Profile.revise_steady(edit self, change: fn(edit Estimate)) {
   before = @steady.value

@@ -21,7 +21,8 @@ pub data Step {
   unseen_start: Moment? = none,
 }
 
-pub data Measurement { load: Size, phase: Phase, rate: F64 }
+// One that `is_rough` only says that the rate is at least this far from its guess.
+pub data Measurement { load: Size, phase: Phase, rate: F64, is_rough: Bool }
 
 // `baseline` is the base rate before the switch, and `surprise` is the units that have been metered
 // beyond what was expected, in the time that it has `watched`. It's over at `ends_at`.
@@ -33,6 +34,7 @@ pub type Trial {
   surprise: F64 = 0.0,
   watched: Duration = 0s,
   has_watched_rebound: Bool = false,
+  is_sequel: Bool = false,
   smoothing: Duration,
   pub readonly ends_at: Moment,
 }
@@ -107,7 +109,8 @@ pub fn Trial.sequel(self, profiles: [Profile], now: Moment) -> Trial? {
       Step { ..step, rate: profiles[step.load].rate(:steady), shows_at: now, phase: :steady }
     })
 
-  Trial.new(steps, profiles, @baseline, @smoothing, @is_blurred)
+  next = try Trial.new(steps, profiles, @baseline, @smoothing, @is_blurred)
+  Trial { ..next, is_sequel: true }
 }
 
 // Takes in the units between two readings that no profile accounts for.
@@ -135,13 +138,18 @@ fn Trial.is_usable(self, now: Moment) -> Bool {
 
 // What the trial has shown by now, which is nothing if it can't be trusted.
 pub fn Trial.measurements(self, now: Moment) -> List<Measurement> {
-  if not @is_usable(now) { return [] }
+  // A guess that's too low looks like a jump in other use when the rebound ends, and the pause that
+  // follows could cut every sequel short. So it counts then, for what rounding can't explain.
+  is_rough = not @is_usable(now)
+  if is_rough and not @is_sequel { return [] }
+  rounding = if is_rough { 1.0 + hours(@watched) / hours(@smoothing) } else { 0.0 }
+  surprise = @surprise - max(min(@surprise, rounding), -rounding)
 
   // Loads that were switched together share the surprise in proportion to their sizes.
   expected = @steps.sum(step => step.rate)
   contrast = @steps.sum(step => step.weight(expected) * step.contrast(now, @watched))
   if contrast.abs() < min_contrast * hours(@smoothing) { return [] }
-  error = @surprise / contrast
+  error = surprise / contrast
 
   // The same error was in the baseline, which it made to move if the load had just been switched.
   var baseline = @baseline
@@ -156,7 +164,8 @@ pub fn Trial.measurements(self, now: Moment) -> List<Measurement> {
 
   @steps.filter_map(step => {
     if step.phase == :steady and (@is_blurred or @has_watched_rebound) { return none }
-    Measurement { load: step.load, phase: try step.phase, rate: step.corrected(error, expected) }
+    rate = step.corrected(error, expected)
+    Measurement { load: step.load, phase: try step.phase, rate, is_rough }
   })
 }
 

@@ -186,6 +186,13 @@ test "a draw that's still a guess doesn't spoil what's known of the rebound" {
   expect is_near(learned(site).draw + learned(site).rebound, 4320.0, 1.0)
 }
 
+test "a low guess is learned even if it has the load paused as soon as its rebound is over" {
+  var site = Site.new(tariff, [Load { ..heater, draw: 720.0, is_paused: true }], 6120.0)
+  site.loads[0].draw = 6120.0
+  site.run(1h)
+  expect is_near(learned(site).draw, 6120.0, 1.0)
+}
+
 // Whether a lone load has had a run that outlasted its rebound by `smoothing`, after a pause that
 // was long enough for the run before to have left the averaged rates.
 fn has_shown_its_draw(site: Site) -> Bool {
