@@ -126,7 +126,8 @@
 - A resume measures the rate during the rebound, or as much of that as the run lasts, and that never
   moves `draw`. If `draw` is still a guess, the `smoothing` after the rebound measures it, against
   other use as it was before the resume. If another order cuts that short, it only moves the guess,
-  by what the meter's rounding can't explain. One during the rebound leaves the guess as it is.
+  by what the meter's rounding can't explain. One during the rebound leaves the guess as it is. For
+  this, a pause counts from when it shows on the meter.
 - Once a rebound has been measured, its load's resume isn't while a `draw` that's still a guess counts
   for over a hundredth of the averaged rates.
 - The reading after a `reset_counter` ends any measurement. It leaves the rates as they were, unless

@@ -86,6 +86,7 @@ fn drawn(load: Profile, from: Moment, to: Moment) -> F64 { load.use(from, to) * 
 pub fn Forecast.observe(edit self, from: Moment, to: Moment, units: Int) {
   claim leaves_idle_loads(old @profiles, @profiles)
 
+  if @trial?.cut_at is some(cut_at) and to > cut_at { @finish_trial(from) }
   @read_at = to
   @seen = min(@seen + (to - from), @smoothing)
   weight = min(hours(to - from) / hours(@seen), 1.0)
@@ -248,7 +249,18 @@ pub fn Forecast.note_switches(edit self, switches: [Switch], now: Moment) {
     }
   }
 
-  if switched.is_empty() { return }
+  shows_at = switched.map(i => now + @profiles[i].delay).min() else return
+
+  // These pauses couldn't measure a draw so soon after a rebound, but the trial that's under way
+  // may.
+  if shows_at > now
+      and switched.all(i => not @profiles[i].is_paused())
+      and edit @trial is some(open)
+      and open.go_on_until(shows_at, @profiles) {
+    for i in switched { @profiles[i].note_switch(now) }
+    return
+  }
+
   @finish_trial(now)
 
   // When a load went idle or woke is only a guess too. For one that's switched, that matters for as

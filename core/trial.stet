@@ -37,6 +37,8 @@ pub type Trial {
   is_sequel: Bool = false,
   smoothing: Duration,
   pub readonly ends_at: Moment,
+  // When a later pause shows on the meter, if it has been let to go on until then.
+  pub readonly cut_at: Moment? = none,
 }
 
 // The most that the base rate may have been moving, as a part of the change that's measured.
@@ -110,7 +112,23 @@ pub fn Trial.sequel(self, profiles: [Profile], now: Moment) -> Trial? {
     })
 
   next = try Trial.new(steps, profiles, @baseline, @smoothing, @is_blurred)
-  Trial { ..next, is_sequel: true }
+  Trial { ..next, is_sequel: true, cut_at: @cut_at }
+}
+
+// Lets it go on until a pause shows, and returns true, if that's long enough to see a steady rate
+// that's still a guess.
+pub fn Trial.go_on_until(edit self, shows_at: Moment, profiles: [Profile]) -> Bool {
+  proved require every step in @steps { step.load < profiles.size }
+
+  claim @steps == old @steps
+
+  can_go_on = @steps.all(step => step.sign > 0.0) and @steps.any(step => {
+    load = profiles[step.load]
+    load.is_guess(:steady) and shows_at - load.started > load.rebound_time
+  })
+
+  if can_go_on { @cut_at = min(shows_at, @cut_at else shows_at) }
+  can_go_on
 }
 
 // Takes in the units between two readings that no profile accounts for.

@@ -193,6 +193,17 @@ test "a low guess is learned even if it has the load paused as soon as its rebou
   expect is_near(learned(site).draw, 6120.0, 1.0)
 }
 
+test "a slow load's draw is learned from the time between its pause and its stopping" {
+  var site =
+    Site.new(tariff, [Load { ..heater, draw: 7200.0, delay: 100s, is_paused: true }], 7200.0)
+  site.loads[0].draw = 5040.0
+  site.run(8m)
+
+  // It starts at 130s, so the pause is ordered just as its rebound ends.
+  expect site.story() == ["resume heater at 30s", "pause heater at 430s"]
+  expect is_near(learned(site).draw, 5040.0, 1.0)
+}
+
 // Whether a lone load has had a run that outlasted its rebound by `smoothing`, after a pause that
 // was long enough for the run before to have left the averaged rates.
 fn has_shown_its_draw(site: Site) -> Bool {
@@ -200,8 +211,8 @@ fn has_shown_its_draw(site: Site) -> Bool {
   for i, event in site.events {
     if event.action == :pause { continue }
     is_rested = i == 0 or event.at - site.events[i - 1].at >= delay + 2m
-    stop = site.events.get(i + 1)?.at else site.now
-    if is_rested and stop - event.at - delay >= 5m + 30s { return true }
+    stop = min(site.events.get(i + 1)?.at else site.now, site.now - delay)
+    if is_rested and stop - event.at >= 5m + 30s { return true }
   }
 
   false
