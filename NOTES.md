@@ -34,6 +34,8 @@
 14. If no load has a `max_pause`, nothing about it changes any report.
 15. With steady other use, a truly described load that the meter shows well keeps its draw to within
     5%, however uneven its rebound, through starts, outages and resets.
+16. With steady other use and true, awake loads, lower ones never keep a higher one paused for good,
+    unless their longest pauses force that.
 
 ## Other rules
 - A reading exactly on a boundary belongs to the window that it ends.

@@ -1,7 +1,9 @@
 // A lower load doesn't take the room that a higher one is waiting for.
 
 import peaklimiter { Load, Settings }
+import random
 import ./helpers { after, tariff }
+import ./model { Appliance, Building, window }
 import ./site { Site }
 
 const each_minute = Settings { ..tariff, interval: 1m }
@@ -43,4 +45,68 @@ test "a load that never fits leaves the room to a lower one" {
   site.run(24h)
   expect site.minutes_run(heater) == 0 and site.minutes_run(car) == 672
   expect site.windows == List.filled(96, 2360)
+}
+
+const hour = 4 * window
+
+// Four hours of a random building, with a highest load added that may or may not fit. Its shortest
+// run takes from a half of what other use leaves of a window to two and a half times that.
+fn contested(seed: u64) -> Building {
+  var building = Building.random(seed), rng = random.new(~seed)
+  building.margin = 0
+  building.base = 40 + rng.below(50)
+  building.interval = [30, 60, 100, 300][rng.below(4)]
+  first = [0, rng.below(window)][rng.below(2)]
+  building.readings =
+    List.filled_by(4 * hour / building.interval, i => first + i * building.interval)
+
+  spare = 100 - building.base
+  draw = spare * (8 + rng.below(20)) / 10
+  building.appliances.push(Appliance {
+    name: "high",
+    priority: 9,
+    draw,
+    rebound: [0, rng.below(2 * draw) - draw][rng.below(2)],
+    rebound_time: 300,
+    delay: [0, rng.below(200)][rng.below(2)],
+    min_on: spare * window * (50 + rng.below(200)) / (100 * draw),
+    min_off: [0, rng.below(2 * window)][rng.below(2)],
+    is_paused: true,
+  })
+
+  building
+}
+
+// What some of a building's loads do, if the others aren't there.
+fn run_only(building: Building, is_there: fn(Appliance) -> Bool) -> List<Appliance> {
+  var part = Building { ..building, appliances: building.appliances.filter(is_there) }
+  part.run((_, _, _) => {})
+  part.appliances
+}
+
+fn runs_in_hour(load: Appliance, nth: Int) -> Bool { load.use(nth * hour, (nth + 1) * hour) > 0 }
+
+// Rule 16. The first two hours are left for the lower loads to get out of its way.
+fn check_its_turns(building: Building) {
+  alone = run_only(building, each => each.name == "high")[0]
+  if not runs_in_hour(alone, 2) or not runs_in_hour(alone, 3) { return }
+  beside = run_only(building, _ => true)[building.appliances.size - 1]
+  expect runs_in_hour(beside, 2) or runs_in_hour(beside, 3)
+}
+
+// A seed stands for this many buildings.
+const batch = 8
+
+test "a load that keeps getting turns alone gets them beside any lower loads" (seed: u64) {
+  for i in 0..batch { check_its_turns(contested(seed *% batch +% u64(i))) }
+}
+
+test "a load that gets no turn alone changes nothing for the lower loads" (seed: u64) {
+  for i in 0..batch {
+    building = contested(seed *% batch +% u64(i))
+    alone = run_only(building, each => each.name == "high")[0]
+    if not alone.is_paused or not alone.past.is_empty() { continue }
+    expect run_only(building, _ => true)
+      == run_only(building, each => each.name != "high") + [alone]
+  }
 }
