@@ -16,8 +16,9 @@
    stop a run that a `max_pause` forces, so the other loads make room for it beforehand.
 5. No load is paused while it could wait for the next reading at no cost to a higher one, and none
    is left paused once there's room for everything. The exception is a load whose `delay` is longer
-   than a window, which may be paused sooner than it had to be. Room that's kept for an idle load
-   or a forced run isn't spare, and a pause that's needed to keep it isn't too soon.
+   than a window, which may be paused sooner than it had to be. Room that's kept for an idle load,
+   a forced run or a higher load's turn isn't spare, and a pause that's needed to keep it isn't too
+   soon.
 6. When the cap can no longer be met, I'm warned. Just after a start, a warning that turns on a
    single unit waits, as the pause in rule 4 does.
 7. A reading that's refused changes nothing, not even which loads are idle.
@@ -94,7 +95,12 @@
 - The margin isn't spent to spare a load. A small surprise late in a window can pause a higher one.
 - A window that's already over the cap is still kept as low as it can be.
 - Loads resume from the highest priority down. A lower one may go first only if the higher one is
-  in its minimum off time, when its room is kept for it, or wouldn't fit even in a fresh window.
+  in its minimum off time, when its room is kept for it, or has no turn. A turn is a reading in this
+  window or the next at which its shortest run would fit, even across a boundary.
+- Running loads are paused to keep a higher one's turn. That's the next window's first reading if
+  that will do, and otherwise the soonest.
+- If a load would have a turn but for lower ones that are held on, others may go on running. But none
+  is resumed for a run that would last beyond the next window.
 - A load isn't resumed if its minimum on time would break any later window. Beyond the next window,
   a load that would still be in its rebound or slow start is judged by its higher rate.
 - A load that never fits stays paused, unless it has a `max_pause`. But if that rests on a single

@@ -153,10 +153,13 @@ fn Forecast.profiled_use(self, from: Moment, to: Moment) -> F64 {
   @profiles.sum(each => drawn(each, from, to))
 }
 
+// Whether the readings since the start have yet to cover `smoothing`.
+pub fn Forecast.is_starting(self) -> Bool { @seen < @smoothing }
+
 // How many loads, from the lowest up, needn't wait for the rates to be measured after the first
 // reading or a switch. All wait together, but none for a higher load that's idle and has stopped.
 pub fn Forecast.settled_count(self, now: Moment) -> Size {
-  if @seen < @smoothing { return 0 }
+  if @is_starting() { return 0 }
   lowest = @profiles.find_where(each => @is_recent(each, now)) else return @profiles.size
   must_all_wait = @profiles[lowest..].any(
     each => @is_recent(each, now) and not (each.is_idle and each.has_stopped(now))
@@ -177,7 +180,7 @@ fn Forecast.base_use(self, from: Moment, to: Moment) -> F64 {
 // The part of those that's sure enough to pause or warn for. The first unit that was counted may
 // have been used before the first reading, which matters until the readings cover `smoothing`.
 pub fn Forecast.sure_base_use(self, from: Moment, to: Moment) -> F64 {
-  doubt = if @seen < @smoothing { 1.0 / hours(@seen) } else { 0.0 }
+  doubt = if @is_starting() { 1.0 / hours(@seen) } else { 0.0 }
   max(@base().value - doubt, 0.0) * hours(to - from)
 }
 
@@ -270,7 +273,7 @@ pub fn Forecast.note_switches(edit self, switches: [Switch], now: Moment) {
     or awake.any(i => @profiles[i].time_changing > negligible)
 
   // A forced resume can come before other use is known.
-  is_too_soon = @seen < @smoothing and awake.any(i => @profiles[i].is_paused())
+  is_too_soon = @is_starting() and awake.any(i => @profiles[i].is_paused())
 
   // The error in any of those would be put down to these.
   if not is_a_guess_showing and not is_a_change_showing and not is_too_soon {

@@ -10,6 +10,9 @@
 //
 // Nor can a pause stop a run that a longest pause forces, so room is kept for those before any is
 // handed out.
+//
+// A paused load that has no room yet may get a turn later, with a fresh window or across a
+// boundary. Its shortest run is set aside there, and no lower load is resumed while it waits.
 
 import ./forecast { Forecast }
 import ./profile { Profile, hours }
@@ -19,6 +22,36 @@ import ./switches { Plan, Switch }
 // stopped at the boundary.
 pub data Horizon { now: Moment, end: Moment, next_end: Moment, interval: Duration }
   where interval > 0s
+
+// The first time that a reading is expected, from `at` on.
+fn Horizon.reading_from(self, at: Moment) -> Moment {
+  @now + max(at - @now, 0s).round_up(@interval)
+}
+
+// The horizon of the next window's first reading.
+fn Horizon.ahead(self) -> Horizon {
+  Horizon {
+    ..self,
+    now: @reading_from(@end),
+    end: @next_end,
+    next_end: @next_end + (@next_end - @end),
+  }
+}
+
+// The first reading from `from` on at which a test holds, given that it then goes on holding. If
+// there's none in the open window, it's the first after that.
+fn Horizon.first_reading(self, from: Moment, holds: fn(Moment) -> Bool) -> Moment {
+  first = @reading_from(from)
+  var low = 0, high = max(@end - first, 0s).micros().ceil_div(@interval.micros())
+  while low < high {
+    decreases high - low
+
+    middle = low + (high - low) / 2
+    if holds(first + @interval * middle) { high = middle } else { low = middle + 1 }
+  }
+
+  first + @interval * low
+}
 
 // The most that a run, which is held on until `stop`, can use in any one window after the next.
 fn Horizon.later_use(self, profile: Profile, started: Moment, stop: Moment) -> F64 {
@@ -58,10 +91,32 @@ fn Room.fits(self, from: Moment, to: Moment, use: fn(Moment, Moment) -> F64) -> 
     and (to <= end or use(max(from, end), min(to, @horizon.next_end)) <= @next)
 }
 
-// Whether a run would fit if it began with the next window.
-fn Room.fits_next_window(self, profile: Profile, run: Duration) -> Bool {
-  start = @horizon.end
-  @fits(start, start + run, (from, to) => profile.use_of_run(start, from, to))
+// Whether a run fits in every window that it reaches.
+fn Room.fits_run(self, profile: Profile, start: Moment, run: Duration) -> Bool {
+  @fits_later(profile, start, run)
+    and @fits(start, start + run, (from, to) => profile.use_of_run(start, from, to))
+}
+
+fn Room.fits_later(self, profile: Profile, start: Moment, run: Duration) -> Bool {
+  @horizon.later_use(profile, start, start + run) <= max(@later, 0.0)
+}
+
+// The start of a run that fits, if one of the open window's readings from `free` on can order one.
+fn Room.find_turn(self, profile: Profile, run: Duration, free: Moment) -> Moment? {
+  // Waiting takes use out of the open window, and adds to the later ones. Of the starts that those
+  // allow, the next window gets the least from the soonest or from the last.
+  soonest = @horizon.first_reading(free, at => {
+    start = at + profile.delay
+    stop = min(start + run, @horizon.end)
+    @fits(start, stop, (from, to) => profile.use_of_run(start, from, to))
+  })
+
+  if soonest >= @horizon.end { return none }
+  if @fits_run(profile, soonest + profile.delay, run) { return soonest + profile.delay }
+  too_late =
+    @horizon.first_reading(soonest, at => not @fits_later(profile, at + profile.delay, run))
+  last = too_late - @horizon.interval + profile.delay
+  if too_late > soonest and @fits_run(profile, last, run) { last } else { none }
 }
 
 // This runs several times for each load, and a call would make `update` about 5% slower.
@@ -249,6 +304,10 @@ pub fn plan(
     planned_change(switch, profile.delay, horizon)
   })
 
+  // What the loads that have yet to be looked at use after the open window, however soon they stop.
+  empty = target - forecast.sure_base_use(horizon.end, horizon.next_end)
+  var below = Need { next: empty - room.next, later: empty - room.later }
+
   forced = forced_needs(switches, forecast, horizon)
   for need in forced { room.add(need, -1.0) }
   var before_turn = room
@@ -270,6 +329,11 @@ pub fn plan(
     profile = forecast.profiles[i]
     is_free = switch.held_for(horizon.now) == 0s
     change = planned_change(switch, profile.delay, horizon)
+    if change > horizon.end {
+      below.next -= forecast.load_use(i, horizon.end, min(change, horizon.next_end))
+      below.later -= later_use_so_far(switch, profile, horizon, change)
+    }
+
     if not switch.is_paused {
       next_chance = change + horizon.interval
       more_later = horizon.later_use(profile, profile.started, next_chance)
@@ -299,12 +363,7 @@ pub fn plan(
     if is_one_waiting { continue }
 
     run = shortest_run(switch, horizon.interval)
-
-    // Keeping those below paused would make no more room in the later windows, so they don't wait.
-    later_use = horizon.later_use(profile, change, change + run)
-    if later_use > max(room.later, 0.0) { continue }
-
-    has_room = room.fits(change, change + run, (from, to) => profile.use_of_run(change, from, to))
+    has_room = room.fits_run(profile, change, run)
     if profile.is_idle {
       // It needs no room unless it's resumed now, and those below never wait for it.
       if is_free and has_room and i < settled {
@@ -317,19 +376,70 @@ pub fn plan(
       continue
     }
 
-    if is_free and has_room {
-      // If its last run reaches the later windows, it has room there already, and can't resume yet.
-      if profile.changes_at() <= horizon.next_end { room.later -= later_use }
-      if i < settled { resume.add(i) }
-    } else if not room.fits_next_window(profile, run) {
-      continue  // Its turn may never come, so waiting for it would starve those below.
-    } else if is_free {
-      is_one_waiting = true
-      continue
-    }
+    // If its last run reaches the later windows, it has room there already, and can't resume yet.
+    if profile.changes_at() > horizon.next_end { continue }
 
-    room.set_aside(change, horizon.next_end, (from, to) => profile.use_of_run(change, from, to))
+    if is_free and has_room {
+      if i < settled { resume.add(i) }
+      room.set_aside(change, horizon.next_end, (from, to) => profile.use_of_run(change, from, to))
+      room.later -= horizon.later_use(profile, change, change + run)
+    } else {
+      has_turn = room.keep_turn(switch, profile, forecast, below)
+      is_one_waiting = has_turn and is_free
+    }
   }
 
   Plan { shed: 0, resume }
+}
+
+// Keeps room for a paused load that can't be resumed yet, and returns whether it has a turn in this
+// window or the next. If not, it may never have, and waiting for it would starve the lower loads.
+// Those can't help using `below`.
+fn Room.keep_turn(
+  edit self,
+  switch: Switch,
+  profile: Profile,
+  forecast: Forecast,
+  below: Need,
+) -> Bool {
+  Horizon { now, end, next_end, interval, .. } = @horizon
+  run = shortest_run(switch, interval)
+  free = now + switch.held_for(now)
+
+  // The windows after the next are taken to be like it, but for what the lower loads are held to.
+  whole = @next + below.next
+  ahead = Room { ..self, horizon: @horizon.ahead(), open: @next, next: whole - below.later }
+  alone = Room { ..ahead, open: whole, next: whole, later: @later + below.later }
+
+  // A window's worth of a run falls in two at most. That spares most loads in a peak the search.
+  most = max(max(@open, whole), max(alone.later, 0.0))
+  if profile.use_of_run(now, now, now + min(run, next_end - end)) > 2.0 * most { return false }
+
+  // If a fresh window will do, the lower loads can have this one until its minimum off time is
+  // over.
+  fresh = ahead.horizon.now + profile.delay
+  fits_fresh = ahead.fits_run(profile, fresh, run)
+  if fits_fresh and free > now {
+    back = planned_change(switch, profile.delay, @horizon)
+    @set_aside(back, next_end, (from, to) => profile.use_of_run(back, from, to))
+    return true
+  }
+
+  // The room is overstated just after a start, so the turn may not be real.
+  if forecast.is_starting() { return false }
+  turn = if fits_fresh {
+    fresh
+  } else {
+    @find_turn(profile, run, free) else ahead.find_turn(profile, run, free)
+  }
+
+  if turn is some(start) {
+    @set_aside(start, start + run, (from, to) => profile.use_of_run(start, from, to))
+    @later -= @horizon.later_use(profile, start, start + run)
+    return true
+  }
+
+  // If only the lower loads' runs are in its way, none may start that would keep them there.
+  if free == now and alone.find_turn(profile, run, free) is not none { @later = min(@later, 0.0) }
+  false
 }

@@ -234,6 +234,55 @@ fn forced_excess(before: Building, other: Building, now: Int, nth: Int) -> Int {
   excess
 }
 
+// Whether putting a pause off takes a window past its target, or the room for a forced run.
+fn is_short(before: Building, other: Building, now: Int, report: Report, nth: Int) -> Bool {
+  extra = if nth == now / window { overcount(before, now, report) } else { 0 }
+  short = before.cap - before.margin - other.window_use(nth) - extra
+  short <= 0 or forced_excess(before, other, now, nth) >= short
+}
+
+// Whether a load's run would fit wherever it reaches, to within a second's use, if every other load
+// were paused now.
+fn could_fit(building: Building, load: Int, run: Run, now: Int) -> Bool {
+  var frugal = building.without_later_naps(now)
+  for edit each in frugal.appliances {
+    if not each.is_paused { each.switch(now) }
+  }
+
+  frugal.appliances[load].past.push(run)
+  Appliance { draw, rebound, delay, .. } = building.appliances[load]
+  for nth in (run.from + delay) / window..=(run.to + delay - 1) / window {
+    if frugal.window_use(nth) > building.cap - building.margin + draw + max(rebound, 0) {
+      return false
+    }
+  }
+
+  true
+}
+
+// Whether a window is short of room once a higher load that's waiting has had a turn.
+fn costs_a_turn(
+  before: Building,
+  other: Building,
+  load: Int,
+  now: Int,
+  report: Report,
+  nth: Int,
+) -> Bool {
+  for i, high in before.without_later_naps(now).appliances {
+    if i <= load or not high.is_paused or high.is_idle(now) { continue }
+    shortest = max(high.min_on, 1).round_up(before.interval) + before.interval
+    for from in max(now, high.free_at())..(now / window + 2) * window {
+      run = Run { from, to: from + shortest }
+      var turn = copy other
+      turn.appliances[i] = Appliance { ..high, past: high.past + [run] }
+      if is_short(before, turn, now, report, nth) and could_fit(before, i, run, now) { return true }
+    }
+  }
+
+  false
+}
+
 // The first half of rule 5. Only the highest pause of a report is judged, as rule 2 forces the
 // rest.
 fn check_the_pauses(take building: Building) {
@@ -244,9 +293,8 @@ fn check_the_pauses(take building: Building) {
       other = with_pause_put_off(before, after, load, now)
       shows = now + before.appliances[load].delay
       expect [shows / window, (shows + before.interval - 1) / window].any(nth => {
-        extra = if nth == now / window { overcount(before, now, report) } else { 0 }
-        short = before.cap - before.margin - other.window_use(nth) - extra
-        short <= 0 or forced_excess(before, other, now, nth) >= short
+        is_short(before, other, now, report, nth)
+          or costs_a_turn(before, other, load, now, report, nth)
       })
     }
 

@@ -1,6 +1,6 @@
 // A lower load doesn't take the room that a higher one is waiting for.
 
-import peaklimiter { Load, Settings }
+import peaklimiter { Limiter, Load, Settings }
 import random
 import ./helpers { after, tariff }
 import ./model { Appliance, Building, window }
@@ -45,6 +45,48 @@ test "a load that never fits leaves the room to a lower one" {
   site.run(24h)
   expect site.minutes_run(heater) == 0 and site.minutes_run(car) == 672
   expect site.windows == List.filled(96, 2360)
+}
+
+fn running(load: Load) -> Load { Load { ..load, is_paused: false, since: after(-1h) } }
+
+test "a lower load that's running is paused to keep a higher one's turn" {
+  // Alone, it would never have to be.
+  var site = Site.new(each_minute, [heater, running(Load { ..car, draw: 2400.0 })], 7200.0)
+  site.run(30m)
+  expect site.story() == ["pause car at {1m}", "resume heater at {8m}", "pause heater at {22m}"]
+}
+
+test "a lower load keeps the rest of a window, if the next will do for a higher one" {
+  loads = [Load { ..heater, min_on: 5m }, running(Load { ..car, draw: 600.0 })]
+  var site = Site.new(each_minute, loads, 7200.0)
+  site.limiter = Limiter.new(each_minute, loads, after(0s), 0, used_so_far: 400)
+  site.run(15m)
+  expect site.story() == ["pause car at {15m}", "resume heater at {15m}"]
+}
+
+test "while a lower load that's held on is in a higher one's way, only short runs start" {
+  held = Load { ..car, name: "held", draw: 1200.0, min_on: 2h, is_paused: false, since: after(0s) }
+  fan = Load { ..car, name: "fan", draw: 300.0, min_on: each(10m, 2h) }
+  var site = Site.new(each_minute, [heater, held, fan], 7200.0)
+  site.run(1h)
+  expect site.minutes_run(heater) == 0
+    and site.minutes_run(fan) == if fan.min_on == 2h { 0 } else { 59 }
+  site.run(90m)
+  expect site.minutes_run(heater) > 0
+}
+
+test "a lower load doesn't wait for one that only fits until it's up to speed" {
+  pump = Load { ..heater, draw: 3600.0, rebound: -1800.0, min_on: 25m }
+  var site =
+    Site.new(Settings { ..tariff, interval: 5m }, [pump, Load { ..car, draw: 600.0 }], 6360.0)
+  site.run(2h)
+  expect site.story() == ["resume car at {5m}"]
+}
+
+test "a reading that's too soon to show other use pauses nothing for a turn" {
+  huge = Load { ..heater, draw: 24_000.0 }
+  var limiter = Limiter.new(each_minute, [huge, running(car)], after(0s), 0)
+  expect limiter.update(after(500ms), 1).orders.is_empty()
 }
 
 const hour = 4 * window
