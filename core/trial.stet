@@ -116,7 +116,7 @@ pub fn Trial.sequel(self, profiles: [Profile], now: Moment) -> Trial? {
 }
 
 // Lets it go on until a pause shows, and returns true, if that's long enough to see a steady rate
-// that's still a guess.
+// that's still a guess. A load with no rebound can be measured by the pause instead.
 pub fn Trial.go_on_until(edit self, shows_at: Moment, profiles: [Profile]) -> Bool {
   proved require every step in @steps { step.load < profiles.size }
 
@@ -124,7 +124,7 @@ pub fn Trial.go_on_until(edit self, shows_at: Moment, profiles: [Profile]) -> Bo
 
   can_go_on = @steps.all(step => step.sign > 0.0) and @steps.any(step => {
     load = profiles[step.load]
-    load.is_guess(:steady) and shows_at - load.started > load.rebound_time
+    load.is_guess(:steady) and load.rebound_time > 0s and shows_at - load.started >= load.rebound_time + @smoothing
   })
 
   if can_go_on { @cut_at = min(shows_at, @cut_at else shows_at) }

@@ -204,6 +204,14 @@ test "a slow load's draw is learned from the time between its pause and its stop
   expect is_near(learned(site).draw, 5040.0, 1.0)
 }
 
+test "a slow load with no rebound is measured by its pause, however short the run" {
+  told = Load { ..heater, draw: 0.0, rebound_time: 0s, delay: 10s, is_paused: true }
+  var site = Site.new(tariff, [told], 7560.0)
+  site.loads[0].draw = 6480.0
+  site.run(2m)
+  expect is_near(learned(site).draw, 6480.0, 1.0)
+}
+
 // Whether a lone load has had a run that outlasted its rebound by `smoothing`, after a pause that
 // was long enough for the run before to have left the averaged rates.
 fn has_shown_its_draw(site: Site) -> Bool {
