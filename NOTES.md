@@ -97,6 +97,8 @@
 - Loads resume from the highest priority down. A lower one may go first only if the higher one is
   in its minimum off time, when its room is kept for it, or has no turn. A turn is a reading in this
   window or the next at which its shortest run would fit, even across a boundary.
+- For a turn, readings are expected at the pace that they've been coming. If that has changed by over
+  a twentieth within the last window, one may come at any moment. Late readings don't count for this.
 - Running loads are paused to keep a higher one's turn. That's the next window's first reading if
   that will do, and otherwise the soonest.
 - If a load would have a turn but for lower ones that are held on, others may go on running. But none

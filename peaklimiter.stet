@@ -15,6 +15,7 @@ import ./core/counter { Counter }
 import ./core/estimate
 import ./core/forecast { Forecast }
 import ./core/ledger { Ledger }
+import ./core/pace { Pace }
 import ./core/planner { Horizon }
 import ./core/settings as config
 import ./core/switches { Switch }
@@ -98,6 +99,7 @@ pub type Limiter {
   // Whether the counter has been reset since the latest reading.
   was_reset: Bool = false,
   ledger: Ledger,
+  pace: Pace = Pace {},
   assumed: F64,
   // A guess at the open window's units that were counted in the one before it, since use rose
   // between the readings on either side of the boundary.
@@ -315,6 +317,7 @@ pub fn Limiter.update(
 
   @counter = meter
   closed = @ledger.record(at, Int(step))
+  @pace.observe(from, at, @settings.interval)
   @forecast.note_idle(listed, from, at, Int(step))
   if replace(edit @was_reset, false) {
     @forecast.observe_part(from, at, Int(step))
@@ -329,7 +332,14 @@ pub fn Limiter.update(
 
   spent = F64(@ledger.used) + @assumed + @miscounted
   end = at + @ledger.left()
-  horizon = Horizon { now: at, end, next_end: end + @ledger.length, interval: @settings.interval }
+  horizon = Horizon {
+    now: at,
+    end,
+    next_end: end + @ledger.length,
+    interval: @settings.interval,
+    step: @pace.step(at, @settings.interval, @ledger.length),
+  }
+
   plan = planner.plan(@switches, @forecast, horizon, F64(@settings.cap - @settings.margin), spent)
   orders = switches.apply(edit @switches, plan, at)
   @forecast.note_switches(@switches, at)

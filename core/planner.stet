@@ -19,14 +19,12 @@ import ./profile { Profile, hours }
 import ./switches { Plan, Switch }
 
 // `end` is the end of the open window. The next one matters too, since a run can't always be
-// stopped at the boundary.
-pub data Horizon { now: Moment, end: Moment, next_end: Moment, interval: Duration }
-  where interval > 0s
+// stopped at the boundary. Readings are at most `interval` apart, and may come at each `step`.
+pub data Horizon { now: Moment, end: Moment, next_end: Moment, interval: Duration, step: Duration }
+  where interval > 0s and step > 0s
 
-// The first time that a reading is expected, from `at` on.
-fn Horizon.reading_from(self, at: Moment) -> Moment {
-  @now + max(at - @now, 0s).round_up(@interval)
-}
+// The first time that a reading may come, from `at` on.
+fn Horizon.reading_from(self, at: Moment) -> Moment { @now + max(at - @now, 0s).round_up(@step) }
 
 // The horizon of the next window's first reading.
 fn Horizon.ahead(self) -> Horizon {
@@ -42,15 +40,15 @@ fn Horizon.ahead(self) -> Horizon {
 // there's none in the open window, it's the first after that.
 fn Horizon.first_reading(self, from: Moment, holds: fn(Moment) -> Bool) -> Moment {
   first = @reading_from(from)
-  var low = 0, high = max(@end - first, 0s).micros().ceil_div(@interval.micros())
+  var low = 0, high = max(@end - first, 0s).micros().ceil_div(@step.micros())
   while low < high {
     decreases high - low
 
     middle = low + (high - low) / 2
-    if holds(first + @interval * middle) { high = middle } else { low = middle + 1 }
+    if holds(first + @step * middle) { high = middle } else { low = middle + 1 }
   }
 
-  first + @interval * low
+  first + @step * low
 }
 
 // The most that a run, which is held on until `stop`, can use in any one window after the next.
@@ -115,7 +113,7 @@ fn Room.find_turn(self, profile: Profile, run: Duration, free: Moment) -> Moment
   if @fits_run(profile, soonest + profile.delay, run) { return soonest + profile.delay }
   too_late =
     @horizon.first_reading(soonest, at => not @fits_later(profile, at + profile.delay, run))
-  last = too_late - @horizon.interval + profile.delay
+  last = too_late - @horizon.step + profile.delay
   if too_late > soonest and @fits_run(profile, last, run) { last } else { none }
 }
 

@@ -4,7 +4,7 @@ fn minute(n: Int) -> Moment { Moment.epoch() + n * 1m }
 
 // It's minute 5 of a window, and readings may be 5 minutes apart.
 fn at_minute_5() -> Horizon {
-  Horizon { now: minute(5), end: minute(15), next_end: minute(30), interval: 5m }
+  Horizon { now: minute(5), end: minute(15), next_end: minute(30), interval: 5m, step: 5m }
 }
 
 // It uses a unit a minute.

@@ -124,7 +124,9 @@ pub fn Trial.go_on_until(edit self, shows_at: Moment, profiles: [Profile]) -> Bo
 
   can_go_on = @steps.all(step => step.sign > 0.0) and @steps.any(step => {
     load = profiles[step.load]
-    load.is_guess(:steady) and load.rebound_time > 0s and shows_at - load.started >= load.rebound_time + @smoothing
+    load.is_guess(:steady)
+      and load.rebound_time > 0s
+      and shows_at - load.started >= load.rebound_time + @smoothing
   })
 
   if can_go_on { @cut_at = min(shows_at, @cut_at else shows_at) }

@@ -119,6 +119,19 @@ fn contested(seed: u64) -> Building {
   building
 }
 
+// The same, but read at a pace that isn't its `interval`, or drifts through the windows, or
+// wanders.
+fn contested_at_odd_times(seed: u64) -> Building {
+  var building = contested(seed), rng = random.new(seed)
+  (interval, kind) = (building.interval, rng.below(3))
+  building.readings.truncate(1)
+  while building.readings.last() is some(now) and now < 4 * hour {
+    building.readings.push(now + [interval / 2, interval - 1, interval - rng.below(interval)][kind])
+  }
+
+  building
+}
+
 // What some of a building's loads do, if the others aren't there.
 fn run_only(building: Building, is_there: fn(Appliance) -> Bool) -> List<Appliance> {
   var part = Building { ..building, appliances: building.appliances.filter(is_there) }
@@ -141,6 +154,21 @@ const batch = 8
 
 test "a load that keeps getting turns alone gets them beside any lower loads" (seed: u64) {
   for i in 0..batch { check_its_turns(contested(seed *% batch +% u64(i))) }
+}
+
+test "a load gets its turns whenever the readings come" (seed: u64) {
+  for i in 0..batch {
+    check_its_turns(contested_at_odd_times(seed *% batch +% u64(i)))
+  }
+}
+
+test "a turn that's only open for a moment is kept if a reading comes then, and otherwise not" {
+  // The heater's run of 15 minutes only fits if it starts at 7m 30s.
+  (gap, is_kept) = each((30s, true), (1m, false))
+  var site = Site.new(each_minute, [Load { ..heater, draw: 4790.0, min_on: 14m }, car], 7200.0)
+  site.interval = gap
+  site.run(1h)
+  expect (site.minutes_run(heater) > 0) == is_kept and (site.minutes_run(car) == 0) == is_kept
 }
 
 test "a load that gets no turn alone changes nothing for the lower loads" (seed: u64) {
