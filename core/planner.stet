@@ -89,14 +89,17 @@ fn Room.fits(self, from: Moment, to: Moment, use: fn(Moment, Moment) -> F64) -> 
     and (to <= end or use(max(from, end), min(to, @horizon.next_end)) <= @next)
 }
 
+// Without this, float error would have a run that fits exactly do so only at some readings.
+const nearly_all = 1.0 - 1e-12
+
 // Whether a run fits in every window that it reaches.
 fn Room.fits_run(self, profile: Profile, start: Moment, run: Duration) -> Bool {
   @fits_later(profile, start, run)
-    and @fits(start, start + run, (from, to) => profile.use_of_run(start, from, to))
+    and @fits(start, start + run, (from, to) => profile.use_of_run(start, from, to) * nearly_all)
 }
 
 fn Room.fits_later(self, profile: Profile, start: Moment, run: Duration) -> Bool {
-  @horizon.later_use(profile, start, start + run) <= max(@later, 0.0)
+  @horizon.later_use(profile, start, start + run) * nearly_all <= max(@later, 0.0)
 }
 
 // The start of a run that fits, if one of the open window's readings from `free` on can order one.
@@ -106,7 +109,7 @@ fn Room.find_turn(self, profile: Profile, run: Duration, free: Moment) -> Moment
   soonest = @horizon.first_reading(free, at => {
     start = at + profile.delay
     stop = min(start + run, @horizon.end)
-    @fits(start, stop, (from, to) => profile.use_of_run(start, from, to))
+    @fits(start, stop, (from, to) => profile.use_of_run(start, from, to) * nearly_all)
   })
 
   if soonest >= @horizon.end { return none }
@@ -411,7 +414,9 @@ fn Room.keep_turn(
 
   // A window's worth of a run falls in two at most. That spares most loads in a peak the search.
   most = max(max(@open, whole), max(alone.later, 0.0))
-  if profile.use_of_run(now, now, now + min(run, next_end - end)) > 2.0 * most { return false }
+  if profile.use_of_run(now, now, now + min(run, next_end - end)) * nearly_all > 2.0 * most {
+    return false
+  }
 
   // If a fresh window will do, the lower loads can have this one until its minimum off time is
   // over.
