@@ -99,6 +99,7 @@
   window or the next at which its shortest run would fit, even across a boundary.
 - For a turn, readings are expected at the pace that they've been coming. If that has changed by over
   a twentieth within the last window, one may come at any moment. Late readings don't count for this.
+- For a turn, other use that only moves by the meter's rounding is averaged over a window.
 - Running loads are paused to keep a higher one's turn. That's the next window's first reading if
   that will do, and otherwise the soonest.
 - If a load would have a turn but for lower ones that are held on, others may go on running. But none

@@ -23,3 +23,15 @@ pub fn Average.plus(self, other: Average, times: F64) -> Average {
 }
 
 pub fn Average.drift(self) -> F64 { (@value - @lagging).abs() }
+
+// A longer average, of a rate that a meter's rounding makes flicker. It has `lasted` since the rate
+// last moved by more than that. `flicker` is how far the latest sample is above it.
+pub data Level { value: F64 = 0.0, flicker: F64 = 0.0, lasted: Duration = 0s }
+
+// Takes in the rate after some more `time`. The average is over about `span` at most.
+pub fn Level.add(edit self, sample: F64, time: Duration, span: Duration, rounding: F64) {
+  if (sample - @value).abs() > rounding { @lasted = 0s }
+  @lasted = min(@lasted + time, span)
+  @value += min(time.float_seconds() / @lasted.float_seconds(), 1.0) * (sample - @value)
+  @flicker = sample - @value
+}

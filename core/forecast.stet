@@ -1,6 +1,6 @@
 // Estimates how fast units are being used, and by what. Rates are in units per hour.
 
-import ./average { Average }
+import ./average { Average, Level }
 import ./profile { Phase, Profile, hours }
 import ./settings { Load, Settings }
 import ./switches { Switch }
@@ -15,9 +15,11 @@ const negligible = 0.01
 pub type Forecast {
   smoothing: Duration,
   interval: Duration,
+  window: Duration,
   pub readonly profiles: List<Profile>,
   metered: Average = Average {},
   flexible: Average = Average {},
+  pub readonly base_level: Level = Level {},
   seen: Duration = 0s,
   // The part of the rates that comes from readings with a rebound in them. Only a rebound's average
   // is known, so what it drew above or below that has been taken for other use.
@@ -42,6 +44,7 @@ pub fn Forecast.new(settings: Settings, loads: [Load], now: Moment) -> Forecast 
   Forecast {
     smoothing: settings.smoothing,
     interval: settings.interval,
+    window: settings.window,
     profiles: loads.map(load => Profile.new(load, now)),
     read_at: now,
   }
@@ -93,6 +96,7 @@ pub fn Forecast.observe(edit self, from: Moment, to: Moment, units: Int) {
   @metered.add(F64(units) / hours(to - from), weight)
   for edit each in @profiles { each.observe(from, to, weight) }
   @flexible = recent_rate(@profiles)
+  @base_level.add(@base().value, to - from, @window, rounding: 2.0 / hours(@smoothing))
   has_rebound = @profiles.any(each => each.has_rebound(from, to))
   @time_blurred = (1.0 - weight) * @time_blurred + if has_rebound { weight } else { 0.0 }
   if @trial is none { return }

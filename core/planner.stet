@@ -407,13 +407,19 @@ fn Room.keep_turn(
   run = shortest_run(switch, interval)
   free = now + switch.held_for(now)
 
+  // A tight turn mustn't come and go with the meter's rounding, or a lower load would slip in.
+  flicker = forecast.base_level.flicker
+  in_a_window = flicker * hours(next_end - end)
+  var here = copy self
+  here.add(Need { open: flicker * hours(end - now), next: in_a_window, later: in_a_window }, 1.0)
+
   // The windows after the next are taken to be like it, but for what the lower loads are held to.
-  whole = @next + below.next
-  ahead = Room { ..self, horizon: @horizon.ahead(), open: @next, next: whole - below.later }
-  alone = Room { ..ahead, open: whole, next: whole, later: @later + below.later }
+  whole = here.next + below.next
+  ahead = Room { ..here, horizon: @horizon.ahead(), open: here.next, next: whole - below.later }
+  alone = Room { ..ahead, open: whole, next: whole, later: here.later + below.later }
 
   // A window's worth of a run falls in two at most. That spares most loads in a peak the search.
-  most = max(max(@open, whole), max(alone.later, 0.0))
+  most = max(max(here.open, whole), max(alone.later, 0.0))
   if profile.use_of_run(now, now, now + min(run, next_end - end)) * nearly_all > 2.0 * most {
     return false
   }
@@ -433,7 +439,7 @@ fn Room.keep_turn(
   turn = if fits_fresh {
     fresh
   } else {
-    @find_turn(profile, run, free) else ahead.find_turn(profile, run, free)
+    here.find_turn(profile, run, free) else ahead.find_turn(profile, run, free)
   }
 
   if turn is some(start) {

@@ -89,6 +89,16 @@ test "a reading that's too soon to show other use pauses nothing for a turn" {
   expect limiter.update(after(500ms), 1).orders.is_empty()
 }
 
+test "the meter's rounding doesn't let a lower load into a turn that only just fits" {
+  // It needs 550 of the 566 that two windows have, and rounding moves that by up to 60.
+  tight = Load { ..heater, draw: 3600.0, min_on: 9m }
+  var site = Site.new(tariff, [tight, Load { ..car, draw: 6000.0, min_on: 1m }], 8468.0)
+  var alone = Site.new(tariff, [tight], 8468.0)
+  site.run(2h)
+  alone.run(2h)
+  expect alone.events.size == 8 and site.events == alone.events
+}
+
 const hour = 4 * window
 
 // Four hours of a random building, with a highest load added that may or may not fit. Its shortest
