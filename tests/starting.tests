@@ -1,6 +1,6 @@
 // A meter counts whole units, so the first readings say little about the rate if they come soon.
 
-import peaklimiter { Limiter, Load, Report }
+import peaklimiter { Limiter, Load, Report, Settings }
 import ./helpers { after, heater, tariff }
 
 test "a first reading that's too soon to show a unit doesn't resume a load" {
@@ -12,6 +12,32 @@ test "one unit just after the start doesn't pause a load or set off a warning" {
   var limiter = Limiter.new(tariff, [heater], after(0s), 0)
   report = limiter.update(after(50ms), 1)
   expect report.orders.is_empty() and report.warnings.is_empty()
+}
+
+test "a pause just after the start comes at once, and doesn't spoil the draw" {
+  running = Load { ..heater, min_on: 10m, since: after(0s) }
+  settings = Settings { ..tariff, interval: 1m }
+  var limiter = Limiter.new(settings, [running], after(14m), 0, used_so_far: 2420)
+
+  // This is in watt-milliseconds. The meter has just turned, or is 0.8 of the way to the next unit.
+  var metered = each(0, 2_880_000), now = 14m, is_on = true
+  var orders = List<Text>(), windows = List<Int>()
+  for at in [14m + 100ms] + List.filled_by(47, i => 1m * (15 + i)) {
+    metered += ((if now < 1h { 8400 } else { 1200 }) + if is_on { 3600 } else { 0 })
+      * (at - now).ms()
+    now = at
+    report = limiter.update(after(now), u64(metered / 3_600_000))
+    for order in report.orders {
+      orders.push("{order.action} at {now}")
+      is_on = order.action == :resume
+    }
+
+    windows += report.closed.map(closed => closed.used)
+    expect limiter.loads()[0].draw == 3600.0
+  }
+
+  expect orders == ["pause at {14m + 100ms}", "resume at {61m}"]
+    and windows[1..] == [2100, 2100, 2100]
 }
 
 type Thousandths = Int where 0 <= it <= 999
