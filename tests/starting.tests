@@ -1,7 +1,7 @@
 // A meter counts whole units, so the first readings say little about the rate if they come soon.
 
 import peaklimiter { Limiter, Load, Report, Settings }
-import ./helpers { after, heater, tariff }
+import ./helpers { after, heater, is_near, tariff }
 
 test "a first reading that's too soon to show a unit doesn't resume a load" {
   var limiter = Limiter.new(tariff, [Load { ..heater, min_on: 1h, is_paused: true }], after(0s), 0)
@@ -77,4 +77,32 @@ test "however soon the readings come, a load that doesn't fit stays paused" (
 ) {
   waiting = Load { ..heater, min_on: 1h, is_paused: true }
   for report in start.reports(waiting, 9600 - 3600 + over) { expect report.orders.is_empty() }
+}
+
+test "however soon after the start a load is paused, its true draw is kept" (
+  start: Start,
+  held_for: Thousandths,
+  base: Distance,
+) {
+  // The window is lost already, so it's paused at its first chance. It's read for two minutes more.
+  first = after(900ms * start.start)
+  load = Load {
+    ..heater,
+    draw: 7200.0,
+    min_on: 1h + 60ms * held_for,
+    min_off: 1h,
+    since: first - 1h,
+  }
+
+  var limiter = Limiter.new(Settings { ..tariff, cap: 100 }, [load], first, 0, used_so_far: 100)
+  var elapsed = 0s, time_on = 0s
+  for gap in start.gaps + List.filled(12, 999) {
+    if not limiter.loads()[0].is_paused { time_on += 10us * (gap + 1) * (gap + 1) }
+    elapsed += 10us * (gap + 1) * (gap + 1)
+    thousandths = (base * elapsed.micros() + 7200 * time_on.micros()) / 3_600_000
+    _ = limiter.update(first + elapsed, u64((start.hidden + thousandths) / 1000))
+    expect is_near(limiter.loads()[0].draw, 7200.0, 360.0)
+  }
+
+  expect limiter.loads()[0].is_paused
 }
