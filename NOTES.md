@@ -122,7 +122,7 @@
   has just been switched, or if a gap in the readings runs past the measurement's end.
 - No `draw` is measured while any awake load is in its `rebound_time`, or while readings with that in
   them count for over a hundredth of the averaged rates.
-- A resume that's forced before the readings since a start cover `smoothing` isn't measured.
+- No order that comes before the readings since a start cover `smoothing` is measured.
 - No order is moved so that a load can be measured alone. Loads that are switched together share a
   measurement in proportion to their sizes. So those that always go together keep the proportions of
   their guesses, and one that's guessed at 0 stays there.

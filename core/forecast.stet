@@ -276,11 +276,9 @@ pub fn Forecast.note_switches(edit self, switches: [Switch], now: Moment) {
   is_a_change_showing = @profiles.any(each => each.has_changed)
     or awake.any(i => @profiles[i].time_changing > negligible)
 
-  // A forced resume can come before other use is known.
-  is_too_soon = @is_starting() and awake.any(i => @profiles[i].is_paused())
-
-  // The error in any of those would be put down to these.
-  if not is_a_guess_showing and not is_a_change_showing and not is_too_soon {
+  // The error in any of those would be put down to these. So would any in other use, and neither a
+  // pause nor a forced resume waits for that to be known.
+  if not is_a_guess_showing and not is_a_change_showing and not @is_starting() {
     steps = awake.map(i => Step.new(i, @profiles[i], now))
     is_blurred = @time_blurred > negligible
     @trial = Trial.new(steps, @profiles, @base(), @smoothing, is_blurred)

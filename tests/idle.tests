@@ -267,15 +267,15 @@ test "a load that goes idle while it's paused isn't measured, and leaves the oth
 }
 
 test "a load that's idle at just one reading of its measurement isn't measured" {
-  var site = Site.new(tariff, [heater(3600.0)], 10_800.0)
-  idle_at = each(10s, 20s, 30s, 40s, 50s)
-  while site.now < 1m {
+  var site = Site.new(tariff, [Load { ..heater(3600.0), min_on: 1h + 30s }], 10_800.0)
+  idle_at = each(30s, 40s, 50s, 60s, 70s)
+  while site.now < 80s {
     site.loads[0].is_idle = site.now + 10s == idle_at
     site.run(10s)
   }
 
-  // The measurement ends at 40 seconds.
-  expect site.story() == ["pause heater at 10s"] and site.is_measured(0) == (idle_at > 40s)
+  // The measurement ends at 60 seconds.
+  expect site.story() == ["pause heater at 30s"] and site.is_measured(0) == (idle_at > 60s)
 }
 
 test "a running load that goes idle or wakes spoils a measurement, or keeps it from starting" {

@@ -9,7 +9,8 @@ import ./site { Site }
 fn learned(site: Site) -> Load { site.limiter.loads()[0] }
 
 test "a wrong guess is corrected by the first pause, and later windows end on target" {
-  var site = Site.new(tariff, [Load { ..heater, draw: each(0.0, 1800.0, 4320.0) }], 7200.0)
+  guess = each(0.0, 1800.0, 4320.0)
+  var site = Site.new(tariff, [Load { ..heater, draw: guess, min_on: 30s }], 7200.0)
   site.loads[0].draw = 3600.0
   site.run(14m)
   expect is_near(learned(site).draw, 3600.0, 1.0)
@@ -41,8 +42,8 @@ test "a load that's slow to obey is measured in full" {
 }
 
 test "loads that are paused together share what's measured" {
-  small = Load { name: "small", priority: 0, draw: 360.0 }
-  var site = Site.new(tariff, [small, Load { ..heater, draw: 1440.0 }], 10_800.0)
+  small = Load { name: "small", priority: 0, draw: 360.0, min_on: 30s }
+  var site = Site.new(tariff, [small, Load { ..heater, draw: 1440.0, min_on: 30s }], 10_800.0)
   for edit load in site.loads { load.draw *= 2.0 }
   site.run(1m)
   expect site.limiter.loads().map(load => load.draw.round()) == [720.0, 2880.0]
@@ -75,8 +76,8 @@ test "a load that changes is learned again" {
 
 test "nothing is learned across a gap in the readings" {
   var limiter = Limiter.new(tariff, [heater], after(0s), 0)
-  expect limiter.update(after(10s), 100).orders.size == 1
-  _ = limiter.update(after(10m), 100)
+  expect limiter.update(after(30s), 300).orders.size == 1
+  _ = limiter.update(after(10m), 300)
   expect limiter.loads()[0].draw == 3600.0
 }
 
@@ -100,15 +101,15 @@ test "a switch at the very end of time measures nothing" {
 }
 
 test "a load that one bad measurement made too large to fit is tried again after a day" {
-  var site = Site.new(tariff, [Load { ..heater, min_on: 1h, since: after(-1h) }], 10_800.0)
-  site.run(10s)
+  var site = Site.new(tariff, [Load { ..heater, min_on: 1h, since: after(30s - 1h) }], 10_800.0)
+  site.run(30s)
 
   // An oven goes off just as the heater is paused.
   site.base = 2160.0
   site.run(1h)
   expect is_near(learned(site).draw, 12_240.0, 1.0)
   site.run(24h)
-  expect site.story() == ["pause heater at 10s", "resume heater at 86410s"]
+  expect site.story() == ["pause heater at 30s", "resume heater at 86430s"]
   expect is_near(learned(site).draw, 3600.0, 1.0)
 }
 

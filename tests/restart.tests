@@ -41,9 +41,9 @@ test "a clock that's behind after a restart doesn't shorten a minimum time" {
 
 test "what's learned from a vanishingly small guess can be passed back to `new`" {
   var limiter = Limiter.new(tariff, [Load { ..heater, draw: 1e-306 }], after(0s), 0)
-  expect limiter.update(after(10s), 40).orders.size == 1
-  expect limiter.update(after(40s), 130).projected.is_finite()
-  expect Limiter.new(tariff, limiter.loads(), after(40s), 130) succeeds
+  expect limiter.update(after(30s), 120).orders.size == 1
+  expect limiter.update(after(60s), 210).projected.is_finite()
+  expect Limiter.new(tariff, limiter.loads(), after(60s), 210) succeeds
   expect limiter.loads()[0].draw.round() == 3600.0
 }
 
