@@ -30,13 +30,6 @@ fn Site.orders(self) -> List<Text> {
   @events.map(event => "{event.action} {event.load} at {event.at / 1m}")
 }
 
-// Runs with no readings.
-fn Site.run_unread(edit self, time: Duration) {
-  interval = replace(edit @interval, 24h)
-  @run(time)
-  @interval = interval
-}
-
 test "a load is resumed after each longest pause, and paused again after its minimum on time" {
   site = run_in_a_peak([heater], 1h)
   expect site.orders()

@@ -50,3 +50,38 @@ test "a meter that's reset after every reading still has its rate followed" {
 
   expect is_near(projected, 480.0 + 11.0 * 60.0)
 }
+
+const big_heater = Load { ..heater, draw: 6000.0, min_on: 10m, is_paused: true, since: after(0s) }
+
+// Readings stop after minute 10, as other use changes. The meter is reset at minute 120, and this
+// returns once the reading at minute 180 has been vouched for.
+fn site_after_an_outage(load: Load, before: F64, since: F64) -> Site {
+  var site = Site.new(Settings { ..each_minute, max_gap: 1h }, [load], before)
+  site.run(10m)
+  site.base = since
+  site.run_unread(110m)
+  site.reset_meter()
+  site.run_unread(1h)
+  expect F64(site.total()) == since
+  site.take_reading(is_vouched: true)
+  site.windows.clear()
+  site
+}
+
+test "a resume that's forced after a reset in an outage isn't measured against the use before it" {
+  var site = site_after_an_outage(Load { ..big_heater, max_pause: 20m }, 10_800.0, 1200.0)
+  site.run(29m)
+  expect site.limiter.loads()[0].draw == 6000.0 and site.limiter.loads()[0].rebound == 0.0
+  site.run(1m)
+  site.base = 7200.0
+  site.run(15m)
+  expect site.story()[..2] == ["resume heater at {180m}", "pause heater at {216m}"]
+  expect site.windows[2] == 2400
+}
+
+test "after a reset in an outage, a load isn't resumed by the use before it" {
+  var site = site_after_an_outage(Load { ..big_heater, min_off: 20m }, 1200.0, 8400.0)
+  site.run(90m)
+  expect site.events.is_empty() and site.windows == List.filled(6, 2100)
+  expect site.limiter.loads()[0].draw == 6000.0 and site.limiter.loads()[0].rebound == 0.0
+}

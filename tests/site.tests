@@ -47,10 +47,23 @@ pub fn Site.is_paused(self, load: Load) -> Bool {
 
 pub fn Site.run(edit self, time: Duration) {
   for _ in 0..time.seconds() {
-    @metered += @base + @loads.sum(load => @real_rate(load))
-    @now += 1s
+    @run_unread(1s)
     if @now % @interval == 0s { @take_reading() }
   }
+}
+
+// Runs with no readings.
+pub fn Site.run_unread(edit self, time: Duration) {
+  for _ in 0..time.seconds() {
+    @metered += @base + @loads.sum(load => @real_rate(load))
+    @now += 1s
+  }
+}
+
+// Clears the meter, and tells the limiter.
+pub fn Site.reset_meter(edit self) {
+  @metered = 0.0
+  @limiter.reset_counter(0)
 }
 
 pub fn Site.total(self) -> u64 {
@@ -63,9 +76,9 @@ pub fn Site.restart(edit self, settings: Settings) {
   @limiter = Limiter.new(settings, @limiter.loads(), after(@now), @total(), used)
 }
 
-fn Site.take_reading(edit self) {
+pub fn Site.take_reading(edit self, is_vouched: Bool = false) {
   idle = @loads.filter(load => load.is_idle).map(load => load.name)
-  report = @limiter.update(after(@now), @total(), idle: idle)
+  report = @limiter.update(after(@now), @total(), is_vouched, idle)
   for order in report.orders {
     @events.push(Event { at: @now, load: order.load, action: order.action })
   }
