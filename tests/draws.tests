@@ -86,3 +86,26 @@ test "each truly described load keeps its draw, however uneven the rebounds" (se
   var site = uneven_site(edit rng, settings)
   site.run_checked(2h)
 }
+
+// A restart, a reset, or an outage with a reset in it or not. A reading follows.
+fn Site.interrupt(edit self, edit rng: Rng, settings: Settings) {
+  kind = rng.below(4)
+  gap = if kind < 2 { 1 + rng.below(@interval.seconds()) } else { 1 + rng.below(1800) }
+  early = rng.below(gap)
+  if kind == 0 { @restart(settings) }
+  @run_unread(1s * early)
+  if kind % 2 == 1 { @reset_meter() }
+  @run_unread(1s * (gap - early))
+  @take_reading()
+}
+
+test "true draws are kept through restarts, outages and resets" (seed: u64) {
+  var rng = random.new(seed)
+  settings = random_settings(edit rng)
+  var site = uneven_site(edit rng, settings)
+  for _ in 0..40 {
+    site.interrupt(edit rng, settings)
+    site.check_draws()
+    site.run_checked(site.interval * [0, 1, rng.below(30)][rng.below(3)])
+  }
+}

@@ -85,3 +85,63 @@ test "after a reset in an outage, a load isn't resumed by the use before it" {
   expect site.events.is_empty() and site.windows == List.filled(6, 2100)
   expect site.limiter.loads()[0].draw == 6000.0 and site.limiter.loads()[0].rebound == 0.0
 }
+
+type Thousands = Int where 0 <= it <= 12
+type Seconds = Int where 1 <= it <= 60
+type Outage = Int where 61 <= it <= 3000
+
+// Other use changes, and the meter is reset a second before the reading that ends the outage. It
+// may be reset again before the next. Rates are multiples of 3600, which the meter counts exactly.
+test "whatever other use becomes in an outage with a reset, no rate or resume goes by the old one" (
+  before: Thousands,
+  since: Thousands,
+  outage: Outage,
+  gap: Seconds,
+  is_reset_again: Bool,
+  is_forced: Bool,
+) {
+  // It fits just if other use is under 18,000, and its first chance is the reading after the
+  // outage.
+  settings = Settings { ..each_minute, cap: 9000, margin: 0, interval: 1s * gap }
+  wait = 15m + 1s * outage
+  load = Load {
+    ..big_heater,
+    draw: 18_000.0,
+    min_on: 1h,
+    min_off: wait,
+    max_pause: if is_forced { wait } else { none },
+  }
+
+  var site = Site.new(settings, [load], 3600.0 * F64(before))
+  site.run(15m)
+  site.base = 3600.0 * F64(since)
+  site.run_unread(1s * outage - 1s)
+  site.reset_meter()
+  site.run_unread(1s)
+  site.take_reading()
+  expect site.is_paused(load) != is_forced
+  if is_reset_again {
+    site.run_unread(1s * gap)
+    site.reset_meter()
+    site.take_reading()
+    expect site.is_paused(load) != is_forced
+  }
+
+  site.run(30m)
+  learned = site.limiter.loads()[0]
+  expect is_near(learned.draw, 18_000.0, 900.0) and is_near(learned.rebound, 0.0, 900.0)
+  if not is_forced and since != 5 { expect site.is_paused(load) == (since > 5) }
+}
+
+test "after a reset in an outage, a pause comes when it's needed, and isn't measured" {
+  // The heater has room for 10 minutes of each window.
+  ends_at = 10s * each(50..=60)
+  var site = Site.new(tariff, [heater], 7200.0)
+  site.run(1m)
+  site.limiter.reset_counter(site.total())
+  site.run_unread(ends_at - 1m)
+  site.take_reading()
+  site.run(14m - ends_at)
+  expect site.story() == ["pause heater at {10m}"]
+  expect site.limiter.loads()[0].learned is some(saved) and saved.steady.latest.is_empty()
+}
