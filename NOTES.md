@@ -142,7 +142,12 @@
 - Once a rebound has been measured, its load's resume isn't while a `draw` that's still a guess counts
   for over a hundredth of the averaged rates.
 - The reading after a `reset_counter` ends any measurement. It leaves the rates as they were, unless
-  the one before did too. If a meter clears whenever it's read, pass in a running sum instead.
+  the one before did too, and then no `draw` is measured against it. If a meter clears whenever it's
+  read, pass in a running sum instead.
+- If a reset falls in a gap that's longer than `interval`, nothing is measured and only a `max_pause`
+  resumes a load, until the rates from before it count for a hundredth at most. That's the next
+  reading, unless it comes sooner than `smoothing`, follows another reset, or has a running load go
+  idle or wake. Pauses don't wait.
 - A restart from `loads()` keeps each load's guesses and finished measurements, and the 24 hours
   still run from its pause. A measurement that's under way is lost. Only a load's latest run is
   saved, so if its `delay` is longer than its `max_pause`, an earlier one may look like other use.

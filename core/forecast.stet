@@ -21,9 +21,12 @@ pub type Forecast {
   flexible: Average = Average {},
   pub readonly base_level: Level = Level {},
   seen: Duration = 0s,
-  // The part of the rates that comes from readings with a rebound in them. Only a rebound's average
-  // is known, so what it drew above or below that has been taken for other use.
+  // The part of the rates that comes from readings that lack units, or have a rebound in them. Only
+  // a rebound's average is known, so what it drew above or below that has been taken for other use.
   time_blurred: F64 = 0.0,
+  // The part that's from before the latest outage with a reset in it, and when that outage ended.
+  time_stale: F64 = 0.0,
+  outage_ended: Moment? = none,
   // The time of the latest reading that the rates include.
   read_at: Moment,
   trial: Trial? = none,
@@ -99,6 +102,12 @@ pub fn Forecast.observe(edit self, from: Moment, to: Moment, units: Int) {
   @base_level.add(@base().value, to - from, @window, rounding: 2.0 / hours(@smoothing))
   has_rebound = @profiles.any(each => each.has_rebound(from, to))
   @time_blurred = (1.0 - weight) * @time_blurred + if has_rebound { weight } else { 0.0 }
+
+  // When a load goes idle or wakes, other use is taken to be as it was, and isn't shown afresh.
+  if @time_stale > negligible and not @profiles.any(each => each.has_changed) {
+    @time_stale *= 1.0 - weight
+  }
+
   if @trial is none { return }
 
   unexplained = F64(units) - @profiled_use(from, to)
@@ -119,7 +128,15 @@ pub fn Forecast.observe_part(edit self, from: Moment, to: Moment, units: Int) {
   claim leaves_idle_loads(old @profiles, @profiles)
 
   @trial = none
-  if from > @read_at { @observe(from, to, units) }
+  if from > @read_at {
+    @observe(from, to, units)
+    @time_blurred = 1.0
+  }
+
+  // Other use may have become anything in an outage, and a second reset doesn't show what.
+  is_outage = to - from > @interval
+  if is_outage or @outage_ended == from { @time_stale = 1.0 }
+  if is_outage { @outage_ended = to }
 }
 
 // The same loads are idle, and each of those has just the measurements that it had.
@@ -160,10 +177,13 @@ fn Forecast.profiled_use(self, from: Moment, to: Moment) -> F64 {
 // Whether the readings since the start have yet to cover `smoothing`.
 pub fn Forecast.is_starting(self) -> Bool { @seen < @smoothing }
 
-// How many loads, from the lowest up, needn't wait for the rates to be measured after the first
-// reading or a switch. All wait together, but none for a higher load that's idle and has stopped.
+// Whether the readings have shown other use well enough to resume or measure a load by.
+fn Forecast.knows_other_use(self) -> Bool { not @is_starting() and @time_stale <= negligible }
+
+// How many loads, from the lowest up, needn't wait for other use to be known, or for a switch to be
+// measured. All wait together, but none for a higher load that's idle and has stopped.
 pub fn Forecast.settled_count(self, now: Moment) -> Size {
-  if @is_starting() { return 0 }
+  if not @knows_other_use() { return 0 }
   lowest = @profiles.find_where(each => @is_recent(each, now)) else return @profiles.size
   must_all_wait = @profiles[lowest..].any(
     each => @is_recent(each, now) and not (each.is_idle and each.has_stopped(now))
@@ -278,7 +298,7 @@ pub fn Forecast.note_switches(edit self, switches: [Switch], now: Moment) {
 
   // The error in any of those would be put down to these. So would any in other use, and neither a
   // pause nor a forced resume waits for that to be known.
-  if not is_a_guess_showing and not is_a_change_showing and not @is_starting() {
+  if not is_a_guess_showing and not is_a_change_showing and @knows_other_use() {
     steps = awake.map(i => Step.new(i, @profiles[i], now))
     is_blurred = @time_blurred > negligible
     @trial = Trial.new(steps, @profiles, @base(), @smoothing, is_blurred)

@@ -51,6 +51,17 @@ test "a meter that's reset after every reading still has its rate followed" {
   expect is_near(projected, 480.0 + 11.0 * 60.0)
 }
 
+test "a meter that's reset after every reading doesn't keep a load waiting after a late one" {
+  var site = Site.new(each_minute, [Load { ..heater, is_paused: true }], 0.0)
+  for gap in [2m, 1m, 1m, 1m] {
+    site.reset_meter()
+    site.run_unread(gap)
+    site.take_reading()
+  }
+
+  expect site.story() == ["resume heater at {5m}"]
+}
+
 const big_heater = Load { ..heater, draw: 6000.0, min_on: 10m, is_paused: true, since: after(0s) }
 
 // Readings stop after minute 10, as other use changes. The meter is reset at minute 120, and this
@@ -144,4 +155,21 @@ test "after a reset in an outage, a pause comes when it's needed, and isn't meas
   site.run(14m - ends_at)
   expect site.story() == ["pause heater at {10m}"]
   expect site.limiter.loads()[0].learned is some(saved) and saved.steady.latest.is_empty()
+}
+
+test "a reading at which a load has gone idle doesn't show other use after an outage" {
+  // The car's going idle could explain the reading, if other use were still 1200.
+  car = Load { name: "car", priority: 2, draw: 7200.0, min_on: 24h, since: after(-1h) }
+  var site = Site.new(each_minute, [Load { ..big_heater, min_off: 20m }, car], 1200.0)
+  site.run(10m)
+  site.base = 8400.0
+  site.reset_meter()
+  site.run_unread(20m)
+  site.take_reading()
+  site.loads[1].is_idle = true
+  site.limiter.set_cap(4300, 100)
+
+  // There's no room until some of what's kept for the car has been handed back.
+  site.run(15m)
+  expect site.story() == ["resume heater at {36m}"]
 }
