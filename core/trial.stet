@@ -120,7 +120,7 @@ pub fn Trial.sequel(self, profiles: [Profile], now: Moment) -> Trial? {
 pub fn Trial.go_on_until(edit self, shows_at: Moment, profiles: [Profile]) -> Bool {
   proved require every step in @steps { step.load < profiles.size }
 
-  claim @steps == old @steps
+  claim identical(@steps, old @steps)
 
   can_go_on = @steps.all(step => step.sign > 0.0) and @steps.any(step => {
     load = profiles[step.load]
