@@ -19,8 +19,8 @@ pub type Forecast {
   pub readonly profiles: List<Profile>,
   metered: Average = Average {},
   flexible: Average = Average {},
-  pub readonly base_level: Level = Level {},
   seen: Duration = 0s,
+  pub readonly base_level: Level = Level {},
   // The part of the rates that comes from readings that lack units, or have a rebound in them. Only
   // a rebound's average is known, so what it drew above or below that has been taken for other use.
   time_blurred: F64 = 0.0,
@@ -99,6 +99,8 @@ pub fn Forecast.observe(edit self, from: Moment, to: Moment, units: Int) {
   @metered.add(F64(units) / hours(to - from), weight)
   for edit each in @profiles { each.observe(from, to, weight) }
   @flexible = recent_rate(@profiles)
+
+  // Rounding can put the base rate out by a unit either way.
   @base_level.add(@base().value, to - from, @window, rounding: 2.0 / hours(@smoothing))
   has_rebound = @profiles.any(each => each.has_rebound(from, to))
   @time_blurred = (1.0 - weight) * @time_blurred + if has_rebound { weight } else { 0.0 }
@@ -278,8 +280,7 @@ pub fn Forecast.note_switches(edit self, switches: [Switch], now: Moment) {
 
   shows_at = switched.map(i => now + @profiles[i].delay).min() else return
 
-  // These pauses couldn't measure a draw so soon after a rebound, but the trial that's under way
-  // may.
+  // Pauses can't measure a draw so soon after a rebound, but the trial that's under way still may.
   if shows_at > now
       and switched.all(i => not @profiles[i].is_paused())
       and edit @trial is some(open)

@@ -413,19 +413,17 @@ fn Room.keep_turn(
   var here = copy self
   here.add(Need { open: flicker * hours(end - now), next: in_a_window, later: in_a_window }, 1.0)
 
-  // The windows after the next are taken to be like it, but for what the lower loads are held to.
-  whole = here.next + below.next
-  ahead = Room { ..here, horizon: @horizon.ahead(), open: here.next, next: whole - below.later }
-  alone = Room { ..ahead, open: whole, next: whole, later: here.later + below.later }
-
   // A window's worth of a run falls in two at most. That spares most loads in a peak the search.
-  most = max(max(here.open, whole), max(alone.later, 0.0))
+  (whole, whole_later) = (here.next + below.next, here.later + below.later)
+  most = max(max(here.open, whole), max(whole_later, 0.0))
   if profile.use_of_run(now, now, now + min(run, next_end - end)) * nearly_all > 2.0 * most {
     return false
   }
 
-  // If a fresh window will do, the lower loads can have this one until its minimum off time is
-  // over.
+  // The windows after the next are taken to be like it, but for what the lower loads are held to.
+  ahead = Room { ..here, horizon: @horizon.ahead(), open: here.next, next: whole - below.later }
+
+  // If a fresh window will do, the lower loads only make way once its minimum off time is over.
   fresh = ahead.horizon.now + profile.delay
   fits_fresh = ahead.fits_run(profile, fresh, run)
   if fits_fresh and free > now {
@@ -449,6 +447,7 @@ fn Room.keep_turn(
   }
 
   // If only the lower loads' runs are in its way, none may start that would keep them there.
+  alone = Room { ..ahead, open: whole, next: whole, later: whole_later }
   if free == now and alone.find_turn(profile, run, free) is not none { @later = min(@later, 0.0) }
   false
 }

@@ -136,6 +136,7 @@ pub fn Profile.observe(edit self, from: Moment, to: Moment, weight: F64) {
 
 // Whether any of a rebound can have shown on the meter between the last two readings.
 pub fn Profile.has_rebound(self, from: Moment, to: Moment) -> Bool {
+  if from - @started >= @rebound_time { return false }
   (@has_changed or not @is_idle) and @hours_running(from, to).0 > 0.0
 }
 
