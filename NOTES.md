@@ -1,9 +1,11 @@
 # Notes
 
 ## Open questions
-- Should a load whose `min_off` is longer than its `max_pause` be refused at the start? It can't
-  have both. The spec says that minimum times are always honored, and the ticket for `max_pause`
-  neither waives them nor refuses such a load. So it's accepted, and resumed once `min_off` is over.
+- Should runs that all end within `rebound_time` correct a wrong `draw`? The ticket wants a wrong
+  guess learned, and also that a rebound is never taken for the draw, and there the meter can't tell
+  the two apart. So `draw` is kept, and the difference is learned as `rebound`.
+- Does a lower load's `max_pause` "force" a higher one to stay paused, in rule 16, if the room
+  that's kept for its forced run is never used? It's taken to, so that room still comes first.
 
 ## Rules that must always hold
 1. No load is switched before it has had its minimum on or off time, even to save the cap.
@@ -97,13 +99,14 @@
 - Loads resume from the highest priority down. A lower one may go first only if the higher one is
   in its minimum off time, when its room is kept for it, or has no turn. A turn is a reading in this
   window or the next at which its shortest run would fit, even across a boundary.
-- For a turn, readings are expected at the pace that they've been coming. If that has changed by over
-  a twentieth within the last window, one may come at any moment. Late readings don't count for this.
+- For a turn, readings are expected at the pace that they've been coming. If that has changed by
+  over a twentieth within the last window, one may come at any moment. Late readings don't count for
+  this.
 - For a turn, other use that only moves by the meter's rounding is averaged over a window.
 - Running loads are paused to keep a higher one's turn. That's the next window's first reading if
   that will do, and otherwise the soonest.
-- If a load would have a turn but for lower ones that are held on, others may go on running. But none
-  is resumed for a run that would last beyond the next window.
+- If a load would have a turn but for lower ones that are held on, others may go on running. But
+  none is resumed for a run that would last beyond the next window.
 - A load isn't resumed if its minimum on time would break any later window. Beyond the next window,
   a load that would still be in its rebound or slow start is judged by its higher rate.
 - A load that never fits stays paused, unless it has a `max_pause`. But if that rests on a single
@@ -120,8 +123,8 @@
 - A learned rate is the median of its last five measurements. None is taken if other use was moving
   just before, or if the next switch comes too soon, or if another load that's still partly a guess
   has just been switched, or if a gap in the readings runs past the measurement's end.
-- No `draw` is measured while any awake load is in its `rebound_time`, or while readings with that in
-  them count for over a hundredth of the averaged rates.
+- No `draw` is measured while any awake load is in its `rebound_time`, or while readings with that
+  in them count for over a hundredth of the averaged rates.
 - No order that comes before the readings since a start cover `smoothing` is measured.
 - No order is moved so that a load can be measured alone. Loads that are switched together share a
   measurement in proportion to their sizes. So those that always go together keep the proportions of
@@ -139,15 +142,15 @@
   other use as it was before the resume. If another order cuts that short, it only moves the guess,
   by what the meter's rounding can't explain. One during the rebound leaves the guess as it is. For
   this, a pause counts from when it shows on the meter.
-- Once a rebound has been measured, its load's resume isn't while a `draw` that's still a guess counts
-  for over a hundredth of the averaged rates.
+- Once a rebound has been measured, its load's resume isn't while a `draw` that's still a guess
+  counts for over a hundredth of the averaged rates.
 - The reading after a `reset_counter` ends any measurement. It leaves the rates as they were, unless
   the one before did too, and then no `draw` is measured against it. If a meter clears whenever it's
   read, pass in a running sum instead.
-- If a reset falls in a gap that's longer than `interval`, nothing is measured and only a `max_pause`
-  resumes a load, until the rates from before it count for a hundredth at most. That's the next
-  reading, unless it comes sooner than `smoothing`, follows another reset, or has a running load go
-  idle or wake. Pauses don't wait.
+- If a reset falls in a gap that's longer than `interval`, nothing is measured and only a
+  `max_pause` resumes a load, until the rates from before it count for a hundredth at most. That's
+  the next reading, unless it comes sooner than `smoothing`, follows another reset, or has a running
+  load go idle or wake. Pauses don't wait.
 - A restart from `loads()` keeps each load's guesses and finished measurements, and the 24 hours
   still run from its pause. A measurement that's under way is lost. Only a load's latest run is
   saved, so if its `delay` is longer than its `max_pause`, an earlier one may look like other use.

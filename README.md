@@ -96,7 +96,8 @@ will break the cap all the same, the early warning says so. `projected` counts i
 There are limits:
 - **A pause can overrun.** Orders only come with readings, so it can last an `interval` longer, or
   for as long as readings are missing or refused.
-- **`min_off` comes first.** If that's the longer of the two, the load is resumed when it's over.
+- **`min_off` comes first.** If that's the longer of the two, the load is accepted, and is resumed
+  when it's over.
 - **Only `min_on` keeps the load running.** With none, it can be paused again at the next reading.
 
 ## After a restart
@@ -119,6 +120,11 @@ there are no orders, until you step in:
 3. Pass one reading as `limiter.update(at, total, is_vouched: true)`. That waives `max_gap` for that
    reading, and nothing else. It closes every window of the outage, and no unit is lost.
 
+If a reset falls in a gap that's longer than `interval`, the limiter no longer knows other use. So
+nothing is measured, and only a `max_pause` resumes a load, until later readings have shown it. That
+takes one reading if they're at least `smoothing` apart, and up to five times `smoothing` if they're
+closer. Pauses don't wait.
+
 Don't vouch for a reading just because it was refused, since that's the same as having no `max_gap`.
 
 These still get through:
@@ -135,12 +141,12 @@ These still get through:
 - **Pausing.** Lower priority numbers go first. A load runs until the last reading at which pausing
   it is enough to spare every higher load.
 - **Resuming.** A load comes back when there's room for its minimum on time and its rebound, in this
-  window and each later one that they reach, or else when it has had its `max_pause`.
+  window and each later one that they reach, or else when it has had its `max_pause`. If its run
+  will fit later, even if only across a window's end, lower loads leave it that room. If it can
+  never fit, they don't wait for it.
 - **Learning.** A load's `draw` starts as your guess, and is measured by how the meter answers a
-  pause. Its `rebound` is measured as the extra draw over the `rebound_time` after a resume. A load
-  has to stand out from the changes in other use to be measured well. Until it's measured, a guess
-  that's too high can cost the cap. Loads that are always switched together can't be told apart, so
-  keep the guesses in proportion.
+  pause, or just after a rebound while it's still a guess. Its `rebound` is measured as the average
+  extra draw over the `rebound_time` after a resume. See "What the meter can't settle".
 
 It relies on you to carry out every order, to pass true times, and to read a wrapping counter before
 it has gone all the way around. Orders only come with readings, so decide what your loads should do
@@ -149,6 +155,28 @@ refuses its readings until enough time has passed for a wrap to explain them.
 
 It can't tell from the meter that a load is idle. If you don't list one, it may count on a pause
 that saves nothing, and miss the cap with little warning.
+
+## What the meter can't settle
+In these cases a load keeps the `draw` that it had. Until that's measured, a guess that's too high
+can cost the cap.
+- **Runs that end within `rebound_time`,** or less than `smoothing` after it. A wrong guess then
+  looks just like a rebound, and is learned as one. If a load has no rebound, set `rebound_time` to
+  0, and short runs will measure its draw.
+- **Any load's rebound, just before or after the order.** A rebound may be uneven, so no draw is
+  measured against one. With readings closer together than `smoothing`, that lasts for up to five
+  times `smoothing` after it. So where rebounds keep overlapping, a wrong guess can stay.
+- **An order just after a start,** or after a reset in an outage.
+
+What it does measure has limits too:
+- **The meter has to show the load well.** Rounding can put a measurement out by two units in
+  `smoothing`, which is 240 W with whole watt-hours and the default, and by more if a run or a pause
+  is about that short. For 5%, a load should use at least 40 units in that time. It also has to
+  stand out from the changes in other use.
+- **A load that only just fits may get no turn,** if it fits by less than that error.
+- **Loads that are always switched together can't be told apart,** so keep the guesses in
+  proportion.
+- **An uneven rebound looks like a change in other use while it lasts,** so leave a margin for it. A
+  run that ends early measures just the part of the rebound that it had.
 
 ## What's proved
 These hold whatever the readings are, vouched for or not, whichever loads are listed as idle, and
@@ -225,7 +253,8 @@ and mostly with no margin. There, other use is steady, the loads are as describe
 never more than `interval` apart. Until readings cover `smoothing` after a start, resumes wait, and
 so may a pause or a warning that turns on a single unit.
 - Each window ends within the cap less the margin, or else as low as any orders could have kept it.
-- No load is paused that could safely have waited another `interval` at no cost to a higher one.
+- No load is paused that could safely have waited another `interval` at no cost to a higher one,
+  including one that's waiting for its run to fit.
 - With room for everything, nothing is paused, and each load comes back at its first chance.
 - There's a warning whenever the cap can no longer be met, and none while it surely can.
 - The projection is right to within a unit, plus any that were counted in the window from before its
@@ -241,19 +270,29 @@ All five, but for the restart, are also tested with longest pauses, and all but 
 delays too. There, forced runs are taken as they fell: the limiter doesn't move a pause or a resume
 to steer one into a better window. A pause that's needed to keep room for one isn't too soon.
 
-Other generated tests have one or two loads and steady other use:
-- Readings that come very soon after a start cause no needless order or warning.
-- A lone load that keeps being switched is learned, from any guess.
+With true, awake loads and no longest pauses, the highest load is tested to go on getting runs
+beside lower ones if it does alone. With even readings, one that gets none changes nothing for the
+others. A middle load has no such test, since its chances also depend on when the higher ones happen
+to run.
+
+Other generated tests have up to three loads and steady other use:
+- Readings that come very soon after a start cause no needless order or warning, and a pause at one
+  leaves a true draw within 5%.
+- Truly described loads keep their draws to within 5%, whatever shape their rebounds have, through
+  restarts, outages and resets. So does a lone one whose rebound is left to be learned.
+- A lone load that keeps being switched is learned, from any guess. Its `draw` is, if it has no
+  `rebound_time` or a run outlasts that, and otherwise its `draw` and `rebound` together are.
 - A wrong guess moves the measurement of the next load to be paused by a tenth at most.
 - A load that one bad measurement made too large is tried again 24 hours after its pause, whenever
   the restarts come.
 - A load that's paused soon after it wakes is measured well or not at all. If readings are closer
   together than `smoothing`, a hundredth of the error in its guess can get through.
-- A counter's reset doesn't move the projected rate or what's been learned.
+- A counter's reset doesn't move the projected rate or what's been learned. If it falls in an
+  outage, no load is resumed or measured by what other use was before that.
 
-Learning rebounds or several loads at once, and changes in other use, are tested on fixed examples
-and one noisy day. Which measurements an idle load spoils has only fixed examples, and so does a
-refusal's reason, other than the gap or an unknown name.
+Learning rebounds or several loads at once, and changes in other use, are tested on fixed
+examples and one noisy day. Which measurements an idle load spoils has only fixed examples, and so
+does a refusal's reason, other than the gap or an unknown name.
 
 Generated readings get the same reports with `max_gap` as without it, apart from those that it
 refuses.

@@ -393,7 +393,8 @@ pub fn Limiter.set_cap(edit self, cap: Int, margin: Int) fails BadSetting {
 
 // Counts on from `total`, after the meter has been reset or replaced. Pass what it restarted from,
 // which is usually 0. Whatever the old counter had added since its last reading is lost, so the
-// next reading is counted, but isn't taken to show the rate.
+// next reading is counted, but isn't taken to show the rate. If it comes over an `interval` after
+// the last, only a longest pause resumes a load until later ones have shown other use.
 pub fn Limiter.reset_counter(edit self, total: u64) fails BadReading {
   claim succeeds == (total <= (@settings.counter_max else total))
   claim identical(self, Limiter { ..old self, counter: @counter, was_reset: @was_reset })

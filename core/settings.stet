@@ -101,6 +101,7 @@ pub data Load {
   // What it draws on top of that, on average, for `rebound_time` after it's resumed. It's negative
   // for a load that starts slowly.
   rebound: F64 = 0.0,
+  // Only a run that outlasts this can measure `draw`, so make it 0 for a load that has no rebound.
   rebound_time: Duration = 5m,
   // How long an order takes to show on the meter.
   delay: Duration = 0s,
