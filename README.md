@@ -159,9 +159,9 @@ that saves nothing, and miss the cap with little warning.
 ## What the meter can't settle
 In these cases a load keeps the `draw` that it had. Until that's measured, a guess that's too high
 can cost the cap.
-- **Runs that end within `rebound_time`,** or less than `smoothing` after it. A wrong guess then
-  looks just like a rebound, and is learned as one. If a load has no rebound, set `rebound_time` to
-  0, and short runs will measure its draw.
+- **Runs that end within `rebound_time`.** A wrong guess then looks just like a rebound, and is
+  learned as one. It takes `smoothing` and a reading beyond that to measure the draw. If a load has
+  no rebound, set `rebound_time` to 0, and short runs will measure it.
 - **Any load's rebound, just before or after the order.** A rebound may be uneven, so no draw is
   measured against one. With readings closer together than `smoothing`, that lasts for up to five
   times `smoothing` after it. So where rebounds keep overlapping, a wrong guess can stay.
@@ -290,9 +290,9 @@ Other generated tests have up to three loads and steady other use:
 - A counter's reset doesn't move the projected rate or what's been learned. If it falls in an
   outage, no load is resumed or measured by what other use was before that.
 
-Learning rebounds or several loads at once, and changes in other use, are tested on fixed
-examples and one noisy day. Which measurements an idle load spoils has only fixed examples, and so
-does a refusal's reason, other than the gap or an unknown name.
+Learning rebounds or several loads at once, and changes in other use, are tested on fixed examples
+and one noisy day. Which measurements an idle load spoils has only fixed examples, and so does a
+refusal's reason, other than the gap or an unknown name.
 
 Generated readings get the same reports with `max_gap` as without it, apart from those that it
 refuses.
