@@ -102,6 +102,8 @@
 - For a turn, readings are expected at the pace that they've been coming. If that has changed by
   over a twentieth within the last window, one may come at any moment. Late readings don't count for
   this.
+- If the readings keep an exact pace that doesn't divide the window, a load has a turn if they'll
+  ever reach it, though that may be several windows away.
 - For a turn, other use that only moves by the meter's rounding is averaged over a window.
 - Running loads are paused to keep a higher one's turn. That's the next window's first reading if
   that will do, and otherwise the soonest.

@@ -18,3 +18,7 @@ test "after uneven readings one may come at any moment, until they've been even 
   expect step_after([30s, 1m, 1m, 1m]) == 1us
   expect step_after([30s, 1m, 1m, 1m, 1m]) == 1m
 }
+
+test "readings that drift through the windows may come at any part that they reach" {
+  expect step_after([40s, 40s]) == 20s and step_after([59s, 59s]) == 1s
+}

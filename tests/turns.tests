@@ -176,6 +176,10 @@ test "a load that fills each window exactly gets its turns" {
   check_its_turns(contested_at_odd_times(each(1069, 5692, 10_271)))
 }
 
+test "a load gets a turn that drifting readings only reach every few windows" {
+  check_its_turns(contested_at_odd_times(each(12_583, 13_831, 9_107_248_550_199_339_891)))
+}
+
 test "a turn that's only open for a moment is kept if a reading comes then, and otherwise not" {
   // The heater's run of 15 minutes only fits if it starts at 7m 30s.
   (gap, is_kept) = each((30s, true), (1m, false))
