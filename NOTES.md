@@ -103,7 +103,7 @@
   over a twentieth within the last window, one may come at any moment. Late readings don't count for
   this.
 - If the readings keep an exact pace that doesn't divide the window, a load has a turn if they'll
-  ever reach it, though that may be several windows away.
+  ever reach it, though that may be hours away. Lower loads wait for it all that time.
 - For a turn, other use that only moves by the meter's rounding is averaged over a window.
 - Running loads are paused to keep a higher one's turn. That's the next window's first reading if
   that will do, and otherwise the soonest.
