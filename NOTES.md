@@ -1,12 +1,5 @@
 # Notes
 
-## Open questions
-- Should runs that all end within `rebound_time` correct a wrong `draw`? The ticket wants a wrong
-  guess learned, and also that a rebound is never taken for the draw, and there the meter can't tell
-  the two apart. So `draw` is kept, and the difference is learned as `rebound`.
-- Does a lower load's `max_pause` "force" a higher one to stay paused, in rule 16, if the room
-  that's kept for its forced run is never used? It's taken to, so that room still comes first.
-
 ## Rules that must always hold
 1. No load is switched before it has had its minimum on or off time, even to save the cap.
 2. A load is paused only after every eligible load of lower priority: each one that's running and
@@ -38,7 +31,8 @@
 15. With steady other use, a truly described load that the meter shows well keeps its draw to within
     5%, however uneven its rebound, through starts, outages and resets.
 16. With steady other use and true, awake loads, lower ones never keep a higher one paused for good,
-    unless their longest pauses force that.
+    unless their longest pauses force that. Room that's kept for a forced run comes first, even if
+    the run never comes.
 
 ## Other rules
 - A reading exactly on a boundary belongs to the window that it ends.
@@ -138,6 +132,7 @@
   that reading. At the first reading, that goes only for a load that started as idle and has woken.
   Nor does one start while the time in which a switched load woke counts for over a hundredth of
   the averaged rates. That ends with the next reading, unless it comes sooner than `smoothing`.
+- Runs that end within `rebound_time` don't correct a `draw`. The difference is learned as `rebound`.
 - A pause during a rebound measures the rebound, but only if nothing else has yet.
 - A resume measures the rate during the rebound, or as much of that as the run lasts, and that never
   moves `draw`. If `draw` is still a guess, the `smoothing` after the rebound measures it, against
