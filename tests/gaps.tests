@@ -1,9 +1,9 @@
 // Readings that come long after the last one, by a wrong clock, a reset meter or a real outage.
 
 import peaklimiter { BadReading, Closed, Limiter, Load, Report, Settings }
-import ./helpers { after, heater, tariff }
+import ./helpers { after, each_minute, heater }
 
-const hourly = Settings { ..tariff, interval: 1m, max_gap: 1h }
+const hourly = Settings { ..each_minute, max_gap: 1h }
 const year = 24h * 365
 
 // A gap's windows of 1500 units. The one that was open is listed by itself.

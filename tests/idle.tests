@@ -1,10 +1,8 @@
 // Loads that would draw nothing even if they were allowed to run.
 
 import peaklimiter { BadReading, Estimate, Learned, Limiter, Load, Report, Settings }
-import ./helpers { after, is_near, tariff }
+import ./helpers { Tens, after, each_minute, is_near, paused, tariff }
 import ./site { Site }
-
-const each_minute = Settings { ..tariff, interval: 1m }
 
 fn car(draw: F64) -> Load { Load { name: "car", priority: 1, draw, since: after(-1h) } }
 
@@ -15,8 +13,6 @@ fn heater(draw: F64) -> Load {
 fn idle(load: Load) -> Load { Load { ..load, is_idle: true } }
 
 fn Site.report_at(self, minute: Int) -> Report { @reports[minute - 1] }
-
-fn Site.learned(self, load: Int) -> Load { @limiter.loads()[load] }
 
 fn Site.is_measured(self, load: Int) -> Bool {
   learned = @learned(load).learned else panic("`loads` fills it in")
@@ -155,11 +151,9 @@ test "a reading that's refused for a name leaves no trace" {
   expect site.limiter.update(after(2m), 600, idle: names) fails :out_of_order
 
   // The site's own reading is left out, so that this one can take its place.
-  site.interval = 1h
-  site.run(1m)
+  site.run_unread(1m)
   site.reports.push(site.limiter.update(after(3m), 600, idle: ["heater", "heater"]))
   expect site.report_at(3).orders.is_empty()
-  site.interval = 1m
   site.run(12m)
   check_that_one_minute_was_kept(site)
 }
@@ -207,10 +201,6 @@ test "room that can't be kept is no cause for a warning" {
   var site = site_with_a_held_heater(6000.0)
   site.run(15m)
   expect site.reports.all(report => report.warnings.is_empty())
-}
-
-fn paused(load: Load, since: Duration) -> Load {
-  Load { ..load, is_paused: true, since: after(since) }
 }
 
 test "no room is kept for an idle load that's paused, and its resume measures nothing" {
@@ -317,7 +307,6 @@ test "a load that the first list names needn't have started idle for another to 
   expect is_near(site.learned(1).draw, 4800.0) and not site.is_measured(0)
 }
 
-type Tens = Int where 0 <= it <= 20
 type Second = Int where 0 <= it <= 9
 
 // The car wakes `second` into the interval that ends at 70s, and is paused `wait` after that.

@@ -3,17 +3,15 @@
 // which are exact.
 
 import peaklimiter { Limiter, Load, Settings }
-import ./helpers { after, heater, is_near, tariff }
+import ./helpers { Base, Tens, after, heater, is_near, tariff }
 import ./site { Site }
-
-fn learned(site: Site) -> Load { site.limiter.loads()[0] }
 
 test "a wrong guess is corrected by the first pause, and later windows end on target" {
   guess = each(0.0, 1800.0, 4320.0)
   var site = Site.new(tariff, [Load { ..heater, draw: guess, min_on: 30s }], 7200.0)
   site.loads[0].draw = 3600.0
   site.run(14m)
-  expect is_near(learned(site).draw, 3600.0, 1.0)
+  expect is_near(site.learned().draw, 3600.0, 1.0)
   site.run(46m)
   expect site.windows[1..].all(used => 2390 <= used <= 2400)
 }
@@ -23,7 +21,7 @@ test "a rebound is learned from the first resume" {
   var site = Site.new(tariff, [heater], 7200.0)
   site.loads[0].rebound = rebound
   site.run(1h)
-  expect is_near(learned(site).draw, 3600.0, 1.0) and is_near(learned(site).rebound, rebound, 1.0)
+  expect is_near(site.learned().draw, 3600.0, 1.0) and is_near(site.learned().rebound, rebound, 1.0)
   expect site.windows[2..].all(used => 2390 <= used <= 2400)
 }
 
@@ -31,14 +29,14 @@ test "a rebound that's shorter than expected is learned as the same number of un
   var site = Site.new(tariff, [heater], 7200.0)
   site.loads[0] = Load { ..heater, rebound: 1800.0, rebound_time: 1m }
   site.run(1h)
-  expect is_near(learned(site).draw, 3600.0, 1.0) and is_near(learned(site).rebound, 360.0, 1.0)
+  expect is_near(site.learned().draw, 3600.0, 1.0) and is_near(site.learned().rebound, 360.0, 1.0)
 }
 
 test "a load that's slow to obey is measured in full" {
   var site = Site.new(tariff, [Load { ..heater, draw: 1800.0, delay: 20s }], 7200.0)
   site.loads[0].draw = 3600.0
   site.run(1h)
-  expect is_near(learned(site).draw, 3600.0, 1.0) and is_near(learned(site).rebound, 0.0, 1.0)
+  expect is_near(site.learned().draw, 3600.0, 1.0) and is_near(site.learned().rebound, 0.0, 1.0)
 }
 
 test "loads that are paused together share what's measured" {
@@ -54,7 +52,7 @@ test "a jump in other use that sets off a pause isn't taken for part of the load
   site.run(330s)
   site.base = 18_000.0
   site.run(5m)
-  expect site.events.size == 1 and learned(site).draw == 3600.0
+  expect site.events.size == 1 and site.learned().draw == 3600.0
 }
 
 test "a kettle that comes on just after a pause is outvoted" {
@@ -63,7 +61,7 @@ test "a kettle that comes on just after a pause is outvoted" {
   while not site.is_paused(heater) { site.run(10s) }
   site.base += 2160.0
   site.run(1m)
-  expect is_near(learned(site).draw, 3600.0, 1.0)
+  expect is_near(site.learned().draw, 3600.0, 1.0)
 }
 
 test "a load that changes is learned again" {
@@ -71,7 +69,7 @@ test "a load that changes is learned again" {
   site.run(2h)
   site.loads[0].draw = 2880.0
   site.run(1h)
-  expect is_near(learned(site).draw, 2880.0, 1.0)
+  expect is_near(site.learned().draw, 2880.0, 1.0)
 }
 
 test "nothing is learned across a gap in the readings" {
@@ -107,10 +105,10 @@ test "a load that one bad measurement made too large to fit is tried again after
   // An oven goes off just as the heater is paused.
   site.base = 2160.0
   site.run(1h)
-  expect is_near(learned(site).draw, 12_240.0, 1.0)
+  expect is_near(site.learned().draw, 12_240.0, 1.0)
   site.run(24h)
   expect site.story() == ["pause heater at 30s", "resume heater at 86430s"]
-  expect is_near(learned(site).draw, 3600.0, 1.0)
+  expect is_near(site.learned().draw, 3600.0, 1.0)
 }
 
 test "a pause that's ordered in the last seconds of a rebound doesn't spoil the draw" {
@@ -125,7 +123,7 @@ test "a pause that's ordered in the last seconds of a rebound doesn't spoil the 
   var site = Site.new(tariff, loads, 6840.0)
   site.run(1h)
   expect site.story().has("resume b at 60s") and site.story().has("pause b at 360s")
-  expect is_near(site.limiter.loads()[3].draw, 5400.0, 120.0)
+  expect is_near(site.learned(3).draw, 5400.0, 120.0)
   expect site.windows.all(used => used <= tariff.cap)
 }
 
@@ -135,10 +133,8 @@ test "a slow load's pause isn't taken for part of a load that's paused as it sho
   site.loads[0].draw = 3600.0
   site.run(5m)
   expect site.story() == ["pause heater at 10s", "pause pump at 70s"]
-  expect is_near(site.limiter.loads()[1].draw, 720.0)
+  expect is_near(site.learned(1).draw, 720.0)
 }
-
-type Tens = Int where 0 <= it <= 20
 
 test "a load that's described truly stays near that, however wrong the one paused before it" (
   guess: Tens,
@@ -152,12 +148,12 @@ test "a load that's described truly stays near that, however wrong the one pause
   site.run(10m)
 
   // Other use may have been moving by a tenth of the change that's measured.
-  expect site.events.size == 2 and is_near(site.limiter.loads()[1].draw, 720.0, 72.0)
+  expect site.events.size == 2 and is_near(site.learned(1).draw, 720.0, 72.0)
 }
 
 // Runs that end within `rebound_time` can't tell a wrong draw from a rebound, so the guess stays.
 fn check_short_runs(site: Site, guess: F64) {
-  Load { draw, rebound, rebound_time, .. } = learned(site)
+  Load { draw, rebound, rebound_time, .. } = site.learned()
   expect is_near(draw + rebound, site.loads[0].draw, 1.0)
   expect is_near(draw, if rebound_time == 0s { site.loads[0].draw } else { guess }, 1.0)
 }
@@ -184,14 +180,14 @@ test "a draw that's still a guess doesn't spoil what's known of the rebound" {
   var site = Site.new(tariff, [Load { ..heater, draw: 720.0, is_paused: true }], 7920.0)
   site.loads[0].draw = 4320.0
   site.run(1h)
-  expect is_near(learned(site).draw + learned(site).rebound, 4320.0, 1.0)
+  expect is_near(site.learned().draw + site.learned().rebound, 4320.0, 1.0)
 }
 
 test "a low guess is learned even if it has the load paused as soon as its rebound is over" {
   var site = Site.new(tariff, [Load { ..heater, draw: 720.0, is_paused: true }], 6120.0)
   site.loads[0].draw = 6120.0
   site.run(1h)
-  expect is_near(learned(site).draw, 6120.0, 1.0)
+  expect is_near(site.learned().draw, 6120.0, 1.0)
 }
 
 test "a slow load's draw is learned from the time between its pause and its stopping" {
@@ -202,7 +198,7 @@ test "a slow load's draw is learned from the time between its pause and its stop
 
   // It starts at 130s, so the pause is ordered just as its rebound ends.
   expect site.story() == ["resume heater at 30s", "pause heater at 430s"]
-  expect is_near(learned(site).draw, 5040.0, 1.0)
+  expect is_near(site.learned().draw, 5040.0, 1.0)
 }
 
 test "a slow load with no rebound is measured by its pause, however short the run" {
@@ -210,7 +206,7 @@ test "a slow load with no rebound is measured by its pause, however short the ru
   var site = Site.new(tariff, [told], 7560.0)
   site.loads[0].draw = 6480.0
   site.run(2m)
-  expect is_near(learned(site).draw, 6480.0, 1.0)
+  expect is_near(site.learned().draw, 6480.0, 1.0)
 }
 
 // Whether a lone load has had a run that outlasted its rebound by `smoothing`, after a pause that
@@ -226,8 +222,6 @@ fn has_shown_its_draw(site: Site) -> Bool {
 
   false
 }
-
-type Base = Int where 0 <= it <= 26
 
 test "with steady other use, a load that keeps being switched is learned, whatever its guess" (
   draw: Tens,
@@ -253,7 +247,7 @@ test "with steady other use, a load that keeps being switched is learned, whatev
 
   // The two rates are learned apart, and a hundredth of the error in one may get into the other.
   slip = 1.0 + if may_rebound { (told.draw - real).abs() / 100.0 } else { 0.0 }
-  found = learned(site)
+  found = site.learned()
   expect is_near(found.draw + found.rebound, real, slip)
   expect min(told.draw, real) - slip <= found.draw <= max(told.draw, real) + slip
   if not may_rebound or has_shown_its_draw(site) { expect is_near(found.draw, real, slip) }

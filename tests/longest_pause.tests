@@ -1,10 +1,8 @@
 // Loads that are resumed after their longest pause, whether or not there's room.
 
 import peaklimiter { BadSetting, Limiter, Load, Settings }
-import ./helpers { after, is_near, tariff }
+import ./helpers { after, each_minute, is_near, running }
 import ./site { Site }
-
-const each_minute = Settings { ..tariff, interval: 1m }
 
 const heater = Load {
   name: "heater",
@@ -25,15 +23,14 @@ fn run_in_a_peak(loads: [Load], time: Duration) -> Site {
   site
 }
 
-// The orders so far, as in "resume heater at 20", by the minute.
-fn Site.orders(self) -> List<Text> {
-  @events.map(event => "{event.action} {event.load} at {event.at / 1m}")
-}
-
 test "a load is resumed after each longest pause, and paused again after its minimum on time" {
   site = run_in_a_peak([heater], 1h)
-  expect site.orders()
-    == ["resume heater at 20", "pause heater at 25", "resume heater at 45", "pause heater at 50"]
+  expect site.story() == [
+    "resume heater at {20m}",
+    "pause heater at {25m}",
+    "resume heater at {45m}",
+    "pause heater at {50m}",
+  ]
   expect site.windows == [2700, 3200, 2700, 3200]
 }
 
@@ -43,27 +40,31 @@ test "a load without a longest pause stays paused through a peak" {
 }
 
 test "with no minimum on time, a forced run lasts until the next reading" {
-  expect run_in_a_peak([Load { ..heater, min_on: 0s }], 1h).orders()
-    == ["resume heater at 20", "pause heater at 21", "resume heater at 41", "pause heater at 42"]
+  expect run_in_a_peak([Load { ..heater, min_on: 0s }], 1h).story() == [
+    "resume heater at {20m}",
+    "pause heater at {21m}",
+    "resume heater at {41m}",
+    "pause heater at {42m}",
+  ]
 }
 
 test "an idle load is resumed after its longest pause too" {
   site = run_in_a_peak([Load { ..heater, is_idle: true }], 30m)
-  expect site.orders() == ["resume heater at 20", "pause heater at 25"]
+  expect site.story() == ["resume heater at {20m}", "pause heater at {25m}"]
   expect site.windows == [2700, 2700]
 }
 
 test "the resume comes at the first reading that has had the whole of the longest pause" {
   (max_pause, minute) = each((15m, 15), (20m + 1us, 21), (20m + 30s, 21))
-  expect run_in_a_peak([Load { ..heater, max_pause }], 21m).orders()[0]
-    == "resume heater at {minute}"
+  expect run_in_a_peak([Load { ..heater, max_pause }], 21m).story()[0]
+    == "resume heater at {1m * minute}"
 }
 
 test "a pause overruns while readings are missing" {
   var site = run_in_a_peak([heater], 19m)
   site.run_unread(3m)
   site.run(1m)
-  expect site.orders() == ["resume heater at 23"]
+  expect site.story() == ["resume heater at {23m}"]
 }
 
 test "a pause overruns while readings are refused" {
@@ -71,7 +72,7 @@ test "a pause overruns while readings are refused" {
   site.run_unread(1m)
   expect site.limiter.update(after(20m), site.total(), idle: ["pool"]) fails :unknown_load("pool")
   site.run(1m)
-  expect site.orders() == ["resume heater at 21"]
+  expect site.story() == ["resume heater at {21m}"]
 }
 
 test "restarts don't make a pause longer, even one just before it's over" {
@@ -80,37 +81,38 @@ test "restarts don't make a pause longer, even one just before it's over" {
   site.run(7m + 50s)
   site.limiter = Limiter.new(each_minute, site.limiter.loads(), after(site.now), site.total())
   site.run(10s)
-  expect site.orders() == ["resume heater at 20"] and site.limiter.loads()[0].max_pause == 20m
+  expect site.story() == ["resume heater at {20m}"] and site.learned().max_pause == 20m
 }
 
 test "a pause with no `since` runs from the start, and not from a restart" {
   var site = run_in_a_peak([Load { ..heater, since: none }], 10m)
   if each(false, true) { site.restart(each_minute) }
   site.run(10m)
-  expect site.orders() == ["resume heater at 20"]
+  expect site.story() == ["resume heater at {20m}"]
 }
 
 test "a load that's overdue at the start is resumed at the first reading" {
-  expect run_in_a_peak([Load { ..heater, since: after(-1h) }], 30m).orders()
-    == ["resume heater at 1", "pause heater at 6", "resume heater at 26"]
+  expect run_in_a_peak([Load { ..heater, since: after(-1h) }], 30m).story()
+    == ["resume heater at {1m}", "pause heater at {6m}", "resume heater at {26m}"]
 }
 
 test "forced resumes go from the highest priority down, and wait for no higher load" {
-  expect run_in_a_peak([car, heater], 20m).orders() == ["resume heater at 20", "resume car at 20"]
-  expect run_in_a_peak([car, Load { ..heater, max_pause: none }], 20m).orders()
-    == ["resume car at 20"]
+  expect run_in_a_peak([car, heater], 20m).story()
+    == ["resume heater at {20m}", "resume car at {20m}"]
+  expect run_in_a_peak([car, Load { ..heater, max_pause: none }], 20m).story()
+    == ["resume car at {20m}"]
 }
 
 test "a forced resume follows the pauses of its report, and doesn't wait for them to settle" {
   held = Load { ..heater, is_paused: false, min_on: each(19m, 20m), delay: 2m }
-  expect run_in_a_peak([car, held], 20m).orders()
-    == ["pause heater at {held.min_on / 1m}", "resume car at 20"]
+  expect run_in_a_peak([car, held], 20m).story()
+    == ["pause heater at {held.min_on}", "resume car at {20m}"]
 }
 
 test "before its longest pause, a load comes back when there's room" {
   var site = Site.new(each_minute, [Load { ..heater, min_off: 5m }], 1200.0)
   site.run(1h)
-  expect site.orders() == ["resume heater at 5"]
+  expect site.story() == ["resume heater at {5m}"]
 }
 
 test "a forced resume starts the rebound" {
@@ -119,8 +121,12 @@ test "a forced resume starts the rebound" {
 }
 
 test "a minimum off time that's longer than the longest pause is still kept" {
-  expect run_in_a_peak([Load { ..heater, min_off: 30m }], 70m).orders()
-    == ["resume heater at 30", "pause heater at 35", "resume heater at 65", "pause heater at 70"]
+  expect run_in_a_peak([Load { ..heater, min_off: 30m }], 70m).story() == [
+    "resume heater at {30m}",
+    "pause heater at {35m}",
+    "resume heater at {65m}",
+    "pause heater at {70m}",
+  ]
 }
 
 test "a longest pause that's shorter than a window is refused" {
@@ -174,8 +180,6 @@ test "an idle load's forced run is no cause for a warning" {
   expect site.reports.all(report => report.warnings.is_empty())
 }
 
-fn running(load: Load) -> Load { Load { ..load, is_paused: false, since: after(-1h) } }
-
 const oven = Load { name: "oven", priority: 3, draw: 6000.0, since: after(-1h) }
 
 test "room is kept for a forced run, even from a higher load, and even if it's idle" {
@@ -186,7 +190,7 @@ test "room is kept for a forced run, even from a higher load, and even if it's i
   site.run(10m)
   site.loads[0].is_idle = false
   site.run(5m)
-  expect site.orders()[..2] == ["pause oven at 4", "resume heater at 10"]
+  expect site.story()[..2] == ["pause oven at {4m}", "resume heater at {10m}"]
   expect site.windows == [2355] and site.reports.all(report => report.warnings.is_empty())
 }
 
@@ -194,7 +198,7 @@ test "the room that's kept for a forced run doesn't stop that load from coming b
   // There's room for one run of the heater, but not for two.
   var site = Site.new(each_minute, [Load { ..heater, since: after(-12m) }], 7000.0)
   site.run(1m)
-  expect site.orders() == ["resume heater at 1"]
+  expect site.story() == ["resume heater at {1m}"]
 }
 
 test "a load isn't resumed for a run that a forced one would take past the next window's cap" {
@@ -203,7 +207,7 @@ test "a load isn't resumed for a run that a forced one would take past the next 
   max_pause: Duration? = if each(true, false) { 20m } else { none }
   var site = Site.new(each_minute, [Load { ..heater, min_off: 20m, max_pause }, slow], 6000.0)
   site.run(30m)
-  expect (site.orders()[0] == "resume oven at 5") == (max_pause is none)
+  expect (site.story()[0] == "resume oven at {5m}") == (max_pause is none)
   expect site.windows.all(used => used <= 2400)
 }
 

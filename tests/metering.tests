@@ -1,5 +1,5 @@
 import peaklimiter { BadSetting, Closed, Limiter, Load, Settings }
-import ./helpers { after, heater, is_near, tariff }
+import ./helpers { after, each_minute, heater, is_near, tariff }
 
 test "a steady rate is projected to the end of the window" {
   var limiter = Limiter.new(tariff, [], after(0s), 5000)
@@ -89,7 +89,6 @@ test "a setting that makes no sense is named" {
 }
 
 test "max_gap can't be shorter than the interval" {
-  each_minute = Settings { ..tariff, interval: 1m }
   expect complaint(Settings { ..each_minute, max_gap: each(59s, 1m - 1us, 0s, -1h) }) == "max_gap"
   expect complaint(Settings { ..each_minute, max_gap: 1m }) is none
 }

@@ -1,16 +1,12 @@
 // A load's rebound is kept apart from its draw.
 
-import peaklimiter { Load, Settings }
-import ./helpers { after, is_near, tariff }
+import peaklimiter { Load }
+import ./helpers { after, each_minute, is_near }
 import ./site { Site }
-
-const each_minute = Settings { ..tariff, interval: 1m }
 
 fn paused_heater(draw: F64) -> Load {
   Load { name: "heater", priority: 1, draw, is_paused: true, since: after(0s) }
 }
-
-fn Site.learned(self) -> Load { @limiter.loads()[0] }
 
 test "a rebound that's left to be learned isn't taken for the draw, and a wrong guess is learned" {
   (guess, rebound) = each((3000.0, 3000.0), (2400.0, 3000.0), (1500.0, 0.0), (6000.0, 0.0))

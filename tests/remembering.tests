@@ -2,11 +2,9 @@
 
 import bytes { Bytes }
 import codec
-import peaklimiter { Estimate, Learned, Limiter, Load, Settings }
-import ./helpers { after, heater, is_near, tariff }
+import peaklimiter { Estimate, Learned, Limiter, Load }
+import ./helpers { after, each_minute, heater, is_near }
 import ./site { Site }
-
-const each_minute = Settings { ..tariff, interval: 1m }
 
 fn running_heater(min_on: Duration) -> Load {
   Load { ..heater, min_on, min_off: 5m, since: after(-1h) }
@@ -18,7 +16,7 @@ fn site_with_a_spoiled_measurement() -> Site {
   site.run(1m)
   site.base = 1200.0
   site.run(59m)
-  expect is_near(site.limiter.loads()[0].draw, 12_600.0)
+  expect is_near(site.learned().draw, 12_600.0)
   site
 }
 
@@ -44,15 +42,15 @@ test "good measurements from before a restart outvote a spoiled one after it" {
 
   site.base = 600.0
   site.run(33m)
-  learned = site.limiter.loads()[0]
+  learned = site.learned()
   expect is_near(learned.draw, 3600.0) and is_near(learned.rebound, 0.0)
 }
 
 test "a saved draw that's changed is used at once" {
   var site = site_with_a_spoiled_measurement()
-  changed = Load { ..site.limiter.loads()[0], draw: 3000.0 }
+  changed = Load { ..site.learned(), draw: 3000.0 }
   site.limiter = Limiter.new(each_minute, [changed], after(60m), 1410, used_so_far: 0)
-  expect site.limiter.loads()[0].draw == 3000.0
+  expect site.learned().draw == 3000.0
   site.run(1m)
   expect site.story() == ["pause heater at 60s", "resume heater at {61m}"]
 }
@@ -67,7 +65,7 @@ fn all_guess(draw: F64, rebound: F64) -> Learned {
 fn after_restart(load: Load) -> Load { Limiter.new(each_minute, [load], after(60m), 0).loads()[0] }
 
 test "changing a saved draw or rebound makes both fresh guesses" {
-  saved = site_with_a_spoiled_measurement().limiter.loads()[0]
+  saved = site_with_a_spoiled_measurement().learned()
 
   // Going back to the first guess is a change too.
   changed = each(Load { ..saved, draw: 3600.0 }, Load { ..saved, rebound: 500.0 })
@@ -75,7 +73,7 @@ test "changing a saved draw or rebound makes both fresh guesses" {
 }
 
 test "changing anything else in a saved load keeps its measurements" {
-  saved = site_with_a_spoiled_measurement().limiter.loads()[0]
+  saved = site_with_a_spoiled_measurement().learned()
   changed = Load { ..saved, priority: 5, min_on: 1m, min_off: 1m, rebound_time: 1m, delay: 1s }
   expect after_restart(changed) == changed
 }
@@ -104,7 +102,7 @@ test "a load that was saved without `is_idle` is awake, and keeps its measuremen
   file = codec.from_base64(file_without_idle) else panic("it's base64")
   loaded = bytes.try_decode<Saved>(file) else panic("it still opens")
   restarted = after_restart(loaded.loads[0])
-  expect not restarted.is_idle and restarted == site_with_a_spoiled_measurement().limiter.loads()[0]
+  expect not restarted.is_idle and restarted == site_with_a_spoiled_measurement().learned()
 }
 
 test "that a load is idle can be saved as bytes" {
@@ -127,7 +125,7 @@ test "a load that was saved without `max_pause` has none" {
   loaded = bytes.try_decode<Saved>(file) else panic("it still opens")
   var site = Site.new(each_minute, loaded.loads, 10_800.0)
   site.run(1h)
-  expect site.events.is_empty() and site.limiter.loads()[0].max_pause is none
+  expect site.events.is_empty() and site.learned().max_pause is none
 }
 
 type Minute = Int where 2 <= it <= 1440

@@ -1,10 +1,8 @@
 // The reading after a reset lacks whatever the old counter had added since its last one.
 
 import peaklimiter { Limiter, Load, Settings }
-import ./helpers { after, heater, is_near, tariff }
+import ./helpers { after, each_minute, heater, is_near, tariff }
 import ./site { Site }
-
-const each_minute = Settings { ..tariff, interval: 1m }
 
 test "the units that a reset loses don't make room for a load" {
   waiting = Load { ..heater, min_on: 1h, is_paused: true }
@@ -32,7 +30,7 @@ test "whenever a reset comes, it costs only the units that were lost" (minute: M
   site.metered = -3600.0 * F64(lost)
   for _ in 0..20 {
     site.run(1m)
-    learned = site.limiter.loads()[0]
+    learned = site.learned()
     expect is_near(learned.draw, 3600.0) and is_near(learned.rebound, 0.0)
 
     report = site.reports[site.reports.size - 1]
@@ -82,7 +80,7 @@ fn site_after_an_outage(load: Load, before: F64, since: F64) -> Site {
 test "a resume that's forced after a reset in an outage isn't measured against the use before it" {
   var site = site_after_an_outage(Load { ..big_heater, max_pause: 20m }, 10_800.0, 1200.0)
   site.run(29m)
-  expect site.limiter.loads()[0].draw == 6000.0 and site.limiter.loads()[0].rebound == 0.0
+  expect site.learned().draw == 6000.0 and site.learned().rebound == 0.0
   site.run(1m)
   site.base = 7200.0
   site.run(15m)
@@ -94,7 +92,7 @@ test "after a reset in an outage, a load isn't resumed by the use before it" {
   var site = site_after_an_outage(Load { ..big_heater, min_off: 20m }, 1200.0, 8400.0)
   site.run(90m)
   expect site.events.is_empty() and site.windows == List.filled(6, 2100)
-  expect site.limiter.loads()[0].draw == 6000.0 and site.limiter.loads()[0].rebound == 0.0
+  expect site.learned().draw == 6000.0 and site.learned().rebound == 0.0
 }
 
 type Thousands = Int where 0 <= it <= 12
@@ -139,7 +137,7 @@ test "whatever other use becomes in an outage with a reset, no rate or resume go
   }
 
   site.run(30m)
-  learned = site.limiter.loads()[0]
+  learned = site.learned()
   expect is_near(learned.draw, 18_000.0, 900.0) and is_near(learned.rebound, 0.0, 900.0)
   if not is_forced and since != 5 { expect site.is_paused(load) == (since > 5) }
 }
@@ -154,7 +152,7 @@ test "after a reset in an outage, a pause comes when it's needed, and isn't meas
   site.take_reading()
   site.run(14m - ends_at)
   expect site.story() == ["pause heater at {10m}"]
-  expect site.limiter.loads()[0].learned is some(saved) and saved.steady.latest.is_empty()
+  expect site.learned().learned is some(saved) and saved.steady.latest.is_empty()
 }
 
 test "a reading at which a load has gone idle doesn't show other use after an outage" {

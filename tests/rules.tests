@@ -2,7 +2,7 @@
 
 import peaklimiter { Limiter, Load, Order, Settings }
 import random
-import ./helpers { after, is_near, tariff }
+import ./helpers { Base, after, is_near, tariff }
 import ./site { Site }
 
 type Few = Int where 0 <= it <= 3
@@ -120,8 +120,6 @@ test "any readings at all give a refusal or a finite projection" (
     expect report.projected.is_finite() and report.projected >= F64(report.used)
   }
 }
-
-type Base = Int where 0 <= it <= 26
 
 test "with a steady base under the target and loads as described, no window passes the cap" (
   sketches: [Sketch; 4],

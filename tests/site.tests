@@ -45,6 +45,9 @@ pub fn Site.is_paused(self, load: Load) -> Bool {
   latest.action == :pause
 }
 
+// What the limiter has learned of a load, by its place from the lowest priority up.
+pub fn Site.learned(self, place: Int = 0) -> Load { @limiter.loads()[place] }
+
 pub fn Site.run(edit self, time: Duration) {
   for _ in 0..time.seconds() {
     @run_unread(1s)

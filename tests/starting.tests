@@ -1,7 +1,7 @@
 // A meter counts whole units, so the first readings say little about the rate if they come soon.
 
 import peaklimiter { Limiter, Load, Report, Settings }
-import ./helpers { after, heater, is_near, tariff }
+import ./helpers { after, each_minute, heater, is_near, tariff }
 
 test "a first reading that's too soon to show a unit doesn't resume a load" {
   var limiter = Limiter.new(tariff, [Load { ..heater, min_on: 1h, is_paused: true }], after(0s), 0)
@@ -15,9 +15,8 @@ test "one unit just after the start doesn't pause a load or set off a warning" {
 }
 
 test "a pause just after the start comes at once, and doesn't spoil the draw" {
-  running = Load { ..heater, min_on: 10m, since: after(0s) }
-  settings = Settings { ..tariff, interval: 1m }
-  var limiter = Limiter.new(settings, [running], after(14m), 0, used_so_far: 2420)
+  held = Load { ..heater, min_on: 10m, since: after(0s) }
+  var limiter = Limiter.new(each_minute, [held], after(14m), 0, used_so_far: 2420)
 
   // This is in watt-milliseconds. The meter has just turned, or is 0.8 of the way to the next unit.
   var metered = each(0, 2_880_000), now = 14m, is_on = true

@@ -54,14 +54,14 @@ fn check_the_cap(take building: Building) {
 }
 
 // Times a minute apart, from `first` until one has reached `last`.
-fn each_minute(first: Int, last: Int) -> List<Int> {
+fn minutes_apart(first: Int, last: Int) -> List<Int> {
   List.filled_by((last - first).ceil_div(60) + 1, i => first + 60 * i)
 }
 
 test "a reading that comes just before a minimum on time is over doesn't cost the cap" {
   check_the_cap(Building {
     interval: 60,
-    readings: each_minute(0, 540) + each_minute(599, window),
+    readings: minutes_apart(0, 540) + minutes_apart(599, window),
     base: 50,
     appliances: [
       Appliance { name: "low", priority: 0, draw: 40, min_on: 600, since: 0 },
@@ -84,7 +84,7 @@ test "a load that starts between the readings on either side of a boundary doesn
 
   check_the_cap(Building {
     interval: 60,
-    readings: each_minute(30, 2 * window),
+    readings: minutes_apart(30, 2 * window),
     base: 48,
     appliances: [late],
   })
@@ -104,7 +104,7 @@ test "a slow starter isn't resumed for a run that would break the window after n
 
   check_the_cap(Building {
     interval: 60,
-    readings: each_minute(0, 4 * window),
+    readings: minutes_apart(0, 4 * window),
     base: 50,
     appliances: [slow, Appliance { ..slow, name: "b", since: 0, min_off: each(0, 120) }],
   })
@@ -113,7 +113,7 @@ test "a slow starter isn't resumed for a run that would break the window after n
 test "a load whose delay reaches past the next window is paused in time" {
   check_the_cap(Building {
     interval: 60,
-    readings: each_minute(0, 3 * window),
+    readings: minutes_apart(0, 3 * window),
     base: 50,
     appliances: [Appliance { name: "slow", priority: 0, draw: 70, delay: 1900, is_paused: true }],
   })

@@ -2,11 +2,9 @@
 
 import peaklimiter { Limiter, Load, Settings }
 import random
-import ./helpers { after, tariff }
+import ./helpers { after, each_minute, running, tariff }
 import ./model { Appliance, Building, window }
 import ./site { Site }
-
-const each_minute = Settings { ..tariff, interval: 1m }
 
 // Beside 7200 W of other use, its shortest run only fits across a window's end.
 const heater = Load {
@@ -46,8 +44,6 @@ test "a load that never fits leaves the room to a lower one" {
   expect site.minutes_run(heater) == 0 and site.minutes_run(car) == 672
   expect site.windows == List.filled(96, 2360)
 }
-
-fn running(load: Load) -> Load { Load { ..load, is_paused: false, since: after(-1h) } }
 
 test "a lower load that's running is paused to keep a higher one's turn" {
   // Alone, it would never have to be.
