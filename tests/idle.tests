@@ -1,14 +1,12 @@
 // Loads that would draw nothing even if they were allowed to run.
 
 import peaklimiter { BadReading, Estimate, Learned, Limiter, Load, Report, Settings }
-import ./helpers { Tens, after, each_minute, is_near, paused, tariff }
+import ./helpers { Tens, after, each_minute, heater, is_near, paused, running, tariff }
 import ./site { Site }
 
-fn car(draw: F64) -> Load { Load { name: "car", priority: 1, draw, since: after(-1h) } }
+fn low_car(draw: F64) -> Load { running(Load { name: "car", priority: 1, draw }) }
 
-fn heater(draw: F64) -> Load {
-  Load { name: "heater", priority: 2, draw, since: after(-1h) }
-}
+fn high_heater(draw: F64) -> Load { running(Load { ..heater, priority: 2, draw }) }
 
 fn idle(load: Load) -> Load { Load { ..load, is_idle: true } }
 
@@ -24,7 +22,7 @@ fn idle_names(limiter: Limiter) -> List<Text> {
 }
 
 test "each reading's list replaces the one before, and may name a paused load" {
-  loads = [idle(heater(6000.0)), Load { ..car(4800.0), is_paused: true, min_off: 2h }]
+  loads = [idle(high_heater(6000.0)), Load { ..low_car(4800.0), is_paused: true, min_off: 2h }]
   var limiter = Limiter.new(each_minute, loads, after(0s), 0)
   expect idle_names(limiter) == ["heater"]
   _ = limiter.update(after(1m), 10, idle: ["car", "car"])
@@ -35,7 +33,7 @@ test "each reading's list replaces the one before, and may name a paused load" {
 
 test "an unknown name refuses a reading, if nothing else does" {
   settings = Settings { ..each_minute, max_gap: 1h, max_rate: 40_000 }
-  var limiter = Limiter.new(settings, [car(4800.0), idle(heater(6000.0))], after(0s), 100)
+  var limiter = Limiter.new(settings, [low_car(4800.0), idle(high_heater(6000.0))], after(0s), 100)
   names: List<Text> = ["car", "boiler", "pool"]
   expect limiter.update(after(1m), 200, idle: names) fails :unknown_load("boiler")
   expect limiter.update(after(0m), 200, idle: names) fails :out_of_order
@@ -50,7 +48,7 @@ test "an unknown name refuses a reading, if nothing else does" {
 }
 
 test "a load that goes idle between readings isn't taken for a change in other use" {
-  var site = Site.new(each_minute, [heater(6000.0)], 3000.0)
+  var site = Site.new(each_minute, [high_heater(6000.0)], 3000.0)
   site.run(270s)
   site.loads[0].is_idle = true
   site.run(30s)
@@ -58,7 +56,7 @@ test "a load that goes idle between readings isn't taken for a change in other u
 }
 
 test "what no time of going idle can explain is put down to other use" {
-  var site = Site.new(each_minute, [heater(6000.0)], 3000.0)
+  var site = Site.new(each_minute, [high_heater(6000.0)], 3000.0)
   site.run(4m)
   site.base = 9000.0
   site.run(30s)
@@ -69,30 +67,30 @@ test "what no time of going idle can explain is put down to other use" {
 }
 
 test "a fall that no time of waking can explain is put down to other use" {
-  var limiter = Limiter.new(each_minute, [idle(heater(6000.0))], after(0s), 0)
+  var limiter = Limiter.new(each_minute, [idle(high_heater(6000.0))], after(0s), 0)
   _ = limiter.update(after(1m), 50, idle: ["heater"])
   expect is_near(limiter.update(after(2m), 70).projected, 70.0 + 13.0 * 120.0)
 }
 
 test "the first list is taken to have held since the start" {
-  start = Load { ..heater(6000.0), is_idle: each(false, true) }
+  start = Load { ..high_heater(6000.0), is_idle: each(false, true) }
   var listed = Limiter.new(each_minute, [start], after(0s), 0), unlisted = copy listed
   expect is_near(listed.update(after(1m), 120, idle: ["heater"]).projected, 1800.0)
   expect is_near(unlisted.update(after(1m), 120).projected, 1800.0)
 }
 
 test "a load that wakes after hours in which nothing was used is projected in full" {
-  var site = Site.new(tariff, [heater(3600.0)], 0.0)
+  var site = Site.new(tariff, [high_heater(3600.0)], 0.0)
   site.loads[0].draw = 360.0
   site.run(1m)
-  site.loads[0] = idle(heater(3600.0))
+  site.loads[0] = idle(high_heater(3600.0))
   site.run(2h)
   report = site.limiter.update(after(2h + 70s), u64(site.windows.sum()))
   expect is_near(report.projected, 830.0)
 }
 
 test "a list that comes with the reading after a reset still counts" {
-  var limiter = Limiter.new(each_minute, [heater(6000.0)], after(0s), 0)
+  var limiter = Limiter.new(each_minute, [high_heater(6000.0)], after(0s), 0)
   _ = limiter.update(after(1m), 150)
   limiter.reset_counter(0)
   expect is_near(limiter.update(after(2m), 10, idle: ["heater"]).projected, 160.0 + 13.0 * 50.0)
@@ -100,7 +98,7 @@ test "a list that comes with the reading after a reset still counts" {
 }
 
 test "waking starts no minimum time and no rebound" {
-  load = Load { ..heater(6000.0), rebound: 3000.0, min_on: 20m }
+  load = Load { ..high_heater(6000.0), rebound: 3000.0, min_on: 20m }
   var site = Site.new(each_minute, [idle(load)], 3000.0)
   site.run(90s)
   site.loads[0].is_idle = false
@@ -112,7 +110,7 @@ test "waking starts no minimum time and no rebound" {
 }
 
 test "the warning doesn't count on pausing an idle load" {
-  var site = Site.new(each_minute, [idle(car(7200.0)), heater(3000.0)], 10_800.0)
+  var site = Site.new(each_minute, [idle(low_car(7200.0)), high_heater(3000.0)], 10_800.0)
   site.loads[1].draw = 4800.0
   site.run(1m)
   expect site.story() == ["pause car at 60s", "pause heater at 60s"]
@@ -124,7 +122,7 @@ test "the warning doesn't count on pausing an idle load" {
 }
 
 fn site_with_an_idle_heater() -> Site {
-  Site.new(each_minute, [car(4800.0), idle(heater(6000.0))], 7200.0)
+  Site.new(each_minute, [low_car(4800.0), idle(high_heater(6000.0))], 7200.0)
 }
 
 fn check_that_one_minute_was_kept(site: Site) {
@@ -177,8 +175,8 @@ test "a load that wakes for the last minute has room for it" {
 }
 
 fn site_with_a_held_heater(base: F64) -> Site {
-  held = Load { ..heater(6000.0), since: after(0s), min_on: 20m }
-  Site.new(each_minute, [car(4800.0), idle(held)], base)
+  held = Load { ..high_heater(6000.0), since: after(0s), min_on: 20m }
+  Site.new(each_minute, [low_car(4800.0), idle(held)], base)
 }
 
 test "room is kept for an idle load's minimum on time, and handed back as that passes" {
@@ -194,7 +192,7 @@ test "a load that wakes in its minimum on time has room for all of it" {
   site.loads[1].is_idle = false
   site.run(14m)
   expect site.events.filter(event => event.at < 15m).map(event => event.at) == [1m]
-  expect not site.is_paused(heater(6000.0)) and site.windows == [2380]
+  expect not site.is_paused(high_heater(6000.0)) and site.windows == [2380]
 }
 
 test "room that can't be kept is no cause for a warning" {
@@ -204,8 +202,8 @@ test "room that can't be kept is no cause for a warning" {
 }
 
 test "no room is kept for an idle load that's paused, and its resume measures nothing" {
-  resting = Load { ..paused(heater(6000.0), 0s), min_off: 5m }
-  var site = Site.new(each_minute, [paused(car(4800.0), -1h), idle(resting)], 6000.0)
+  resting = Load { ..paused(high_heater(6000.0), 0s), min_off: 5m }
+  var site = Site.new(each_minute, [paused(low_car(4800.0), -1h), idle(resting)], 6000.0)
   site.run(5m)
   expect site.story() == ["resume car at {1m}", "resume heater at {5m}"]
   site.run(10m)
@@ -213,8 +211,8 @@ test "no room is kept for an idle load that's paused, and its resume measures no
 }
 
 test "a lower load doesn't wait for an idle one that has no room" {
-  waiting = Load { ..paused(heater(6000.0), -1h), min_on: 10m }
-  loads = [paused(car(600.0), -1h), idle(waiting)]
+  waiting = Load { ..paused(high_heater(6000.0), -1h), min_on: 10m }
+  loads = [paused(low_car(600.0), -1h), idle(waiting)]
   var limiter = Limiter.new(each_minute, loads, after(0s), 0, used_so_far: 2000)
   var awake = copy limiter
   expect limiter.update(after(1m), 0, idle: ["heater"]).orders.map(order => order.load) == ["car"]
@@ -222,24 +220,24 @@ test "a lower load doesn't wait for an idle one that has no room" {
 }
 
 test "once an idle load's pause has taken effect, only it and those above wait for smoothing" {
-  slow = Load { ..paused(heater(600.0), 0s), delay: 1m }
-  oven = Load { ..paused(car(600.0), -1h), name: "oven", priority: 3 }
-  var site = Site.new(each_minute, [paused(car(600.0), -1h), idle(slow), oven], 0.0)
+  slow = Load { ..paused(high_heater(600.0), 0s), delay: 1m }
+  oven = Load { ..paused(low_car(600.0), -1h), name: "oven", priority: 3 }
+  var site = Site.new(each_minute, [paused(low_car(600.0), -1h), idle(slow), oven], 0.0)
   site.run(2m)
   expect site.story() == ["resume car at {1m}", "resume oven at {2m}", "resume heater at {2m}"]
 }
 
 test "room is kept for an idle load from the reading that resumes it" {
   // There's room for 1160 units, of which the heater's minimum and an interval take 1100.
-  returning = Load { ..paused(heater(6000.0), -1h), min_on: 10m }
-  loads = [car(4800.0), idle(returning)]
+  returning = Load { ..paused(high_heater(6000.0), -1h), min_on: 10m }
+  loads = [low_car(4800.0), idle(returning)]
   var limiter = Limiter.new(each_minute, loads, after(0s), 0, used_so_far: 1160)
   orders = limiter.update(after(1m), 80, idle: ["heater"]).orders
   expect orders.map(order => "{order.action} {order.load}") == ["pause car", "resume heater"]
 }
 
 test "an unplugged car costs neither the cap nor its own draw" {
-  var site = Site.new(each_minute, [idle(car(7200.0)), heater(4800.0)], 7200.0)
+  var site = Site.new(each_minute, [idle(low_car(7200.0)), high_heater(4800.0)], 7200.0)
   site.run(15m)
   expect site.story()[..2] == ["pause car at {1m}", "pause heater at {7m}"]
   expect site.windows == [2360] and site.reports.all(report => report.warnings.is_empty())
@@ -247,7 +245,7 @@ test "an unplugged car costs neither the cap nor its own draw" {
 }
 
 test "a load that goes idle while it's paused isn't measured, and leaves the others their shares" {
-  var site = Site.new(each_minute, [car(3000.0), heater(3000.0)], 10_800.0)
+  var site = Site.new(each_minute, [low_car(3000.0), high_heater(3000.0)], 10_800.0)
   for edit load in site.loads { load.draw = 3600.0 }
   site.run(1m)
   expect site.events.size == 2
@@ -257,7 +255,7 @@ test "a load that goes idle while it's paused isn't measured, and leaves the oth
 }
 
 test "a load that's idle at just one reading of its measurement isn't measured" {
-  var site = Site.new(tariff, [Load { ..heater(3600.0), min_on: 1h + 30s }], 10_800.0)
+  var site = Site.new(tariff, [Load { ..high_heater(3600.0), min_on: 1h + 30s }], 10_800.0)
   idle_at = each(30s, 40s, 50s, 60s, 70s)
   while site.now < 80s {
     site.loads[0].is_idle = site.now + 10s == idle_at
@@ -271,8 +269,8 @@ test "a load that's idle at just one reading of its measurement isn't measured" 
 test "a running load that goes idle or wakes spoils a measurement, or keeps it from starting" {
   was_idle = each(false, true)
   change_at = each(90s, 150s, 210s)
-  held = Load { ..heater(3000.0), min_on: 2h, is_idle: was_idle }
-  var site = Site.new(each_minute, [Load { ..car(3600.0), min_on: 62m }, held], 10_800.0)
+  held = Load { ..high_heater(3000.0), min_on: 2h, is_idle: was_idle }
+  var site = Site.new(each_minute, [Load { ..low_car(3600.0), min_on: 62m }, held], 10_800.0)
   site.run(change_at)
   site.loads[1].is_idle = not was_idle
   site.run(3m)
@@ -282,10 +280,10 @@ test "a running load that goes idle or wakes spoils a measurement, or keeps it f
 test "a paused load that goes idle or wakes spoils a measurement only while it could still draw" {
   was_idle = each(false, true)
   delay = each(1m, 61s)
-  resting = Load { ..paused(heater(0.0), 0s), min_off: 1h, delay, is_idle: was_idle }
+  resting = Load { ..paused(high_heater(0.0), 0s), min_off: 1h, delay, is_idle: was_idle }
   measured = Estimate { value: 0.0, guess: 0.0, latest: [0.0] }
   known = Load { ..resting, learned: Learned { steady: measured, resumed: measured } }
-  var site = Site.new(each_minute, [car(3600.0), known], 10_800.0)
+  var site = Site.new(each_minute, [low_car(3600.0), known], 10_800.0)
   site.run(1m)
   site.loads[1].is_idle = not was_idle
   site.run(1m)
@@ -293,7 +291,7 @@ test "a paused load that goes idle or wakes spoils a measurement only while it c
 }
 
 test "a load that started idle isn't measured against a first reading that it may have slept in" {
-  var site = Site.new(each_minute, [idle(car(7200.0))], 14_400.0)
+  var site = Site.new(each_minute, [idle(low_car(7200.0))], 14_400.0)
   site.run(30s)
   site.loads[0].is_idle = false
   site.run(90s)
@@ -301,8 +299,8 @@ test "a load that started idle isn't measured against a first reading that it ma
 }
 
 test "a load that the first list names needn't have started idle for another to be measured" {
-  var site = Site.new(each_minute, [car(7200.0), heater(3000.0)], 10_800.0)
-  site.loads = [idle(car(7200.0)), heater(4800.0)]
+  var site = Site.new(each_minute, [low_car(7200.0), high_heater(3000.0)], 10_800.0)
+  site.loads = [idle(low_car(7200.0)), high_heater(4800.0)]
   site.run(2m)
   expect is_near(site.learned(1).draw, 4800.0) and not site.is_measured(0)
 }
@@ -311,7 +309,7 @@ type Second = Int where 0 <= it <= 9
 
 // The car wakes `second` into the interval that ends at 70s, and is paused `wait` after that.
 fn site_paused_after_waking(guess: F64, second: Int, wait: Duration) -> Site {
-  held = Load { ..car(guess), since: after(0s), min_on: 70s + wait }
+  held = Load { ..low_car(guess), since: after(0s), min_on: 70s + wait }
   var site = Site.new(tariff, [idle(held)], 18_000.0)
   site.loads[0].draw = 7200.0
   site.run(60s + 1s * second)
@@ -342,7 +340,8 @@ test "however soon after waking a load is paused, it's measured well or not at a
 test "a load that wakes near a boundary has its units allowed for in the window that they're in" {
   // The readings are at 14m 30s and 15m 30s, and the count splits the heater's units evenly.
   (units, really_after, counted_after) = each((0, 0, 0), (40, 40, 20), (50, 50, 25), (80, 50, 40))
-  var limiter = Limiter.new(each_minute, [idle(heater(6000.0))], after(810s), 0, used_so_far: 0)
+  var limiter =
+    Limiter.new(each_minute, [idle(high_heater(6000.0))], after(810s), 0, used_so_far: 0)
   _ = limiter.update(after(870s), 20, idle: ["heater"])
   report = limiter.update(after(930s), u64(40 + units))
   expect report.used == 10 + counted_after
@@ -351,15 +350,16 @@ test "a load that wakes near a boundary has its units allowed for in the window 
 
 test "a load that goes idle near a boundary adds nothing to what's counted" {
   units = each(0, 40, 80, 100)
-  var limiter = Limiter.new(each_minute, [heater(6000.0)], after(810s), 0, used_so_far: 0)
+  var limiter = Limiter.new(each_minute, [high_heater(6000.0)], after(810s), 0, used_so_far: 0)
   _ = limiter.update(after(870s), 120)
   report = limiter.update(after(930s), u64(140 + units), idle: ["heater"])
   expect is_near(report.projected, F64(report.used) + 14.5 * 20.0)
 }
 
 test "a reset just after the start doesn't make the second list count as the first" {
-  held = Load { ..heater(3000.0), min_on: 2h }
-  var limiter = Limiter.new(each_minute, [Load { ..car(3600.0), min_on: 62m }, held], after(0s), 0)
+  held = Load { ..high_heater(3000.0), min_on: 2h }
+  var limiter =
+    Limiter.new(each_minute, [Load { ..low_car(3600.0), min_on: 62m }, held], after(0s), 0)
   limiter.reset_counter(0)
   _ = limiter.update(after(1m), 290)
 

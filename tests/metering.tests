@@ -139,14 +139,14 @@ test "a rebound is projected to end" {
   expect is_near(limiter.update(after(10s), 30).projected, 3.0 * 300.0 + 2.0 * 600.0)
 }
 
-test "a load that's idle isn't projected to use anything" {
+test "a running load that the meter doesn't show isn't projected to use anything" {
   var limiter = Limiter.new(tariff, [heater], after(0s), 0)
   expect is_near(limiter.update(after(10s), 0).projected, 0.0)
 }
 
 type Small = Int where 0 <= it <= 9
 
-test "a load that's resumed is projected in full until it shows, however idle the others are" (
+test "a load that's resumed is projected in full until it shows, however little the others draw" (
   metered: Small,
   described: Small,
   delay: Small,

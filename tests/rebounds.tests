@@ -1,12 +1,10 @@
 // A load's rebound is kept apart from its draw.
 
 import peaklimiter { Load }
-import ./helpers { after, each_minute, is_near }
+import ./helpers { each_minute, heater, is_near, paused, running }
 import ./site { Site }
 
-fn paused_heater(draw: F64) -> Load {
-  Load { name: "heater", priority: 1, draw, is_paused: true, since: after(0s) }
-}
+fn paused_heater(draw: F64) -> Load { paused(Load { ..heater, draw }, 0s) }
 
 test "a rebound that's left to be learned isn't taken for the draw, and a wrong guess is learned" {
   (guess, rebound) = each((3000.0, 3000.0), (2400.0, 3000.0), (1500.0, 0.0), (6000.0, 0.0))
@@ -38,9 +36,9 @@ fn Site.run_with_draw(edit self, time: Duration, draw: F64) {
 }
 
 test "a true draw stays true if the rebound is all in its first minute" {
-  running = Load { name: "heater", priority: 1, draw: 6000.0, min_on: 2m, since: after(-1h) }
-  var site = Site.new(each_minute, [Load { ..running, rebound: 600.0 }], 7800.0)
-  site.loads[0] = Load { ..running, rebound: 3000.0, rebound_time: 1m }
+  big = running(Load { ..heater, draw: 6000.0, min_on: 2m })
+  var site = Site.new(each_minute, [Load { ..big, rebound: 600.0 }], 7800.0)
+  site.loads[0] = Load { ..big, rebound: 3000.0, rebound_time: 1m }
   site.run_with_draw(24h, 6000.0)
   expect site.windows.all(used => used <= 2500)
 }

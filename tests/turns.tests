@@ -2,13 +2,13 @@
 
 import peaklimiter { Limiter, Load, Settings }
 import random
-import ./helpers { after, each_minute, running, tariff }
+import ./helpers { after, each_minute, heater, running, tariff }
 import ./model { Appliance, Building, window }
 import ./site { Site }
 
 // Beside 7200 W of other use, its shortest run only fits across a window's end.
-const heater = Load {
-  name: "heater",
+const tight_heater = Load {
+  ..heater,
   priority: 2,
   draw: 4800.0,
   min_on: 10m,
@@ -29,7 +29,7 @@ fn Site.minutes_run(self, load: Load) -> Int {
 
 test "a load whose runs cross a window's end has the same runs beside a lower one" {
   max_pause: Duration? = if each(false, true) { 20m } else { none }
-  var site = Site.new(each_minute, [Load { ..heater, max_pause }, car], 7200.0)
+  var site = Site.new(each_minute, [Load { ..tight_heater, max_pause }, car], 7200.0)
   site.run(24h)
   expect site.story() == List.filled_by(48, i => 30m * i).flat_map(from => {
     ["resume heater at {from + 8m}", "pause heater at {from + 22m}"]
@@ -39,21 +39,21 @@ test "a load whose runs cross a window's end has the same runs beside a lower on
 }
 
 test "a load that never fits leaves the room to a lower one" {
-  var site = Site.new(each_minute, [Load { ..heater, min_on: 30m }, car], 7200.0)
+  var site = Site.new(each_minute, [Load { ..tight_heater, min_on: 30m }, car], 7200.0)
   site.run(24h)
-  expect site.minutes_run(heater) == 0 and site.minutes_run(car) == 672
+  expect site.minutes_run(tight_heater) == 0 and site.minutes_run(car) == 672
   expect site.windows == List.filled(96, 2360)
 }
 
 test "a lower load that's running is paused to keep a higher one's turn" {
   // Alone, it would never have to be.
-  var site = Site.new(each_minute, [heater, running(Load { ..car, draw: 2400.0 })], 7200.0)
+  var site = Site.new(each_minute, [tight_heater, running(Load { ..car, draw: 2400.0 })], 7200.0)
   site.run(30m)
   expect site.story() == ["pause car at {1m}", "resume heater at {8m}", "pause heater at {22m}"]
 }
 
 test "a lower load keeps the rest of a window, if the next will do for a higher one" {
-  loads = [Load { ..heater, min_on: 5m }, running(Load { ..car, draw: 600.0 })]
+  loads = [Load { ..tight_heater, min_on: 5m }, running(Load { ..car, draw: 600.0 })]
   var site = Site.new(each_minute, loads, 7200.0)
   site.limiter = Limiter.new(each_minute, loads, after(0s), 0, used_so_far: 400)
   site.run(15m)
@@ -63,16 +63,16 @@ test "a lower load keeps the rest of a window, if the next will do for a higher 
 test "while a lower load that's held on is in a higher one's way, only short runs start" {
   held = Load { ..car, name: "held", draw: 1200.0, min_on: 2h, is_paused: false, since: after(0s) }
   fan = Load { ..car, name: "fan", draw: 300.0, min_on: each(10m, 2h) }
-  var site = Site.new(each_minute, [heater, held, fan], 7200.0)
+  var site = Site.new(each_minute, [tight_heater, held, fan], 7200.0)
   site.run(1h)
-  expect site.minutes_run(heater) == 0
+  expect site.minutes_run(tight_heater) == 0
     and site.minutes_run(fan) == if fan.min_on == 2h { 0 } else { 59 }
   site.run(90m)
-  expect site.minutes_run(heater) > 0
+  expect site.minutes_run(tight_heater) > 0
 }
 
 test "a lower load doesn't wait for one that only fits until it's up to speed" {
-  pump = Load { ..heater, draw: 3600.0, rebound: -1800.0, min_on: 25m }
+  pump = Load { ..tight_heater, draw: 3600.0, rebound: -1800.0, min_on: 25m }
   var site =
     Site.new(Settings { ..tariff, interval: 5m }, [pump, Load { ..car, draw: 600.0 }], 6360.0)
   site.run(2h)
@@ -80,14 +80,14 @@ test "a lower load doesn't wait for one that only fits until it's up to speed" {
 }
 
 test "a reading that's too soon to show other use pauses nothing for a turn" {
-  huge = Load { ..heater, draw: 24_000.0 }
+  huge = Load { ..tight_heater, draw: 24_000.0 }
   var limiter = Limiter.new(each_minute, [huge, running(car)], after(0s), 0)
   expect limiter.update(after(500ms), 1).orders.is_empty()
 }
 
 test "the meter's rounding doesn't let a lower load into a turn that only just fits" {
   // It needs 550 of the 566 that two windows have, and rounding moves that by up to 60.
-  tight = Load { ..heater, draw: 3600.0, min_on: 9m }
+  tight = Load { ..tight_heater, draw: 3600.0, min_on: 9m }
   var site = Site.new(tariff, [tight, Load { ..car, draw: 6000.0, min_on: 1m }], 8468.0)
   var alone = Site.new(tariff, [tight], 8468.0)
   site.run(2h)
@@ -179,10 +179,11 @@ test "a load gets a turn that drifting readings only reach every few windows" {
 test "a turn that's only open for a moment is kept if a reading comes then, and otherwise not" {
   // The heater's run of 15 minutes only fits if it starts at 7m 30s.
   (gap, is_kept) = each((30s, true), (1m, false))
-  var site = Site.new(each_minute, [Load { ..heater, draw: 4790.0, min_on: 14m }, car], 7200.0)
+  var site =
+    Site.new(each_minute, [Load { ..tight_heater, draw: 4790.0, min_on: 14m }, car], 7200.0)
   site.interval = gap
   site.run(1h)
-  expect (site.minutes_run(heater) > 0) == is_kept and (site.minutes_run(car) == 0) == is_kept
+  expect (site.minutes_run(tight_heater) > 0) == is_kept and (site.minutes_run(car) == 0) == is_kept
 }
 
 test "a load that gets no turn alone changes nothing for the lower loads" (seed: u64) {
