@@ -2,7 +2,7 @@
 // with no tolerance. Times are whole seconds, and rates are whole units a second. It shares no code
 // with the limiter.
 
-import peaklimiter { Limiter, Load, Report, Settings }
+import peaklimiter { BadReading, BadSetting, Limiter, Load, Report, Settings }
 import random { Rng }
 import ./helpers { after }
 
@@ -152,6 +152,16 @@ pub fn Building.run(edit self, judge: fn(Building, Int, Report)) {
   }
 }
 
+// A seed stands for a batch of buildings, since some faults show in only one of several hundred.
+pub fn check_batch(
+  seed: u64,
+  generate: fn(u64) -> Building,
+  check: fn(Building) fails BadSetting | BadReading,
+  size: u64 = 40,
+) {
+  for i in 0..size { check(generate(seed *% size +% i)) }
+}
+
 // Five windows in a building whose cap is 100 units a second. Most have no margin.
 pub fn Building.random(seed: u64) -> Building {
   var rng = random.new(seed)
@@ -212,6 +222,12 @@ pub fn Building.impatient(seed: u64) -> Building {
   }
 
   building
+}
+
+// Makes a random building's delays as long as three windows.
+pub fn Building.slowed(take self) -> Building {
+  for edit each in @appliances { each.delay *= 27 }
+  self
 }
 
 fn random_appliance(edit rng: Rng, name: Str) -> Appliance {

@@ -2,7 +2,7 @@
 // readings come unevenly and miss the boundaries.
 
 import peaklimiter { Order, Report }
-import ./model { Appliance, Building, Run, window }
+import ./model { Appliance, Building, Run, check_batch, window }
 
 // For its first 30 seconds, the limiter takes it that the meter may have counted a unit too many.
 fn is_starting(building: Building, now: Int) -> Bool { now < building.readings[0] + 30 }
@@ -119,26 +119,22 @@ test "a load whose delay reaches past the next window is paused in time" {
   })
 }
 
-// A seed stands for this many buildings, since some faults show in only one of several hundred.
-const batch = 40
-
 test "a window that pausing can keep under the cap stays under" (seed: u64) {
-  for i in 0..batch { check_the_cap(Building.random(seed *% batch +% u64(i))) }
+  check_batch(seed, Building.random, check_the_cap)
+}
+
+// A quarter of these have long delays too.
+fn napping_in_groups(seed: u64) -> Building {
+  building = Building.napping(seed, in_groups: true)
+  if seed % 4 == 0 { building.slowed() } else { building }
 }
 
 test "no waking takes a window past its target, if pausing could have prevented it" (seed: u64) {
-  for i in 0..batch {
-    var building = Building.napping(seed *% batch +% u64(i), in_groups: true)
-    if i % 4 == 0 {
-      for edit each in building.appliances { each.delay *= 27 }
-    }
-
-    check_the_cap(building)
-  }
+  check_batch(seed, napping_in_groups, check_the_cap)
 }
 
 test "a window ends over its target only by what forced runs and minimum times add" (seed: u64) {
-  for i in 0..batch { check_the_cap(Building.impatient(seed *% batch +% u64(i))) }
+  check_batch(seed, Building.impatient, check_the_cap)
 }
 
 // What the open window's count is above its real use, by how the units at its start were split.
@@ -303,17 +299,15 @@ fn check_the_pauses(take building: Building) {
 }
 
 test "no load is paused that could have waited for the next reading" (seed: u64) {
-  for i in 0..batch { check_the_pauses(Building.random(seed *% batch +% u64(i))) }
+  check_batch(seed, Building.random, check_the_pauses)
 }
 
 test "no more room is kept for idle loads than they'd use if all woke" (seed: u64) {
-  for i in 0..batch { check_the_pauses(Building.napping(seed *% batch +% u64(i))) }
+  check_batch(seed, Building.napping, check_the_pauses)
 }
 
 test "no more room is kept for forced runs than they could use" (seed: u64) {
-  for i in 0..batch / 4 {
-    check_the_pauses(Building.impatient(seed *% batch +% u64(i)))
-  }
+  check_batch(seed, Building.impatient, check_the_pauses, size: 10)
 }
 
 // The second half of rule 5, under a cap that has one unit to spare with every load at its highest.
@@ -337,40 +331,34 @@ fn check_the_resumes(take building: Building) {
 }
 
 test "with just enough room for everything, each load comes back at its first chance" (seed: u64) {
-  for i in 0..batch { check_the_resumes(Building.random(seed *% batch +% u64(i))) }
+  check_batch(seed, Building.random, check_the_resumes)
 }
 
 test "with just enough room for everything, going idle and waking hold no load back" (seed: u64) {
-  for i in 0..batch { check_the_resumes(Building.napping(seed *% batch +% u64(i))) }
+  check_batch(seed, Building.napping, check_the_resumes)
 }
 
 test "with just enough room for everything, longest pauses hold no load back" (seed: u64) {
-  for i in 0..batch / 4 {
-    check_the_resumes(Building.impatient(seed *% batch +% u64(i)))
-  }
+  check_batch(seed, Building.impatient, check_the_resumes, size: 10)
 }
 
 test "with delays of up to three windows, the cap holds and no load is paused while all fit" (
   seed: u64,
 ) {
-  for i in 0..batch {
-    var building = Building.random(seed *% batch +% u64(i))
-    for edit each in building.appliances { each.delay *= 27 }
-    check_the_cap(building)
-    check_the_resumes(building)
-  }
+  check_batch(seed, Building.random, building => {
+    check_the_cap(building.slowed())
+    check_the_resumes(building.slowed())
+  })
 }
 
 test "with delays longer than a longest pause, the cap, the warning and the projection hold" (
   seed: u64,
 ) {
-  for i in 0..batch / 4 {
-    var building = Building.impatient(seed *% batch +% u64(i))
-    for edit each in building.appliances { each.delay *= 27 }
-    check_the_cap(building)
-    check_the_resumes(building)
-    check_the_warnings(building)
-  }
+  check_batch(seed, Building.impatient, building => {
+    check_the_cap(building.slowed())
+    check_the_resumes(building.slowed())
+    check_the_warnings(building.slowed())
+  }, size: 10)
 }
 
 // The open window's use if each load runs for as little as it may, with the readings that make that
@@ -426,27 +414,27 @@ fn check_the_warnings(take building: Building) {
 test "there's a warning whenever the cap can no longer be met, and none while it surely can" (
   seed: u64,
 ) {
-  for i in 0..batch { check_the_warnings(Building.random(seed *% batch +% u64(i))) }
+  check_batch(seed, Building.random, check_the_warnings)
 }
 
 test "the projection and the warning count an idle load as nothing, whenever it changed" (
   seed: u64,
 ) {
-  for i in 0..batch {
-    check_the_warnings(Building.napping(seed *% batch +% u64(i)))
-  }
+  check_batch(seed, Building.napping, check_the_warnings)
 }
 
 test "the warning counts forced runs, and the projection doesn't until they start" (seed: u64) {
-  for i in 0..batch / 4 {
-    check_the_warnings(Building.impatient(seed *% batch +% u64(i)))
-  }
+  check_batch(seed, Building.impatient, check_the_warnings, size: 10)
 }
 
 // A report doesn't say what was miscounted at its window's start, so these restart in the first.
-fn check_a_restart(take building: Building, turn: Int) {
+fn restarting(seed: u64) -> Building {
+  building = Building.random(seed)
   early = building.readings.filter(at => at < window)
-  building.restart_at = early[turn % early.size]
+  Building { ..building, restart_at: early[Int(seed % u64(early.size))] }
+}
+
+fn check_a_restart(take building: Building) {
   var before = copy building
   building.run((after, now, report) => {
     real = overcount(after, now, report) + after.window_use(now / window)
@@ -460,5 +448,5 @@ fn check_a_restart(take building: Building, turn: Int) {
 }
 
 test "a restart doesn't upset the projection, or the wait for earlier orders" (seed: u64) {
-  for i in 0..batch { check_a_restart(Building.random(seed *% batch +% u64(i)), i) }
+  check_batch(seed, restarting, check_a_restart)
 }

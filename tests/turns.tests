@@ -3,7 +3,7 @@
 import peaklimiter { Limiter, Load, Settings }
 import random
 import ./helpers { after, each_minute, heater, running, tariff }
-import ./model { Appliance, Building, window }
+import ./model { Appliance, Building, check_batch, window }
 import ./site { Site }
 
 // Beside 7200 W of other use, its shortest run only fits across a window's end.
@@ -155,17 +155,12 @@ fn check_its_turns(building: Building) {
   expect runs_in_hour(beside, 2) or runs_in_hour(beside, 3)
 }
 
-// A seed stands for this many buildings.
-const batch = 8
-
 test "a load that keeps getting turns alone gets them beside any lower loads" (seed: u64) {
-  for i in 0..batch { check_its_turns(contested(seed *% batch +% u64(i))) }
+  check_batch(seed, contested, check_its_turns, size: 8)
 }
 
 test "a load gets its turns whenever the readings come" (seed: u64) {
-  for i in 0..batch {
-    check_its_turns(contested_at_odd_times(seed *% batch +% u64(i)))
-  }
+  check_batch(seed, contested_at_odd_times, check_its_turns, size: 8)
 }
 
 test "a load that fills each window exactly gets its turns" {
@@ -186,12 +181,12 @@ test "a turn that's only open for a moment is kept if a reading comes then, and 
   expect (site.minutes_run(tight_heater) > 0) == is_kept and (site.minutes_run(car) == 0) == is_kept
 }
 
+fn check_it_is_harmless(building: Building) {
+  alone = run_only(building, each => each.name == "high")[0]
+  if not alone.is_paused or not alone.past.is_empty() { return }
+  expect run_only(building, _ => true) == run_only(building, each => each.name != "high") + [alone]
+}
+
 test "a load that gets no turn alone changes nothing for the lower loads" (seed: u64) {
-  for i in 0..batch {
-    building = contested(seed *% batch +% u64(i))
-    alone = run_only(building, each => each.name == "high")[0]
-    if not alone.is_paused or not alone.past.is_empty() { continue }
-    expect run_only(building, _ => true)
-      == run_only(building, each => each.name != "high") + [alone]
-  }
+  check_batch(seed, contested, check_it_is_harmless, size: 8)
 }
