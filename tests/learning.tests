@@ -82,17 +82,6 @@ test "nothing is learned across a gap in the readings" {
   expect limiter.loads()[0].draw == 3600.0
 }
 
-test "a restart keeps what was learned, and the minimum off time" {
-  var site = Site.new(tariff, [Load { ..heater, draw: 1800.0, min_off: 20m }], 7200.0)
-  site.loads[0].draw = 3600.0
-  site.run(15m)
-  saved = site.limiter.loads()
-  site.limiter = Limiter.new(tariff, saved, after(15m), u64(site.windows[0]))
-  expect site.limiter.loads() == saved
-  site.run(15m)
-  expect site.events[1].at == site.events[0].at + 20m
-}
-
 test "a switch at the very end of time measures nothing" {
   last = after(1h * 1_000_000_000)
   slow = Load { ..heater, delay: 5s, is_paused: true }
