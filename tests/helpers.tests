@@ -9,6 +9,9 @@ pub const each_minute = Settings { ..tariff, interval: 1m }
 // It uses 1 Wh a second.
 pub const heater = Load { name: "heater", priority: 1, draw: 3600.0 }
 
+// It's the same size, and is paused first.
+pub const pool = Load { name: "pool", priority: 0, draw: 3600.0 }
+
 pub fn after(time: Duration) -> Moment { Moment.epoch() + time }
 
 // The load, switched on an hour before the start.

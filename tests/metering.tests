@@ -1,3 +1,5 @@
+// Counting and projecting the units, and refusing readings and settings that make no sense.
+
 import peaklimiter { BadSetting, Closed, Limiter, Load, Settings }
 import ./helpers { after, each_minute, heater, is_near, tariff }
 

@@ -4,6 +4,8 @@ import bytes { Bytes }
 import codec
 import peaklimiter { Estimate, Learned, Limiter, Load, Settings }
 import ./helpers { after, each_minute, heater, is_near, tariff }
+import ./judging { is_measuring, overcount, position }
+import ./model { Building, check_batch, window }
 import ./site { Site }
 
 // Resumes wait for 30 seconds of readings after a start.
@@ -97,6 +99,30 @@ test "a restart doesn't take a run to have begun, if it was ended before it show
   site.run(10s)
   expect site.story() == ["resume heater at 30s", "pause heater at 60s"]
   expect is_near(site.reports[6].projected, 930.0)
+}
+
+// A report doesn't say what was miscounted at its window's start, so these restart in the first.
+fn restarting(seed: u64) -> Building {
+  building = Building.random(seed)
+  early = building.readings.filter(at => at < window)
+  Building { ..building, restart_at: early[Int(seed % u64(early.size))] }
+}
+
+fn check_a_restart(take building: Building) {
+  var before = copy building
+  building.run((after, now, report) => {
+    real = overcount(after, now, report) + after.window_use(now / window)
+    expect -0.001 < report.projected - F64(real) < 1.0
+    expect report.orders.all(order => {
+      order.action == :pause or not is_measuring(before, position(before, order), now)
+    })
+
+    before = after
+  })
+}
+
+test "a restart doesn't upset the projection, or the wait for earlier orders" (seed: u64) {
+  check_batch(seed, restarting, check_a_restart)
 }
 
 // What has been learned of a load outlasts a restart.

@@ -1,5 +1,9 @@
+// The warnings, and the projection that comes with them.
+
 import peaklimiter { Closed, Limiter, Load, Warning }
 import ./helpers { after, heater, is_near, tariff }
+import ./judging { is_starting, last_first_chance, overcount }
+import ./model { Building, check_batch, window }
 import ./site { Site }
 
 test "there's no warning while pausing can still meet the cap" {
@@ -65,4 +69,77 @@ test "what's assumed of the first window counts toward a pause and a warning" {
   report = limiter.update(after(610s), 50)
   expect report.orders.map(order => order.action) == [:pause]
   expect report.warnings is [:cannot_meet_cap(least)] and is_near(least, 2810.0 - 29.0)
+}
+
+// From here on, the buildings' use is known exactly, and their readings come unevenly.
+
+// What that unit makes of the rate, in units a second.
+fn doubt(building: Building, now: Int) -> F64 {
+  if is_starting(building, now) { 1.0 / F64(now - building.readings[0]) } else { 0.0 }
+}
+
+// The open window's use if each load runs for as little as it may, with the readings that make that
+// least or most. Luck starts a forced run late, and ends every run as soon as it may end.
+fn use_if_paused(building: Building, now: Int, is_lucky: Bool) -> Int {
+  var frugal = copy building
+  for edit each in frugal.appliances {
+    if each.due_at() is some(due) {
+      each.switch(if is_lucky { due + building.interval } else { due })
+    }
+
+    if each.is_paused { continue }
+    each.switch(
+      if is_lucky {
+        max(each.free_at(), now)
+      } else if each.forced.last() == each.since and each.since >= now {
+        each.free_at() + building.interval
+      } else {
+        last_first_chance(building, each, now)
+      }
+    )
+  }
+
+  frugal.window_use(now / window)
+}
+
+// Rule 6. The least that a window can use depends on when the readings will come, so it's known to
+// be between the luckiest case and the unluckiest. Those are the same unless a load is held on, or
+// will be forced on.
+pub fn check_the_warnings(take building: Building) {
+  building.run((real, now, report) => {
+    after = real.without_later_naps(now)
+    extra = overcount(after, now, report)
+    doubted = doubt(after, now) * F64(window - now % window)
+    lucky = F64(extra + use_if_paused(after, now, is_lucky: true)) - doubted
+    unlucky = extra + use_if_paused(after, now, is_lucky: false)
+
+    // The count at a window's start is rounded up, which can add a part of a unit.
+    match report.warnings.filter(warning => warning is not :closed_over_cap(_)) {
+      [] => expect lucky <= F64(after.cap) + 0.5
+      [:over_cap(used)] => expect used == report.used and used > after.cap
+      [:cannot_meet_cap(least)] => {
+        expect report.used <= after.cap and least > F64(after.cap)
+        expect lucky - 0.001 < least < F64(unlucky + 1)
+      }
+      else => panic("the open window has more than one warning")
+    }
+
+    expect -0.001 < report.projected - F64(extra + after.window_use(now / window)) < 1.0
+  })
+}
+
+test "there's a warning whenever the cap can no longer be met, and none while it surely can" (
+  seed: u64,
+) {
+  check_batch(seed, Building.random, check_the_warnings)
+}
+
+test "the projection and the warning count an idle load as nothing, whenever it changed" (
+  seed: u64,
+) {
+  check_batch(seed, Building.napping, check_the_warnings)
+}
+
+test "the warning counts forced runs, and the projection doesn't until they start" (seed: u64) {
+  check_batch(seed, Building.impatient, check_the_warnings, size: 10)
 }
