@@ -1,7 +1,7 @@
 // Loads that are resumed after their longest pause, whether or not there's room.
 
 import peaklimiter { BadSetting, Limiter, Load, Settings }
-import ./helpers { after, each_minute, heater, is_near, running }
+import ./helpers { after, each_minute, heater, is_near, paused, running }
 import ./site { Site }
 
 const forced_heater = Load {
@@ -89,6 +89,17 @@ test "a pause with no `since` runs from the start, and not from a restart" {
   if each(false, true) { site.restart(each_minute) }
   site.run(10m)
   expect site.story() == ["resume heater at {20m}"]
+}
+
+test "a pause runs from its `since`, even one in the future" {
+  early = paused(forced_heater, 30m)
+  peak = run_in_a_peak([early], 1h)
+  expect peak.story() == ["resume heater at {50m}", "pause heater at {55m}"]
+  expect peak.windows == [2700, 2700, 2700, 3200]
+
+  var quiet = Site.new(each_minute, [early], 1200.0)
+  quiet.run(1h)
+  expect quiet.story() == ["resume heater at {30m}"] and quiet.windows == [300, 300, 1800, 1800]
 }
 
 test "a load that's overdue at the start is resumed at the first reading" {
@@ -233,6 +244,19 @@ test "room is kept for the forced run that follows a pause which is still to com
   var site = Site.new(each_minute, [running(forced_heater), long], 6000.0)
   site.run(2h)
   expect site.is_paused(long) and site.windows.all(used => used <= 2400)
+}
+
+test "room is kept for a forced run that never comes, even from a higher load" {
+  pump = running(Load { name: "pump", priority: 1, draw: 2400.0, rebound: 1200.0, min_on: 15m })
+  high = paused(Load { ..heater, priority: 2, draw: 960.0, min_on: 45m }, -1h)
+  var site = Site.new(each_minute, [Load { ..pump, max_pause: 30m }, high], 5400.0)
+  site.run(2h)
+  expect site.events.is_empty() and site.windows == List.filled(8, 1950)
+
+  var without = Site.new(each_minute, [pump, high], 5400.0)
+  without.run(2h)
+  expect without.story() == ["resume heater at {1m}"]
+  expect without.windows == [2174] + List.filled(7, 2190)
 }
 
 test "a resume that's forced just after a start isn't measured against so little of other use" {

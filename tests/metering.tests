@@ -1,6 +1,6 @@
 // Counting and projecting the units, and refusing readings and settings that make no sense.
 
-import peaklimiter { BadSetting, Closed, Limiter, Load, Settings }
+import peaklimiter { BadSetting, Closed, Limiter, Load, Report, Settings }
 import ./helpers { after, each_minute, heater, is_near, tariff }
 
 test "a steady rate is projected to the end of the window" {
@@ -24,6 +24,21 @@ test "a wrap at the end of a window loses no units" {
   report = limiter.update(after(16m), 30)
   expect report.closed == [Closed { start: after(0s), count: 1, used: 1010 }]
   expect report.used == 20 and report.window_start == after(15m)
+}
+
+test "windows follow their origin, while the counter wraps every ten minutes" {
+  settings = Settings { ..each_minute, origin: after(5m), counter_max: 999 }
+  var limiter = Limiter.new(settings, [], after(0s), 900, used_so_far: 0)
+  var reports = List<Report>()
+  for minute in 1..=20 {
+    reports.push(limiter.update(after(1m * minute), u64((900 + 100 * minute) % 1000)))
+  }
+
+  expect reports[0].window_start == after(-10m) and reports[0].used == 100
+  expect is_near(reports[0].projected, 500.0)
+  expect reports[4].closed == [Closed { start: after(-10m), count: 1, used: 500 }]
+  expect reports[19].closed == [Closed { start: after(5m), count: 1, used: 1500 }]
+  expect reports.all(report => report.warnings.is_empty())
 }
 
 test "what a window used before the first reading is assumed, but never counted" {

@@ -3,7 +3,7 @@
 // The target is 2400 units in 900 seconds, and a rate of 3600 is one unit a second.
 
 import peaklimiter { Load, Report, Settings }
-import ./helpers { after, heater, pool, tariff }
+import ./helpers { after, each_minute, heater, pool, running, tariff }
 import ./judging { is_measuring, last_first_chance, overcount, position }
 import ./model { Appliance, Building, Run, check_batch, window }
 import ./site { Site }
@@ -51,6 +51,18 @@ test "of two equal loads, the one listed first is paused first" {
   var site = Site.new(tariff, [heater, Load { ..pool, priority: 1 }], 3600.0)
   site.run(14m)
   expect site.events.map(event => event.load) == ["heater"]
+}
+
+test "equal loads don't take turns" {
+  first = running(Load { name: "first", priority: 1, draw: 7200.0 })
+  var site = Site.new(each_minute, [first, Load { ..first, name: "second" }], 3000.0)
+  site.run(1h)
+  pauses = [(12m, 15m), (28m, 30m), (43m, 45m), (58m, 60m)]
+  expect site.story()
+    == ["pause first at {1m}"]
+      + pauses.flat_map(((from, to)) => { ["pause second at {from}", "resume second at {to}"] })
+
+  expect site.windows == List.filled(4, 2310)
 }
 
 test "a higher load makes up for a lower one that's held on" {

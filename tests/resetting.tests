@@ -1,7 +1,7 @@
 // The reading after a reset lacks whatever the old counter had added since its last one.
 
 import peaklimiter { Limiter, Load, Settings }
-import ./helpers { after, each_minute, heater, is_near, tariff }
+import ./helpers { after, each_minute, heater, is_near, paused, tariff }
 import ./site { Site }
 
 test "the units that a reset loses don't make room for a load" {
@@ -58,6 +58,16 @@ test "a meter that's reset after every reading doesn't keep a load waiting after
   }
 
   expect site.story() == ["resume heater at {5m}"]
+}
+
+test "a reset delays a resume only if its gap is longer than the interval" {
+  (reset_at, resumed_at, used) = each((4m, 5m, 900), (3m, 6m, 840))
+  var site = Site.new(each_minute, [paused(Load { ..heater, min_off: 5m }, 0s)], 1200.0)
+  site.run(reset_at)
+  site.reset_meter()
+  site.run_unread(4m - reset_at)
+  site.run(11m)
+  expect site.story() == ["resume heater at {resumed_at}"] and site.windows == [used]
 }
 
 const big_heater = Load { ..heater, draw: 6000.0, min_on: 10m, is_paused: true, since: after(0s) }

@@ -38,6 +38,39 @@ test "a load whose runs cross a window's end has the same runs beside a lower on
   expect site.windows == List.filled(96, 2360)
 }
 
+test "a load keeps its turns through restarts" {
+  var site = Site.new(each_minute, [tight_heater, car], 7200.0)
+  for at in [4m, 12m, 25m] {
+    site.run(at - site.now)
+    site.restart(each_minute)
+  }
+
+  site.run(35m)
+  expect site.story() == [
+    "resume heater at {8m}",
+    "pause heater at {22m}",
+    "resume heater at {38m}",
+    "pause heater at {52m}",
+  ]
+  expect site.windows == List.filled(4, 2360)
+}
+
+test "a lower load waits for a higher one's turn only once that has woken" {
+  var site = Site.new(each_minute, [Load { ..tight_heater, is_idle: true }, car], 7200.0)
+  site.run(29m)
+  site.loads[0].is_idle = false
+  site.run(31m)
+  expect site.story() == [
+    "resume car at {1m}",
+    "pause car at {8m}",
+    "resume car at {15m}",
+    "pause car at {22m}",
+    "resume heater at {38m}",
+    "pause heater at {52m}",
+  ]
+  expect site.windows == List.filled(4, 2360)
+}
+
 test "a load that never fits leaves the room to a lower one" {
   var site = Site.new(each_minute, [Load { ..tight_heater, min_on: 30m }, car], 7200.0)
   site.run(24h)
