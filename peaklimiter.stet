@@ -14,9 +14,10 @@ part proofs/laws
 import ./core/counter { Counter }
 import ./core/estimate
 import ./core/forecast { Forecast }
+import ./core/horizon { Horizon }
 import ./core/ledger { Ledger }
 import ./core/pace { Pace }
-import ./core/planner { Horizon }
+import ./core/planner
 import ./core/settings as config
 import ./core/switches { Switch }
 

@@ -33,7 +33,7 @@ test "a run needs what its worst start would use in the next window" (
   }
 
   profile = Profile.new(load, minute(5))
-  need = at_minute_5().need_of_run(profile, minute(first), minute(first + spread), 1m * run)
+  need = need_of_run(at_minute_5(), profile, minute(first), minute(first + spread), 1m * run)
   expect (need.next - F64(most)).abs() < 0.001
 }
 

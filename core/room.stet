@@ -1,0 +1,69 @@
+// The units that a plan has left to hand out.
+
+import ./horizon { Horizon }
+import ./profile { Profile }
+
+// The most units that something can use in the open window, the next, and any one after those.
+pub data Need { open: F64 = 0.0, next: F64 = 0.0, later: F64 = 0.0 }
+
+// The units that are still free in the open window and in the next. They go negative when more is
+// wanted than there is. `later` is the least that any window after those has left, once minimum on
+// times and delays are served.
+pub data Room { horizon: Horizon, open: F64, next: F64, later: F64 }
+
+// `use` gives a load's units between two times.
+pub fn Room.fits(self, from: Moment, to: Moment, use: fn(Moment, Moment) -> F64) -> Bool {
+  end = @horizon.end
+  (from >= end or use(from, min(to, end)) <= @open)
+    and (to <= end or use(max(from, end), min(to, @horizon.next_end)) <= @next)
+}
+
+// Without this, float error would have a run that fits exactly do so only at some readings.
+pub const nearly_all = 1.0 - 1e-12
+
+// Whether a run fits in every window that it reaches.
+pub fn Room.fits_run(self, profile: Profile, start: Moment, run: Duration) -> Bool {
+  @fits_later(profile, start, run)
+    and @fits(start, start + run, (from, to) => profile.use_of_run(start, from, to) * nearly_all)
+}
+
+fn Room.fits_later(self, profile: Profile, start: Moment, run: Duration) -> Bool {
+  @horizon.later_use(profile, start, start + run) * nearly_all <= max(@later, 0.0)
+}
+
+// The start of a run that fits, if one of the open window's readings from `free` on can order one.
+pub fn Room.find_turn(self, profile: Profile, run: Duration, free: Moment) -> Moment? {
+  // Waiting takes use out of the open window, and adds to the later ones. Of the starts that those
+  // allow, the next window gets the least from the soonest or from the last.
+  soonest = @horizon.first_reading(free, at => {
+    start = at + profile.delay
+    stop = min(start + run, @horizon.end)
+    @fits(start, stop, (from, to) => profile.use_of_run(start, from, to) * nearly_all)
+  })
+
+  if soonest >= @horizon.end { return none }
+  if @fits_run(profile, soonest + profile.delay, run) { return soonest + profile.delay }
+  too_late =
+    @horizon.first_reading(soonest, at => not @fits_later(profile, at + profile.delay, run))
+  last = too_late - @horizon.step + profile.delay
+  if too_late > soonest and @fits_run(profile, last, run) { last } else { none }
+}
+
+// This runs several times for each load, and a call would make `update` about 5% slower.
+pub inline fn Room.set_aside(edit self, from: Moment, to: Moment, use: fn(Moment, Moment) -> F64) {
+  end = @horizon.end
+  if from < end { @open -= use(from, min(to, end)) }
+  if to > end { @next -= use(max(from, end), min(to, @horizon.next_end)) }
+}
+
+pub fn Room.add(edit self, need: Need, times: F64) {
+  @open += need.open * times
+  @next += need.next * times
+  @later += need.later * times
+}
+
+pub fn Room.limit_to(edit self, other: Room) {
+  @open = min(@open, other.open)
+  @next = min(@next, other.next)
+  @later = min(@later, other.later)
+}
