@@ -1,10 +1,27 @@
 // The room that's needed for the runs that longest pauses will force, since no plan can stop those.
 
 import ./forecast { Forecast }
-import ./horizon { Horizon, later_use_so_far, planned_change, shortest_run }
-import ./profile { Profile }
+import ./horizon { Horizon, even_run, later_use_so_far, planned_change, shortest_run }
+import ./profile { Profile, Run }
 import ./room { Need }
 import ./switches { Switch }
+
+// The run that ends a load's pause by force, if the readings come evenly and it's kept as short as
+// it can be. A load that has a longest pause, and has just been resumed, is taken to be in that
+// run.
+pub fn forced_run(switch: Switch, delay: Duration, horizon: Horizon) -> Run? {
+  limit = try switch.pause_limit()
+  wait = if switch.is_paused {
+    (switch.since + limit - horizon.now).round_up(horizon.interval)
+  } else if switch.since == horizon.now {
+    0s
+  } else {
+    return none
+  }
+
+  started = horizon.now + wait + delay
+  Run { started, stopped: started + even_run(switch, horizon.interval) }
+}
 
 // What a run needs, if it may start at any time from `first` to `last`.
 fn need_of_run(

@@ -211,15 +211,9 @@ pub fn Forecast.sure_base_use(self, from: Moment, to: Moment) -> F64 {
 }
 
 // The units that a load uses between two times, if it's awake from now on and gets no more orders.
-pub fn Forecast.load_use(self, load: Size, from: Moment, to: Moment) -> F64 {
-  require load < @profiles.size
-
-  @expected_use(@profiles[load], from, to)
-}
-
 // The meter says nothing of how active a run is until some of it has been read. Nor does it of a
 // load that's idle, or that has only just woken.
-fn Forecast.expected_use(self, load: Profile, from: Moment, to: Moment) -> F64 {
+pub fn Forecast.expected_use(self, load: Profile, from: Moment, to: Moment) -> F64 {
   is_read = load.started < @read_at and load.awake_part == 1.0
   load.use(from, to) * if is_read { @activity() } else { 1.0 }
 }

@@ -14,23 +14,48 @@
 // A paused load that has no room yet may get a turn later, with a fresh window or across a
 // boundary. Its shortest run is set aside there, and no lower load is resumed while it waits.
 
-import ./forced { forced_needs }
+import ./forced { forced_needs, forced_run }
 import ./forecast { Forecast }
-import ./horizon {
-  Horizon, earliest_change, even_run, later_use_so_far, planned_change, shortest_run,
-}
+import ./horizon { Horizon, earliest_change, later_use_so_far, planned_change, shortest_run }
 import ./profile { Profile, hours }
 import ./room { Need, Room, nearly_all }
 import ./switches { Plan, Switch }
 
-// What's left of `target` if every load stops at the time that `stop_at` gives, and stays so.
+// The fewest units that the rest of the open window can use, once this reading's orders are given.
+// An idle load has as good as stopped.
+pub fn least_use(switches: [Switch], forecast: Forecast, horizon: Horizon) -> F64 {
+  require switches.size == forecast.profiles.size
+
+  Horizon { now, end, .. } = horizon
+  var least = forecast.sure_base_use(now, end)
+  for i, switch in switches {
+    profile = forecast.profiles[i]
+    if profile.is_idle { continue }
+    stop = forced_run(switch, profile.delay, horizon)?.stopped
+      else earliest_change(switch, profile.delay, horizon)
+
+    least += forecast.expected_use(profile, now, min(stop, end))
+  }
+
+  // The forecast has no run that's yet to be ordered. A longest pause is at least a window, so only
+  // a load that's paused already can have one in this window.
+  for i, switch in switches {
+    profile = forecast.profiles[i]
+    if profile.is_idle or not switch.is_paused { continue }
+    run = forced_run(switch, profile.delay, horizon) else continue
+    least += profile.use_of_run(run.started, run.started, min(run.stopped, end))
+  }
+
+  least
+}
+
+// What's left of `target` if every load stops as soon as a plan can count on, and stays so.
 fn free_room(
   switches: [Switch],
   forecast: Forecast,
   horizon: Horizon,
   target: F64,
   spent: F64,
-  stop_at: fn(Switch, Profile) -> Moment,
 ) -> Room {
   require switches.size == forecast.profiles.size
 
@@ -39,44 +64,12 @@ fn free_room(
   room.set_aside(horizon.now, horizon.next_end, (from, to) => forecast.sure_base_use(from, to))
   for i, switch in switches {
     profile = forecast.profiles[i]
-    stop = stop_at(switch, profile)
-    room.set_aside(horizon.now, stop, (from, to) => forecast.load_use(i, from, to))
+    stop = planned_change(switch, profile.delay, horizon)
+    room.set_aside(horizon.now, stop, (from, to) => forecast.expected_use(profile, from, to))
     room.later -= later_use_so_far(switch, profile, horizon, stop)
   }
 
   room
-}
-
-// The fewest units that the rest of the open window can use, once this reading's orders are given.
-// An idle load has as good as stopped. A longest pause is at least a window, so only a load that's
-// paused already can be forced back on in this one.
-pub fn least_use(switches: [Switch], forecast: Forecast, horizon: Horizon) -> F64 {
-  require switches.size == forecast.profiles.size
-
-  var room = free_room(switches, forecast, horizon, 0.0, 0.0, (switch, profile) => {
-    if profile.is_idle {
-      horizon.now
-    } else if switch.max_pause is not none
-        and not switch.is_paused
-        and switch.since == horizon.now {
-      // Even with no minimum on time, a run that was just forced lasts until the next reading.
-      horizon.now + even_run(switch, horizon.interval) + profile.delay
-    } else {
-      earliest_change(switch, profile.delay, horizon)
-    }
-  })
-
-  for i, switch in switches {
-    limit = switch.pause_limit() else continue
-    profile = forecast.profiles[i]
-    if profile.is_idle or not switch.is_paused { continue }
-    wait = (switch.since + limit - horizon.now).round_up(horizon.interval)
-    start = horizon.now + wait + profile.delay
-    stop = start + even_run(switch, horizon.interval)
-    room.set_aside(start, stop, (from, to) => profile.use_of_run(start, from, to))
-  }
-
-  -room.open
 }
 
 // `switches` go from the lowest priority to the highest. The open window has used `spent` of its
@@ -90,9 +83,7 @@ pub fn plan(
 ) -> Plan {
   require switches.size == forecast.profiles.size
 
-  var room = free_room(switches, forecast, horizon, target, spent, (switch, profile) => {
-    planned_change(switch, profile.delay, horizon)
-  })
+  var room = free_room(switches, forecast, horizon, target, spent)
 
   // What the loads that have yet to be looked at use after the open window, however soon they stop.
   empty = target - forecast.sure_base_use(horizon.end, horizon.next_end)
@@ -120,7 +111,7 @@ pub fn plan(
     is_free = switch.held_for(horizon.now) == 0s
     change = planned_change(switch, profile.delay, horizon)
     if change > horizon.end {
-      below.next -= forecast.load_use(i, horizon.end, min(change, horizon.next_end))
+      below.next -= forecast.expected_use(profile, horizon.end, min(change, horizon.next_end))
       below.later -= later_use_so_far(switch, profile, horizon, change)
     }
 
@@ -128,14 +119,17 @@ pub fn plan(
       next_chance = change + horizon.interval
       more_later = horizon.later_use(profile, profile.started, next_chance)
         - horizon.later_use(profile, profile.started, change)
-      can_wait = room.fits(change, next_chance, (from, to) => forecast.load_use(i, from, to))
-        and (next_chance <= horizon.next_end or more_later <= room.later)
+      can_wait = room.fits(
+        change,
+        next_chance,
+        (from, to) => forecast.expected_use(profile, from, to),
+      ) and (next_chance <= horizon.next_end or more_later <= room.later)
       if is_free and not can_wait { return Plan { shed: i + 1, resume } }
 
       // While it's held on, the room up to `change` already allows for an interval.
       if profile.is_idle and not is_free { continue }
       stop = if profile.is_idle { next_chance } else { horizon.next_end }
-      room.set_aside(change, stop, (from, to) => forecast.load_use(i, from, to))
+      room.set_aside(change, stop, (from, to) => forecast.expected_use(profile, from, to))
       room.later -= more_later
       continue
     }
