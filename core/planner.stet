@@ -136,9 +136,8 @@ pub fn plan(
 
     // It's resumed whatever the plan says, and then comes before those below like any that runs.
     if switch.is_due(horizon.now) {
-      if not profile.is_idle {
-        room.set_aside(change, horizon.next_end, (from, to) => profile.use_of_run(change, from, to))
-      }
+      // Its room in the later windows is among what's kept for forced runs.
+      if not profile.is_idle { room.set_aside_open_run(profile, change, commits: 0s) }
 
       continue
     }
@@ -152,9 +151,7 @@ pub fn plan(
       // It needs no room unless it's resumed now, and those below never wait for it.
       if is_free and has_room and i < settled {
         resume.add(i)
-        stop = change + switch.min_on + horizon.interval
-        room.set_aside(change, stop, (from, to) => profile.use_of_run(change, from, to))
-        room.later -= horizon.later_use(profile, change, stop)
+        room.set_aside_run(profile, change, change + switch.min_on + horizon.interval)
       }
 
       continue
@@ -165,8 +162,7 @@ pub fn plan(
 
     if is_free and has_room {
       if i < settled { resume.add(i) }
-      room.set_aside(change, horizon.next_end, (from, to) => profile.use_of_run(change, from, to))
-      room.later -= horizon.later_use(profile, change, change + run)
+      room.set_aside_open_run(profile, change, commits: run)
     } else {
       has_turn = keep_turn(edit room, switch, profile, forecast, below)
       is_one_waiting = has_turn and is_free
@@ -207,11 +203,12 @@ fn keep_turn(
   ahead = Room { ..here, horizon: room.horizon.ahead(), open: here.next, next: whole - below.later }
 
   // If a fresh window will do, the lower loads only make way once its minimum off time is over.
+  // It's committed to nothing until then.
   fresh = ahead.horizon.now + profile.delay
   fits_fresh = ahead.fits_run(profile, fresh, run)
   if fits_fresh and free > now {
     back = planned_change(switch, profile.delay, room.horizon)
-    room.set_aside(back, next_end, (from, to) => profile.use_of_run(back, from, to))
+    room.set_aside_open_run(profile, back, commits: 0s)
     return true
   }
 
@@ -224,8 +221,7 @@ fn keep_turn(
   }
 
   if turn is some(start) {
-    room.set_aside(start, start + run, (from, to) => profile.use_of_run(start, from, to))
-    room.later -= room.horizon.later_use(profile, start, start + run)
+    room.set_aside_run(profile, start, start + run)
     return true
   }
 

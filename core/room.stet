@@ -56,6 +56,20 @@ pub inline fn Room.set_aside(edit self, from: Moment, to: Moment, use: fn(Moment
   if to > end { @next -= use(max(from, end), min(to, @horizon.next_end)) }
 }
 
+// Sets aside a run with a known end, in every window that it reaches.
+pub fn Room.set_aside_run(edit self, profile: Profile, start: Moment, stop: Moment) {
+  @set_aside(start, stop, (from, to) => profile.use_of_run(start, from, to))
+  @later -= @horizon.later_use(profile, start, stop)
+}
+
+// Sets aside a run that goes on for as long as it fits, so it gets the rest of the open window and
+// the next. Later plans will share out the windows after those, which are charged only for the time
+// that this plan `commits` the load to.
+pub fn Room.set_aside_open_run(edit self, profile: Profile, start: Moment, commits: Duration) {
+  @set_aside(start, @horizon.next_end, (from, to) => profile.use_of_run(start, from, to))
+  @later -= @horizon.later_use(profile, start, start + commits)
+}
+
 pub fn Room.add(edit self, need: Need, times: F64) {
   @open += need.open * times
   @next += need.next * times
