@@ -17,9 +17,10 @@
 import ./forced { forced_needs, forced_run }
 import ./forecast { Forecast }
 import ./horizon { Horizon, earliest_change, later_use_so_far, planned_change, shortest_run }
-import ./profile { Profile, hours }
-import ./room { Need, Room, nearly_all }
+import ./profile { Profile }
+import ./room { Need, Room }
 import ./switches { Plan, Switch }
+import ./turns { Turn, find_turn }
 
 // The fewest units that the rest of the open window can use, once this reading's orders are given.
 // An idle load has as good as stopped.
@@ -90,7 +91,7 @@ pub fn plan(
   var below = Need { next: empty - room.next, later: empty - room.later }
 
   forced = forced_needs(switches, forecast, horizon)
-  for need in forced { room.add(need, -1.0) }
+  for need in forced { room.subtract(need) }
   var before_turn = room
 
   var resume = Set<Int>()
@@ -104,7 +105,7 @@ pub fn plan(
     if forced.get(i) is some(need) {
       room.limit_to(before_turn)
       before_turn = room
-      room.add(need, 1.0)
+      room.add(need)
     }
 
     profile = forecast.profiles[i]
@@ -164,72 +165,25 @@ pub fn plan(
       if i < settled { resume.add(i) }
       room.set_aside_open_run(profile, change, commits: run)
     } else {
-      has_turn = keep_turn(edit room, switch, profile, forecast, below)
-      is_one_waiting = has_turn and is_free
+      turn = find_turn(room, switch, profile, forecast, below)
+      keep_turn(edit room, turn, profile, change, run)
+
+      // If it has no turn it may never have one, and waiting for it would starve the lower loads.
+      is_one_waiting = is_free and turn is :starts_at(_)
     }
   }
 
   Plan { shed: 0, resume }
 }
 
-// Keeps room for a paused load that can't be resumed yet, and returns whether it has a turn in this
-// window or the next. If not, it may never have, and waiting for it would starve the lower loads.
-// Those can't help using `below`.
-fn keep_turn(
-  edit room: Room,
-  switch: Switch,
-  profile: Profile,
-  forecast: Forecast,
-  below: Need,
-) -> Bool {
-  Horizon { now, end, next_end, interval, .. } = room.horizon
-  run = shortest_run(switch, interval)
-  free = now + switch.held_for(now)
-
-  // A tight turn mustn't come and go with the meter's rounding, or a lower load would slip in.
-  flicker = forecast.base_level.flicker
-  in_a_window = flicker * hours(next_end - end)
-  var here = copy room
-  here.add(Need { open: flicker * hours(end - now), next: in_a_window, later: in_a_window }, 1.0)
-
-  // A window's worth of a run falls in two at most. That spares most loads in a peak the search.
-  (whole, whole_later) = (here.next + below.next, here.later + below.later)
-  most = max(max(here.open, whole), max(whole_later, 0.0))
-  if profile.use_of_run(now, now, now + min(run, next_end - end)) * nearly_all > 2.0 * most {
-    return false
+// Keeps room for a load's turn. `change` is when it could be back at the soonest.
+fn keep_turn(edit room: Room, turn: Turn, profile: Profile, change: Moment, run: Duration) {
+  match turn {
+    // The lower loads only make way once that time is over, and it's committed to nothing yet.
+    :after_min_off => room.set_aside_open_run(profile, change, commits: 0s)
+    :starts_at(start) => room.set_aside_run(profile, start, start + run)
+    // No lower run may start that would keep them in its way.
+    :blocked_by_lower_loads => room.later = min(room.later, 0.0)
+    :no_turn => {}
   }
-
-  // The windows after the next are taken to be like it, but for what the lower loads are held to.
-  ahead = Room { ..here, horizon: room.horizon.ahead(), open: here.next, next: whole - below.later }
-
-  // If a fresh window will do, the lower loads only make way once its minimum off time is over.
-  // It's committed to nothing until then.
-  fresh = ahead.horizon.now + profile.delay
-  fits_fresh = ahead.fits_run(profile, fresh, run)
-  if fits_fresh and free > now {
-    back = planned_change(switch, profile.delay, room.horizon)
-    room.set_aside_open_run(profile, back, commits: 0s)
-    return true
-  }
-
-  // The room is overstated just after a start, so the turn may not be real.
-  if forecast.is_starting() { return false }
-  turn = if fits_fresh {
-    fresh
-  } else {
-    here.find_turn(profile, run, free) else ahead.find_turn(profile, run, free)
-  }
-
-  if turn is some(start) {
-    room.set_aside_run(profile, start, start + run)
-    return true
-  }
-
-  // If only the lower loads' runs are in its way, none may start that would keep them there.
-  alone = Room { ..ahead, open: whole, next: whole, later: whole_later }
-  if free == now and alone.find_turn(profile, run, free) is not none {
-    room.later = min(room.later, 0.0)
-  }
-
-  false
 }

@@ -27,26 +27,8 @@ pub fn Room.fits_run(self, profile: Profile, start: Moment, run: Duration) -> Bo
     and @fits(start, start + run, (from, to) => profile.use_of_run(start, from, to) * nearly_all)
 }
 
-fn Room.fits_later(self, profile: Profile, start: Moment, run: Duration) -> Bool {
+pub fn Room.fits_later(self, profile: Profile, start: Moment, run: Duration) -> Bool {
   @horizon.later_use(profile, start, start + run) * nearly_all <= max(@later, 0.0)
-}
-
-// The start of a run that fits, if one of the open window's readings from `free` on can order one.
-pub fn Room.find_turn(self, profile: Profile, run: Duration, free: Moment) -> Moment? {
-  // Waiting takes use out of the open window, and adds to the later ones. Of the starts that those
-  // allow, the next window gets the least from the soonest or from the last.
-  soonest = @horizon.first_reading(free, at => {
-    start = at + profile.delay
-    stop = min(start + run, @horizon.end)
-    @fits(start, stop, (from, to) => profile.use_of_run(start, from, to) * nearly_all)
-  })
-
-  if soonest >= @horizon.end { return none }
-  if @fits_run(profile, soonest + profile.delay, run) { return soonest + profile.delay }
-  too_late =
-    @horizon.first_reading(soonest, at => not @fits_later(profile, at + profile.delay, run))
-  last = too_late - @horizon.step + profile.delay
-  if too_late > soonest and @fits_run(profile, last, run) { last } else { none }
 }
 
 // This runs several times for each load, and a call would make `update` about 5% slower.
@@ -70,10 +52,16 @@ pub fn Room.set_aside_open_run(edit self, profile: Profile, start: Moment, commi
   @later -= @horizon.later_use(profile, start, start + commits)
 }
 
-pub fn Room.add(edit self, need: Need, times: F64) {
-  @open += need.open * times
-  @next += need.next * times
-  @later += need.later * times
+pub fn Room.add(edit self, need: Need) {
+  @open += need.open
+  @next += need.next
+  @later += need.later
+}
+
+pub fn Room.subtract(edit self, need: Need) {
+  @open -= need.open
+  @next -= need.next
+  @later -= need.later
 }
 
 pub fn Room.limit_to(edit self, other: Room) {
