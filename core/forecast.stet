@@ -4,7 +4,7 @@ import ./average { Average, Level }
 import ./profile { Phase, Profile, hours }
 import ./settings { Load, Settings }
 import ./switches { Switch }
-import ./trial { Step, Trial }
+import ./trial { Subject, Trial }
 
 // The most that a misleading time, such as when a load woke, may still count for in the rates, if
 // they're to be relied on. About that part of its error then gets through.
@@ -31,11 +31,12 @@ pub type Forecast {
   read_at: Moment,
   trial: Trial? = none,
 }
-  claim @trial is not some(open) or every step in open.steps { step.load < @profiles.size }
+  claim @trial is not some(open) or every subject in open.subjects { subject.load < @profiles.size }
 
   // No idle load is being measured.
-  claim @trial is not some(open)
-    or every step in open.steps { step.phase is none or not @profiles[step.load].is_idle }
+  claim @trial is not some(open) or every subject in open.subjects {
+    subject.phase is none or not @profiles[subject.load].is_idle
+  }
 
 pub fn Forecast.new(settings: Settings, loads: [Load], now: Moment) -> Forecast {
   proved require every load in loads { load.is_valid() }
@@ -294,9 +295,9 @@ pub fn Forecast.note_switches(edit self, switches: [Switch], now: Moment) {
   // The error in any of those would be put down to these. So would any in other use, and neither a
   // pause nor a forced resume waits for that to be known.
   if not is_a_guess_showing and not is_a_change_showing and @knows_other_use() {
-    steps = awake.map(i => Step.new(i, @profiles[i], now))
+    subjects = awake.map(i => Subject.new(i, @profiles[i], now))
     is_blurred = @time_blurred > negligible
-    @trial = Trial.new(steps, @profiles, @base(), @smoothing, is_blurred)
+    @trial = Trial.new(subjects, @profiles, @base(), @smoothing, is_blurred)
   }
 
   for i in switched { @profiles[i].note_switch(now) }

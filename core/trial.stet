@@ -6,13 +6,14 @@
 
 import ./average { Average }
 import ./profile { Phase, Profile, hours }
+import ./switches { Action }
 
-// A load that was switched. `sign` is 1 for a resume and -1 for a pause, `rate` is the change
-// that's expected, and `shows_at` is when the meter should start to show it. `phase` is what that
-// measures. `time_on` is the part of the time just before the order that the load was drawing for.
-pub data Step {
+// A load that was switched. `rate` is the size of the change that's expected, and `shows_at` is
+// when the meter should start to show it. `phase` is what that measures. `time_on` is the part of
+// the time just before the order that the load was drawing for.
+pub data Subject {
   load: Size,
-  sign: F64,
+  action: Action,
   rate: F64,
   shows_at: Moment,
   phase: Phase?,
@@ -27,7 +28,7 @@ pub data Measurement { load: Size, phase: Phase, rate: F64, is_rough: Bool }
 // `baseline` is the base rate before the switch, and `surprise` is the units that have been metered
 // beyond what was expected, in the time that it has `watched`. It's over at `ends_at`.
 pub type Trial {
-  pub readonly steps: List<Step>,
+  pub readonly subjects: List<Subject>,
   baseline: Average,
   // Whether the baseline is too far in doubt to measure a steady rate against.
   is_blurred: Bool,
@@ -49,12 +50,12 @@ const max_drift = 0.1
 const min_contrast = 0.125
 
 // Describes an order that's about to be given to a load.
-pub fn Step.new(load: Size, profile: Profile, now: Moment) -> Step {
+pub fn Subject.new(load: Size, profile: Profile, now: Moment) -> Subject {
   shows_at = now + profile.delay
   time_on = profile.time_on()
   if profile.is_paused() {
     phase: Phase = if profile.rebound_time > 0s { :resumed } else { :steady }
-    return Step { load, sign: 1.0, rate: profile.rate(phase), shows_at, phase, time_on }
+    return Subject { load, action: :resume, rate: profile.rate(phase), shows_at, phase, time_on }
   }
 
   // A pause partway through a rebound shows neither the rebound's average nor the steady rate. But
@@ -67,9 +68,9 @@ pub fn Step.new(load: Size, profile: Profile, now: Moment) -> Step {
     none
   }
 
-  Step {
+  Subject {
     load,
-    sign: -1.0,
+    action: :pause,
     rate: profile.rate(profile.phase_at(shows_at)),
     shows_at,
     phase: measures,
@@ -81,49 +82,54 @@ pub fn Step.new(load: Size, profile: Profile, now: Moment) -> Step {
 // Starts to measure the loads that are switched at one reading, if there are any. Each has to be
 // watched for at least `smoothing`.
 pub fn Trial.new(
-  take steps: List<Step>,
+  take subjects: List<Subject>,
   profiles: [Profile],
   baseline: Average,
   smoothing: Duration,
   is_blurred: Bool = false,
 ) -> Trial? {
-  proved require every step in steps { step.load < profiles.size }
+  proved require every subject in subjects { subject.load < profiles.size }
 
-  earliest = (try steps.map(step => step.shows_at).max()) + smoothing
-  first_settled = steps
-    .filter(step => step.sign > 0.0 and step.phase == :resumed)
-    .map(step => step.shows_at + profiles[step.load].rebound_time)
+  earliest = (try subjects.map(subject => subject.shows_at).max()) + smoothing
+  first_settled = subjects
+    .filter(subject => subject.action == :resume and subject.phase == :resumed)
+    .map(subject => subject.shows_at + profiles[subject.load].rebound_time)
     .min()
 
   ends_at = max(earliest, first_settled else earliest)
-  Trial { steps, baseline, is_blurred, smoothing, ends_at }
+  Trial { subjects, baseline, is_blurred, smoothing, ends_at }
 }
 
 // What follows a trial of resumes that has run its course, if a rebound hid their steady rates.
 // Its baseline is old by now, so it's only for those that are still guesses.
 pub fn Trial.sequel(self, profiles: [Profile], now: Moment) -> Trial? {
-  proved require every step in @steps { step.load < profiles.size }
+  proved require every subject in @subjects { subject.load < profiles.size }
 
-  if not @has_watched_rebound or @steps.any(step => step.sign < 0.0) { return none }
-  steps = @steps
-    .filter(step => step.phase is not none and profiles[step.load].is_guess(:steady))
-    .map(step => {
-      Step { ..step, rate: profiles[step.load].rate(:steady), shows_at: now, phase: :steady }
+  if not @has_watched_rebound or @subjects.any(subject => subject.action == :pause) { return none }
+  subjects = @subjects
+    .filter(subject => subject.phase is not none and profiles[subject.load].is_guess(:steady))
+    .map(subject => {
+      Subject {
+        ..subject,
+        rate: profiles[subject.load].rate(:steady),
+        shows_at: now,
+        phase: :steady,
+      }
     })
 
-  next = try Trial.new(steps, profiles, @baseline, @smoothing, @is_blurred)
+  next = try Trial.new(subjects, profiles, @baseline, @smoothing, @is_blurred)
   Trial { ..next, is_sequel: true, cut_at: @cut_at }
 }
 
 // Lets it go on until a pause shows, and returns true, if that's long enough to see a steady rate
 // that's still a guess. A load with no rebound can be measured by the pause instead.
 pub fn Trial.go_on_until(edit self, shows_at: Moment, profiles: [Profile]) -> Bool {
-  proved require every step in @steps { step.load < profiles.size }
+  proved require every subject in @subjects { subject.load < profiles.size }
 
-  claim identical(@steps, old @steps)
+  claim identical(@subjects, old @subjects)
 
-  can_go_on = @steps.all(step => step.sign > 0.0) and @steps.any(step => {
-    load = profiles[step.load]
+  can_go_on = @subjects.all(subject => subject.action == :resume) and @subjects.any(subject => {
+    load = profiles[subject.load]
     load.is_guess(:steady)
       and load.rebound_time > 0s
       and shows_at - load.started >= load.rebound_time + @smoothing
@@ -135,7 +141,7 @@ pub fn Trial.go_on_until(edit self, shows_at: Moment, profiles: [Profile]) -> Bo
 
 // Takes in the units between two readings that no profile accounts for.
 pub fn Trial.observe(edit self, units: F64, from: Moment, to: Moment, has_rebound: Bool) {
-  if @steps.all(step => to <= (step.unseen_start else step.shows_at)) { return }
+  if @subjects.all(subject => to <= (subject.unseen_start else subject.shows_at)) { return }
   @surprise += units - @baseline.value * hours(to - from)
   @watched += to - from
   if has_rebound { @has_watched_rebound = true }
@@ -144,63 +150,86 @@ pub fn Trial.observe(edit self, units: F64, from: Moment, to: Moment, has_reboun
 // Stops measuring the loads that are idle. They were awake when they were switched, so they still
 // account for their shares of the change.
 pub fn Trial.leave_out(edit self, idle: [Bool]) {
-  proved require every step in @steps { step.load < idle.size }
+  proved require every subject in @subjects { subject.load < idle.size }
 
-  for edit step in @steps {
-    if idle[step.load] { step.phase = none }
+  for edit subject in @subjects {
+    if idle[subject.load] { subject.phase = none }
   }
-}
-
-// Whether every load has been watched for long enough.
-fn Trial.is_usable(self, now: Moment) -> Bool {
-  @steps.all(step => now - step.shows_at >= @smoothing)
 }
 
 // What the trial has shown by now, which is nothing if it can't be trusted.
 pub fn Trial.measurements(self, now: Moment) -> List<Measurement> {
   // A guess that's too low looks like a jump in other use when the rebound ends, and the pause that
   // follows could cut every sequel short. So it counts then, for what rounding can't explain.
-  is_rough = not @is_usable(now)
+  is_rough = not @has_watched_long_enough(now)
   if is_rough and not @is_sequel { return [] }
-  rounding = if is_rough { 1.0 + hours(@watched) / hours(@smoothing) } else { 0.0 }
-  surprise = @surprise - max(min(@surprise, rounding), -rounding)
+  surprise = if is_rough { @surprise_beyond_rounding() } else { @surprise }
+  correction = @correction_for(surprise, now) else return []
+  if @was_baseline_moving(correction) { return [] }
 
-  // Loads that were switched together share the surprise in proportion to their sizes.
-  expected = @steps.sum(step => step.rate)
-  contrast = @steps.sum(step => step.weight(expected) * step.contrast(now, @watched))
-  if contrast.abs() < min_contrast * hours(@smoothing) { return [] }
-  error = surprise / contrast
-
-  // The same error was in the baseline, which it made to move if the load had just been switched.
-  var baseline = @baseline
-  for step in @steps {
-    baseline = baseline.plus(step.time_on, step.rate - step.corrected(error, expected))
-  }
-
-  // A jump in other use is often what sets off a switch. The base rate hasn't caught up with it by
-  // then, and the rest of the jump would be taken for part of the load.
-  measured = @steps.sum(step => step.corrected(error, expected))
-  if baseline.drift() > max_drift * max(expected, measured) { return [] }
-
-  @steps.filter_map(step => {
-    if step.phase == :steady and (@is_blurred or @has_watched_rebound) { return none }
-    rate = step.corrected(error, expected)
-    Measurement { load: step.load, phase: try step.phase, rate, is_rough }
+  @subjects.filter_map(subject => {
+    phase = try subject.phase
+    if not @can_measure(phase) { return none }
+    Measurement { load: subject.load, phase, rate: subject.corrected(correction), is_rough }
   })
 }
 
-// `expected` is the sum of the steps' rates. Dividing by it keeps a tiny guess from overflowing.
-fn Step.weight(self, expected: F64) -> F64 {
+fn Trial.has_watched_long_enough(self, now: Moment) -> Bool {
+  @subjects.all(subject => now - subject.shows_at >= @smoothing)
+}
+
+// The meter's rounding can add a unit to what was watched, and one in `smoothing` to the baseline.
+fn Trial.surprise_beyond_rounding(self) -> F64 {
+  rounding = 1.0 + hours(@watched) / hours(@smoothing)
+  @surprise - max(min(@surprise, rounding), -rounding)
+}
+
+// The base rate seems to have moved by `error`. Loads that were switched together share that in
+// proportion to their sizes, which add up to `expected`.
+data Correction { error: F64, expected: F64 }
+
+// What would explain a surprise, if the loads have spent long enough in their new states to tell.
+fn Trial.correction_for(self, surprise: F64, now: Moment) -> Correction? {
+  expected = @subjects.sum(subject => subject.rate)
+  contrast = @subjects.sum(subject => subject.weight(expected) * subject.contrast(now, @watched))
+  if contrast.abs() < min_contrast * hours(@smoothing) { return none }
+  Correction { error: surprise / contrast, expected }
+}
+
+// A jump in other use is often what sets off a switch. The base rate hasn't caught up with it by
+// then, and the rest of the jump would be taken for part of the load.
+fn Trial.was_baseline_moving(self, correction: Correction) -> Bool {
+  // A load's own error was in the baseline, and made it move if the load had just been switched.
+  var baseline = @baseline
+  for subject in @subjects {
+    baseline = baseline.plus(subject.time_on, subject.rate - subject.corrected(correction))
+  }
+
+  measured = @subjects.sum(subject => subject.corrected(correction))
+  baseline.drift() > max_drift * max(correction.expected, measured)
+}
+
+// A steady rate needs a clear baseline, and a time with no rebound in it.
+fn Trial.can_measure(self, phase: Phase) -> Bool {
+  phase == :resumed or not (@is_blurred or @has_watched_rebound)
+}
+
+// `expected` is the sum of the subjects' rates. Dividing by it keeps a tiny guess from overflowing.
+fn Subject.weight(self, expected: F64) -> F64 {
   if expected == 0.0 { 1.0 } else { @rate / expected }
 }
 
-fn Step.corrected(self, error: F64, expected: F64) -> F64 {
-  @rate + @sign * error * @weight(expected)
+fn Subject.corrected(self, correction: Correction) -> F64 {
+  share = correction.error * @weight(correction.expected)
+  match @action {
+    :resume => @rate + share
+    :pause => @rate - share
+  }
 }
 
 // The hours that the load has spent in its new state, beyond those that the baseline allows for.
-fn Step.contrast(self, now: Moment, watched: Duration) -> F64 {
-  in_baseline = if @sign > 0.0 { @time_on.value } else { 1.0 - @time_on.value }
+fn Subject.contrast(self, now: Moment, watched: Duration) -> F64 {
+  in_baseline = if @action == :resume { @time_on.value } else { 1.0 - @time_on.value }
   in_new_state = if @unseen_start is some(start) {
     watched - (@shows_at - start)
   } else {
