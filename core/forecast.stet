@@ -4,7 +4,7 @@ import ./average { Average, Level }
 import ./profile { Phase, Profile, hours }
 import ./settings { Load, Settings }
 import ./switches { Switch }
-import ./trial { Subject, Trial }
+import ./trial { Measurement, Scope, Subject, Trial }
 
 // The most that a misleading time, such as when a load woke, may still count for in the rates, if
 // they're to be relied on. About that part of its error then gets through.
@@ -93,7 +93,7 @@ fn drawn(load: Profile, from: Moment, to: Moment) -> F64 { load.use(from, to) * 
 pub fn Forecast.observe(edit self, from: Moment, to: Moment, units: Int) {
   claim leaves_idle_loads(old @profiles, @profiles)
 
-  if @trial?.cut_at is some(cut_at) and to > cut_at { @finish_trial(from) }
+  if @trial is some(open) and open.is_cut_short_by(to) { @finish_trial(from) }
   @read_at = to
   @seen = min(@seen + (to - from), @smoothing)
   weight = min(hours(to - from) / hours(@seen), 1.0)
@@ -111,18 +111,11 @@ pub fn Forecast.observe(edit self, from: Moment, to: Moment, units: Int) {
     @time_stale *= 1.0 - weight
   }
 
-  if @trial is none { return }
-
+  trial = @trial.take() else return
   unexplained = F64(units) - @profiled_use(from, to)
-  edit open = @trial else return
-  open.observe(unexplained, from, to, has_rebound)
-  if to - open.ends_at > @interval * 2 {
-    @trial = none  // Readings were missed, and other use has had too long to change.
-  } else if to >= open.ends_at {
-    sequel = open.sequel(@profiles, to)
-    @finish_trial(to)
-    @trial = sequel
-  }
+  outcome = trial.observe(unexplained, from, to, has_rebound, @interval, @profiles)
+  @learn(outcome.measurements)
+  @trial = outcome.next
 }
 
 // The same, for a count that may lack some units. They would look like a fall in use, so the rates
@@ -153,7 +146,18 @@ fn Forecast.finish_trial(edit self, now: Moment) {
   claim leaves_idle_loads(old @profiles, @profiles)
 
   finished = @trial.take() else return
-  for found in finished.measurements(now) {
+  @learn(finished.measurements(now))
+}
+
+fn Forecast.learn(edit self, measurements: [Measurement]) {
+  proved require every found in measurements {
+    found.load < @profiles.size and not @profiles[found.load].is_idle
+  }
+
+  claim leaves_idle_loads(old @profiles, @profiles)
+
+  if measurements.is_empty() { return }
+  for found in measurements {
     edit profile = @profiles[found.load]
     if found.is_rough {
       profile.guess_draw(found.rate)
@@ -296,8 +300,8 @@ pub fn Forecast.note_switches(edit self, switches: [Switch], now: Moment) {
   // pause nor a forced resume waits for that to be known.
   if not is_a_guess_showing and not is_a_change_showing and @knows_other_use() {
     subjects = awake.map(i => Subject.new(i, @profiles[i], now))
-    is_blurred = @time_blurred > negligible
-    @trial = Trial.new(subjects, @profiles, @base(), @smoothing, is_blurred)
+    scope: Scope = if @time_blurred > negligible { :rebounds_only } else { :any_rate }
+    @trial = Trial.new(subjects, @profiles, @base(), @smoothing, scope)
   }
 
   for i in switched { @profiles[i].note_switch(now) }

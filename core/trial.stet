@@ -3,6 +3,9 @@
 // If the profiles are right, the base rate is the same after a switch as before it. Whatever it
 // seems to move by is put down to the loads that were switched. But a load may draw anything at any
 // one time in its rebound, so no steady rate is measured from a time that has one in it.
+//
+// A trial starts with a reading's orders. It ends when it has run its course, when readings are
+// missed, or when the next order comes. If a rebound hid a steady rate, a sequel measures that.
 
 import ./average { Average }
 import ./profile { Phase, Profile, hours }
@@ -25,22 +28,35 @@ pub data Subject {
 // One that `is_rough` only says that the rate is at least this far from its guess.
 pub data Measurement { load: Size, phase: Phase, rate: F64, is_rough: Bool }
 
+// The rates that a baseline is sure enough to measure.
+pub type Scope = any_rate | rebounds_only
+
+// What a trial is watching.
+type Stage =
+  // The time since the orders, with no rebound in it so far.
+  | after_orders
+  // A time with some load's rebound in it, which hides the steady rates.
+  | with_rebound
+  // The time since such a trial of resumes ran its course. This is its sequel.
+  | after_rebound
+
 // `baseline` is the base rate before the switch, and `surprise` is the units that have been metered
-// beyond what was expected, in the time that it has `watched`. It's over at `ends_at`.
+// beyond what was expected, in the time that it has `watched`. It has run its course at `ends_at`.
 pub type Trial {
   pub readonly subjects: List<Subject>,
   baseline: Average,
-  // Whether the baseline is too far in doubt to measure a steady rate against.
-  is_blurred: Bool,
+  scope: Scope,
+  stage: Stage = :after_orders,
   surprise: F64 = 0.0,
   watched: Duration = 0s,
-  has_watched_rebound: Bool = false,
-  is_sequel: Bool = false,
   smoothing: Duration,
-  pub readonly ends_at: Moment,
-  // When a later pause shows on the meter, if it has been let to go on until then.
-  pub readonly cut_at: Moment? = none,
+  ends_at: Moment,
+  // When a later pause shows on the meter, if one was ordered while it was under way.
+  pause_shows_at: Moment? = none,
 }
+
+// What a reading leads to. `next` is the trial that's under way after it.
+pub data Outcome { measurements: List<Measurement> = [], next: Trial? = none }
 
 // The most that the base rate may have been moving, as a part of the change that's measured.
 const max_drift = 0.1
@@ -86,7 +102,7 @@ pub fn Trial.new(
   profiles: [Profile],
   baseline: Average,
   smoothing: Duration,
-  is_blurred: Bool = false,
+  scope: Scope,
 ) -> Trial? {
   proved require every subject in subjects { subject.load < profiles.size }
 
@@ -97,28 +113,7 @@ pub fn Trial.new(
     .min()
 
   ends_at = max(earliest, first_settled else earliest)
-  Trial { subjects, baseline, is_blurred, smoothing, ends_at }
-}
-
-// What follows a trial of resumes that has run its course, if a rebound hid their steady rates.
-// Its baseline is old by now, so it's only for those that are still guesses.
-pub fn Trial.sequel(self, profiles: [Profile], now: Moment) -> Trial? {
-  proved require every subject in @subjects { subject.load < profiles.size }
-
-  if not @has_watched_rebound or @subjects.any(subject => subject.action == :pause) { return none }
-  subjects = @subjects
-    .filter(subject => subject.phase is not none and profiles[subject.load].is_guess(:steady))
-    .map(subject => {
-      Subject {
-        ..subject,
-        rate: profiles[subject.load].rate(:steady),
-        shows_at: now,
-        phase: :steady,
-      }
-    })
-
-  next = try Trial.new(subjects, profiles, @baseline, @smoothing, @is_blurred)
-  Trial { ..next, is_sequel: true, cut_at: @cut_at }
+  Trial { subjects, baseline, scope, smoothing, ends_at }
 }
 
 // Lets it go on until a pause shows, and returns true, if that's long enough to see a steady rate
@@ -135,16 +130,11 @@ pub fn Trial.go_on_until(edit self, shows_at: Moment, profiles: [Profile]) -> Bo
       and shows_at - load.started >= load.rebound_time + @smoothing
   })
 
-  if can_go_on { @cut_at = min(shows_at, @cut_at else shows_at) }
-  can_go_on
-}
+  if can_go_on {
+    @pause_shows_at = min(shows_at, @pause_shows_at else shows_at)
+  }
 
-// Takes in the units between two readings that no profile accounts for.
-pub fn Trial.observe(edit self, units: F64, from: Moment, to: Moment, has_rebound: Bool) {
-  if @subjects.all(subject => to <= (subject.unseen_start else subject.shows_at)) { return }
-  @surprise += units - @baseline.value * hours(to - from)
-  @watched += to - from
-  if has_rebound { @has_watched_rebound = true }
+  can_go_on
 }
 
 // Stops measuring the loads that are idle. They were awake when they were switched, so they still
@@ -157,12 +147,64 @@ pub fn Trial.leave_out(edit self, idle: [Bool]) {
   }
 }
 
+// Whether it has to end without the reading at `to`, because a later pause shows in that.
+pub fn Trial.is_cut_short_by(self, to: Moment) -> Bool {
+  @pause_shows_at is some(shows_at) and to > shows_at
+}
+
+// Takes in the units between two readings that no profile accounts for. Readings are normally at
+// most `interval` apart.
+pub fn Trial.observe(
+  take self,
+  units: F64,
+  from: Moment,
+  to: Moment,
+  has_rebound: Bool,
+  interval: Duration,
+  profiles: [Profile],
+) -> Outcome {
+  proved require every subject in @subjects { subject.load < profiles.size }
+
+  // Readings were missed, and other use has had too long to change.
+  if to - @ends_at > interval * 2 { return Outcome {} }
+
+  if @subjects.any(subject => to > (subject.unseen_start else subject.shows_at)) {
+    @surprise += units - @baseline.value * hours(to - from)
+    @watched += to - from
+    if has_rebound { @stage = :with_rebound }
+  }
+
+  if to < @ends_at { return Outcome { next: self } }
+  Outcome { measurements: @measurements(to), next: @sequel(profiles, to) }
+}
+
+// What follows a trial of resumes that has run its course, if a rebound hid their steady rates.
+// Its baseline is old by now, so it's only for those that are still guesses.
+fn Trial.sequel(self, profiles: [Profile], now: Moment) -> Trial? {
+  proved require every subject in @subjects { subject.load < profiles.size }
+
+  if @stage != :with_rebound or @subjects.any(subject => subject.action == :pause) { return none }
+  subjects = @subjects
+    .filter(subject => subject.phase is not none and profiles[subject.load].is_guess(:steady))
+    .map(subject => {
+      Subject {
+        ..subject,
+        rate: profiles[subject.load].rate(:steady),
+        shows_at: now,
+        phase: :steady,
+      }
+    })
+
+  next = try Trial.new(subjects, profiles, @baseline, @smoothing, @scope)
+  Trial { ..next, stage: :after_rebound, pause_shows_at: @pause_shows_at }
+}
+
 // What the trial has shown by now, which is nothing if it can't be trusted.
 pub fn Trial.measurements(self, now: Moment) -> List<Measurement> {
   // A guess that's too low looks like a jump in other use when the rebound ends, and the pause that
   // follows could cut every sequel short. So it counts then, for what rounding can't explain.
   is_rough = not @has_watched_long_enough(now)
-  if is_rough and not @is_sequel { return [] }
+  if is_rough and @stage != :after_rebound { return [] }
   surprise = if is_rough { @surprise_beyond_rounding() } else { @surprise }
   correction = @correction_for(surprise, now) else return []
   if @was_baseline_moving(correction) { return [] }
@@ -211,7 +253,7 @@ fn Trial.was_baseline_moving(self, correction: Correction) -> Bool {
 
 // A steady rate needs a clear baseline, and a time with no rebound in it.
 fn Trial.can_measure(self, phase: Phase) -> Bool {
-  phase == :resumed or not (@is_blurred or @has_watched_rebound)
+  phase == :resumed or (@scope == :any_rate and @stage != :with_rebound)
 }
 
 // `expected` is the sum of the subjects' rates. Dividing by it keeps a tiny guess from overflowing.
