@@ -24,6 +24,17 @@ pub fn Average.plus(self, other: Average, times: F64) -> Average {
 
 pub fn Average.drift(self) -> F64 { (@value - @lagging).abs() }
 
+// The part of a moving average, from 0 to 1, that comes from samples of some kind.
+pub data Share { value: F64 = 0.0 }
+
+// Follows the average as it takes in a sample with this `weight`.
+pub fn Share.add(edit self, is_of_kind: Bool, weight: F64) {
+  @value = (1.0 - weight) * @value + if is_of_kind { weight } else { 0.0 }
+}
+
+// Has all of the average count as of that kind.
+pub fn Share.fill(edit self) { @value = 1.0 }
+
 // A longer average, of a rate that a meter's rounding makes flicker. It has `lasted` since the rate
 // last moved by more than that. `flicker` is how far the latest sample is above it.
 pub data Level { value: F64 = 0.0, flicker: F64 = 0.0, lasted: Duration = 0s }

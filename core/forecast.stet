@@ -1,17 +1,14 @@
 // Estimates how fast units are being used, and by what. Rates are in units per hour.
 
 import ./average { Average, Level }
-import ./profile { Phase, Profile, hours }
+import ./profile { Profile, hours }
 import ./settings { Load, Settings }
 import ./switches { Switch }
 import ./trial { Measurement, Scope, Subject, Trial }
+import ./trust { Trust }
 
-// The most that a misleading time, such as when a load woke, may still count for in the rates, if
-// they're to be relied on. About that part of its error then gets through.
-const negligible = 0.01
-
-// Rates are averaged over about `smoothing`, of which the readings have covered `seen` so far. The
-// profiles account for `flexible` of the `metered` rate, and the rest is the base rate.
+// Rates are averaged over about `smoothing`. The profiles account for `flexible` of the `metered`
+// rate, and the rest is the base rate.
 pub type Forecast {
   smoothing: Duration,
   interval: Duration,
@@ -19,14 +16,8 @@ pub type Forecast {
   pub readonly profiles: List<Profile>,
   metered: Average = Average {},
   flexible: Average = Average {},
-  seen: Duration = 0s,
   pub readonly base_level: Level = Level {},
-  // The part of the rates that comes from readings that lack units, or have a rebound in them. Only
-  // a rebound's average is known, so what it drew above or below that has been taken for other use.
-  time_blurred: F64 = 0.0,
-  // The part that's from before the latest outage with a reset in it, and when that outage ended.
-  time_stale: F64 = 0.0,
-  outage_ended: Moment? = none,
+  pub readonly trust: Trust,
   // The time of the latest reading that the rates include.
   read_at: Moment,
   trial: Trial? = none,
@@ -50,6 +41,7 @@ pub fn Forecast.new(settings: Settings, loads: [Load], now: Moment) -> Forecast 
     interval: settings.interval,
     window: settings.window,
     profiles: loads.map(load => Profile.new(load, now)),
+    trust: Trust.new(settings.smoothing),
     read_at: now,
   }
 }
@@ -95,8 +87,8 @@ pub fn Forecast.observe(edit self, from: Moment, to: Moment, units: Int) {
 
   if @trial is some(open) and open.is_cut_short_by(to) { @finish_trial(from) }
   @read_at = to
-  @seen = min(@seen + (to - from), @smoothing)
-  weight = min(hours(to - from) / hours(@seen), 1.0)
+  @trust.cover(to - from)
+  weight = min(hours(to - from) / hours(@trust.seen), 1.0)
   @metered.add(F64(units) / hours(to - from), weight)
   for edit each in @profiles { each.observe(from, to, weight) }
   @flexible = recent_rate(@profiles)
@@ -104,12 +96,7 @@ pub fn Forecast.observe(edit self, from: Moment, to: Moment, units: Int) {
   // Rounding can put the base rate out by a unit either way.
   @base_level.add(@base().value, to - from, @window, rounding: 2.0 / hours(@smoothing))
   has_rebound = @profiles.any(each => each.has_rebound(from, to))
-  @time_blurred = (1.0 - weight) * @time_blurred + if has_rebound { weight } else { 0.0 }
-
-  // When a load goes idle or wakes, other use is taken to be as it was, and isn't shown afresh.
-  if @time_stale > negligible and not @profiles.any(each => each.has_changed) {
-    @time_stale *= 1.0 - weight
-  }
+  @trust.observe(@profiles, weight, has_rebound)
 
   trial = @trial.take() else return
   unexplained = F64(units) - @profiled_use(from, to)
@@ -126,13 +113,10 @@ pub fn Forecast.observe_part(edit self, from: Moment, to: Moment, units: Int) {
   @trial = none
   if from > @read_at {
     @observe(from, to, units)
-    @time_blurred = 1.0
+    @trust.note_short_count()
   }
 
-  // Other use may have become anything in an outage, and a second reset doesn't show what.
-  is_outage = to - from > @interval
-  if is_outage or @outage_ended == from { @time_stale = 1.0 }
-  if is_outage { @outage_ended = to }
+  @trust.note_reset(from, to, is_outage: to - from > @interval)
 }
 
 // The same loads are idle, and each of those has just the measurements that it had.
@@ -181,26 +165,15 @@ fn Forecast.profiled_use(self, from: Moment, to: Moment) -> F64 {
   @profiles.sum(each => drawn(each, from, to))
 }
 
-// Whether the readings since the start have yet to cover `smoothing`.
-pub fn Forecast.is_starting(self) -> Bool { @seen < @smoothing }
-
-// Whether the readings have shown other use well enough to resume or measure a load by.
-fn Forecast.knows_other_use(self) -> Bool { not @is_starting() and @time_stale <= negligible }
-
 // How many loads, from the lowest up, needn't wait for other use to be known, or for a switch to be
 // measured. All wait together, but none for a higher load that's idle and has stopped.
 pub fn Forecast.settled_count(self, now: Moment) -> Size {
-  if not @knows_other_use() { return 0 }
-  lowest = @profiles.find_where(each => @is_recent(each, now)) else return @profiles.size
+  if not @trust.knows_other_use() { return 0 }
+  lowest = @profiles.find_where(each => @trust.is_recent(each, now)) else return @profiles.size
   must_all_wait = @profiles[lowest..].any(
-    each => @is_recent(each, now) and not (each.is_idle and each.has_stopped(now))
+    each => @trust.is_recent(each, now) and not (each.is_idle and each.has_stopped(now))
   )
   if must_all_wait { 0 } else { lowest }
-}
-
-// Whether a load's latest order has yet to show on the meter for `smoothing`.
-fn Forecast.is_recent(self, load: Profile, now: Moment) -> Bool {
-  now - load.changes_at() < @smoothing
 }
 
 // The units that can't be paused, between two times.
@@ -211,7 +184,7 @@ fn Forecast.base_use(self, from: Moment, to: Moment) -> F64 {
 // The part of those that's sure enough to pause or warn for. The first unit that was counted may
 // have been used before the first reading, which matters until the readings cover `smoothing`.
 pub fn Forecast.sure_base_use(self, from: Moment, to: Moment) -> F64 {
-  doubt = if @is_starting() { 1.0 / hours(@seen) } else { 0.0 }
+  doubt = if @trust.is_starting() { 1.0 / hours(@trust.seen) } else { 0.0 }
   max(@base().value - doubt, 0.0) * hours(to - from)
 }
 
@@ -266,43 +239,46 @@ pub fn Forecast.note_switches(edit self, switches: [Switch], now: Moment) {
 
   claim leaves_idle_loads(old @profiles, @profiles)
 
-  var switched = List<Size>(), is_a_guess_showing = false
-  for i, switch in switches {
-    if switch.is_paused != @profiles[i].is_paused() {
-      switched.push(i)
-      if @profiles[i].time_unmeasured() > negligible { is_a_guess_showing = true }
-    } else if @is_recent(@profiles[i], now)
-        and Phase.all.any(phase => @profiles[i].is_guess(phase)) {
-      is_a_guess_showing = true
-    }
-  }
-
-  shows_at = switched.map(i => now + @profiles[i].delay).min() else return
-
-  // Pauses can't measure a draw so soon after a rebound, but the trial that's under way still may.
-  if shows_at > now
-      and switched.all(i => not @profiles[i].is_paused())
-      and edit @trial is some(open)
-      and open.go_on_until(shows_at, @profiles) {
-    for i in switched { @profiles[i].note_switch(now) }
-    return
-  }
-
-  @finish_trial(now)
-
-  // When a load went idle or woke is only a guess too. For one that's switched, that matters for as
-  // long as the rates are averaged over that time.
-  awake = switched.filter(i => not @profiles[i].is_idle)
-  is_a_change_showing = @profiles.any(each => each.has_changed)
-    or awake.any(i => @profiles[i].time_changing > negligible)
-
-  // The error in any of those would be put down to these. So would any in other use, and neither a
-  // pause nor a forced resume waits for that to be known.
-  if not is_a_guess_showing and not is_a_change_showing and @knows_other_use() {
-    subjects = awake.map(i => Subject.new(i, @profiles[i], now))
-    scope: Scope = if @time_blurred > negligible { :rebounds_only } else { :any_rate }
-    @trial = Trial.new(subjects, @profiles, @base(), @smoothing, scope)
+  switched = @find_switched(switches)
+  if switched.is_empty() { return }
+  if not @extend_trial(switched, now) {
+    // This comes first, since what the last trial finds would hide which rates were guesses.
+    scope = @trust.scope(switches, @profiles, now)
+    @finish_trial(now)
+    if scope is some(trusted) { @start_trial(switched, trusted, now) }
   }
 
   for i in switched { @profiles[i].note_switch(now) }
+}
+
+// The places of the loads that have had an order which their profiles haven't.
+fn Forecast.find_switched(self, switches: [Switch]) -> List<Size> {
+  require switches.size == @profiles.size
+
+  claim every i in result { i < @profiles.size }
+
+  var switched = List<Size>()
+  for i, switch in switches {
+    if switch.is_paused != @profiles[i].is_paused() { switched.push(i) }
+  }
+
+  switched
+}
+
+// Pauses can't measure a draw so soon after a rebound, but the trial that's under way still may,
+// until they show. Returns whether it goes on.
+fn Forecast.extend_trial(edit self, switched: [Size], now: Moment) -> Bool {
+  proved require every i in switched { i < @profiles.size }
+
+  shows_at = switched.map(i => now + @profiles[i].delay).min() else return false
+  if shows_at <= now or switched.any(i => @profiles[i].is_paused()) { return false }
+  edit @trial is some(open) and open.go_on_until(shows_at, @profiles)
+}
+
+fn Forecast.start_trial(edit self, switched: [Size], scope: Scope, now: Moment) {
+  proved require every i in switched { i < @profiles.size }
+
+  subjects =
+    switched.filter(i => not @profiles[i].is_idle).map(i => Subject.new(i, @profiles[i], now))
+  @trial = Trial.new(subjects, @profiles, @base(), @smoothing, scope)
 }

@@ -1,6 +1,6 @@
 // What one load draws over time. Rates are in units per hour.
 
-import ./average { Average }
+import ./average { Average, Share }
 import ./estimate { Estimate, Learned }
 import ./settings { Load, Rate, Span, nearest_rate }
 
@@ -34,10 +34,10 @@ pub type Profile {
   pub readonly awake_part: F64 = 1.0,
   // The part of recent time that it has spent in each phase. Averaging these and not its use lets a
   // rate that's learned correct the past too.
-  time_resumed: Average = Average {},
-  time_steady: Average = Average {},
+  share_resumed: Average = Average {},
+  pub readonly share_steady: Average = Average {},
   // The part of recent time that lies between readings where it had changed.
-  pub readonly time_changing: F64 = 0.0,
+  pub readonly changing: Share = Share {},
 }
 
 pub fn Profile.new(load: Load, now: Moment) -> Profile {
@@ -125,9 +125,9 @@ fn Profile.with_earlier_runs(self, latest: (F64, F64), from: Moment, to: Moment)
 pub fn Profile.observe(edit self, from: Moment, to: Moment, weight: F64) {
   @earlier.retain(run => run.stopped > from)
   (resumed, steady) = @hours_running(from, to)
-  @time_resumed.add(@awake_part * resumed / hours(to - from), weight)
-  @time_steady.add(@awake_part * steady / hours(to - from), weight)
-  @time_changing = (1.0 - weight) * @time_changing + if @has_changed { weight } else { 0.0 }
+  @share_resumed.add(@awake_part * resumed / hours(to - from), weight)
+  @share_steady.add(@awake_part * steady / hours(to - from), weight)
+  @changing.add(@has_changed, weight)
   if @stopped is some(stopped) and to - stopped >= doubt_after {
     @revise_steady((edit own) => own.doubt())
     @resumed.doubt()
@@ -142,21 +142,11 @@ pub fn Profile.has_rebound(self, from: Moment, to: Moment) -> Bool {
 
 // Its rate over the recent past, by what's known of it now.
 pub fn Profile.recent_rate(self) -> Average {
-  Average {}.plus(@time_resumed, @resumed.value).plus(@time_steady, @steady.value)
+  Average {}.plus(@share_resumed, @resumed.value).plus(@share_steady, @steady.value)
 }
 
 // The part of the recent past that it has been drawing for.
-pub fn Profile.time_on(self) -> Average { @time_resumed.plus(@time_steady, 1.0) }
-
-// The part of that in which a paused load drew a rate that's still a guess, though the one that its
-// resume would measure isn't. The error in the first would be put down to the second.
-pub fn Profile.time_unmeasured(self) -> F64 {
-  if @is_paused() and @steady.is_guess() and not @resumed.is_guess() {
-    @time_steady.value
-  } else {
-    0.0
-  }
-}
+pub fn Profile.share_on(self) -> Average { @share_resumed.plus(@share_steady, 1.0) }
 
 pub fn Profile.is_paused(self) -> Bool { @stopped is not none }
 

@@ -12,7 +12,7 @@ import ./profile { Phase, Profile, hours }
 import ./switches { Action }
 
 // A load that was switched. `rate` is the size of the change that's expected, and `shows_at` is
-// when the meter should start to show it. `phase` is what that measures. `time_on` is the part of
+// when the meter should start to show it. `phase` is what that measures. `share_on` is the part of
 // the time just before the order that the load was drawing for.
 pub data Subject {
   load: Size,
@@ -20,7 +20,7 @@ pub data Subject {
   rate: F64,
   shows_at: Moment,
   phase: Phase?,
-  time_on: Average,
+  share_on: Average,
   // The start of a run that's paused before any of it has shown. All of it is then watched.
   unseen_start: Moment? = none,
 }
@@ -68,10 +68,10 @@ const min_contrast = 0.125
 // Describes an order that's about to be given to a load.
 pub fn Subject.new(load: Size, profile: Profile, now: Moment) -> Subject {
   shows_at = now + profile.delay
-  time_on = profile.time_on()
+  share_on = profile.share_on()
   if profile.is_paused() {
     phase: Phase = if profile.rebound_time > 0s { :resumed } else { :steady }
-    return Subject { load, action: :resume, rate: profile.rate(phase), shows_at, phase, time_on }
+    return Subject { load, action: :resume, rate: profile.rate(phase), shows_at, phase, share_on }
   }
 
   // A pause partway through a rebound shows neither the rebound's average nor the steady rate. But
@@ -90,7 +90,7 @@ pub fn Subject.new(load: Size, profile: Profile, now: Moment) -> Subject {
     rate: profile.rate(profile.phase_at(shows_at)),
     shows_at,
     phase: measures,
-    time_on,
+    share_on,
     unseen_start: if profile.started >= now { profile.started } else { none },
   }
 }
@@ -244,7 +244,7 @@ fn Trial.was_baseline_moving(self, correction: Correction) -> Bool {
   // A load's own error was in the baseline, and made it move if the load had just been switched.
   var baseline = @baseline
   for subject in @subjects {
-    baseline = baseline.plus(subject.time_on, subject.rate - subject.corrected(correction))
+    baseline = baseline.plus(subject.share_on, subject.rate - subject.corrected(correction))
   }
 
   measured = @subjects.sum(subject => subject.corrected(correction))
@@ -271,7 +271,7 @@ fn Subject.corrected(self, correction: Correction) -> F64 {
 
 // The hours that the load has spent in its new state, beyond those that the baseline allows for.
 fn Subject.contrast(self, now: Moment, watched: Duration) -> F64 {
-  in_baseline = if @action == :resume { @time_on.value } else { 1.0 - @time_on.value }
+  in_baseline = if @action == :resume { @share_on.value } else { 1.0 - @share_on.value }
   in_new_state = if @unseen_start is some(start) {
     watched - (@shows_at - start)
   } else {

@@ -46,7 +46,7 @@ pub fn find_turn(
   if fits_fresh and is_held { return :after_min_off }
 
   // The room is overstated just after a start, so the turn may not be real.
-  if forecast.is_starting() { return :no_turn }
+  if forecast.trust.is_starting() { return :no_turn }
   if fits_fresh { return :starts_at(fresh_start) }
   soonest = find_start(from_now, profile, run, free_at)
     else find_start(from_next_window, profile, run, free_at)
