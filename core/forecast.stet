@@ -59,7 +59,7 @@ pub fn Forecast.note_idle(edit self, idle: [Bool], from: Moment, to: Moment, uni
   var has_any_changed = false
   for i, edit each in @profiles {
     each.note_idle(idle[i], from, is_first)
-    if each.has_changed { has_any_changed = true }
+    if each.has_changed() { has_any_changed = true }
   }
 
   if not has_any_changed {
@@ -70,16 +70,16 @@ pub fn Forecast.note_idle(edit self, idle: [Bool], from: Moment, to: Moment, uni
   @trial = none
 
   // Before the first reading there's no other use to go by, so its list has held since the start.
-  most = @profiles.sum(each => if each.has_changed { each.use(from, to) } else { 0.0 })
+  most = @profiles.sum(each => if each.has_changed() { each.use(from, to) } else { 0.0 })
   if most == 0.0 or @metered.is_empty { return }
 
-  unchanged = @profiles.sum(each => if each.has_changed { 0.0 } else { drawn(each, from, to) })
+  unchanged = @profiles.sum(each => if each.has_changed() { 0.0 } else { drawn(each, from, to) })
   awake_part = ((F64(units) - @base_use(from, to) - unchanged) / most).clamp(0.0, 1.0)
   for edit each in @profiles { each.place_change(awake_part) }
 }
 
 // The units that a load drew between the last two readings.
-fn drawn(load: Profile, from: Moment, to: Moment) -> F64 { load.use(from, to) * load.awake_part }
+fn drawn(load: Profile, from: Moment, to: Moment) -> F64 { load.use(from, to) * load.awake_part() }
 
 // Takes in the units that were metered between two readings.
 pub fn Forecast.observe(edit self, from: Moment, to: Moment, units: Int) {
@@ -189,11 +189,8 @@ pub fn Forecast.sure_base_use(self, from: Moment, to: Moment) -> F64 {
 }
 
 // The units that a load uses between two times, if it's awake from now on and gets no more orders.
-// The meter says nothing of how active a run is until some of it has been read. Nor does it of a
-// load that's idle, or that has only just woken.
 pub fn Forecast.expected_use(self, load: Profile, from: Moment, to: Moment) -> F64 {
-  is_read = load.started < @read_at and load.awake_part == 1.0
-  load.use(from, to) * if is_read { @activity() } else { 1.0 }
+  load.use(from, to) * if load.is_shown_by(@read_at) { @activity() } else { 1.0 }
 }
 
 // All the units that are expected between two times, if there are no more orders and none wakes.
@@ -205,7 +202,7 @@ pub fn Forecast.total_use(self, from: Moment, to: Moment) -> F64 {
 // How many more of the units between two readings came after `boundary` than would at an even pace.
 pub fn Forecast.use_above_even_pace(self, from: Moment, boundary: Moment, to: Moment) -> F64 {
   // Of the loads that went idle or woke, it's only known what they drew together.
-  changed = @profiles.sum(each => if each.has_changed { drawn(each, from, to) } else { 0.0 })
+  changed = @profiles.sum(each => if each.has_changed() { drawn(each, from, to) } else { 0.0 })
   late = min(changed, @profiles.sum(each => most_after(each, changed, from, boundary, to)))
   even = (@unchanged_use(from, to) + changed) * hours(to - boundary) / hours(to - from)
   max(@unchanged_use(boundary, to) + late - even, 0.0)
@@ -214,14 +211,14 @@ pub fn Forecast.use_above_even_pace(self, from: Moment, boundary: Moment, to: Mo
 // The units that are expected between two times, but for the loads that have just changed.
 fn Forecast.unchanged_use(self, from: Moment, to: Moment) -> F64 {
   @base_use(from, to) + @profiles.sum(each => {
-    if each.is_idle or each.has_changed { 0.0 } else { @expected_use(each, from, to) }
+    if each.is_idle or each.has_changed() { 0.0 } else { @expected_use(each, from, to) }
   })
 }
 
 // The most of `units` that a load can have drawn after `boundary`, if it has gone idle or woken.
 // One that woke drew its units last, and one that went idle drew them first.
 fn most_after(load: Profile, units: F64, from: Moment, boundary: Moment, to: Moment) -> F64 {
-  if not load.has_changed { return 0.0 }
+  if not load.has_changed() { return 0.0 }
   left = if load.is_idle { max(units - load.use(from, boundary), 0.0) } else { units }
   min(left, load.use(boundary, to))
 }

@@ -251,11 +251,11 @@ pub fn least_use(switches: [Switch], forecast: Forecast, horizon: Horizon) -> F6
   var least = forecast.sure_base_use(now, end)
   for i, switch in switches {
     profile = forecast.profiles[i]
-    if profile.is_idle { continue }
+    if profile.is_idle or profile.has_stopped(now) { continue }
     stop = forced_run(switch, profile.delay, horizon)?.stopped
       else earliest_change(switch, profile.delay, horizon)
 
-    least += forecast.expected_use(profile, now, min(stop, end))
+    if stop > now { least += forecast.expected_use(profile, now, min(stop, end)) }
   }
 
   // The forecast has no run that's yet to be ordered. A longest pause is at least a window, so only

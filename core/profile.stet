@@ -13,6 +13,9 @@ pub type Phase = resumed | steady
 // The ends of a run, as the meter sees them.
 pub data Run { started: Moment, stopped: Moment }
 
+// A load went idle or woke between two readings, and was awake for this part of its `use` there.
+data IdleChange { awake_part: F64 }
+
 // The load draws `resumed` for the first `rebound_time` of a run, and `steady` after that.
 // `started` and `stopped` are the ends of its latest run as the meter sees them, `delay` after each
 // order.
@@ -29,9 +32,7 @@ pub type Profile {
   // Whether it would draw nothing even if it were allowed to run, as of the latest reading.
   pub readonly is_idle: Bool,
   // Whether it went idle or woke between the last two readings, while it could have been drawing.
-  pub readonly has_changed: Bool = false,
-  // The part of its `use` between those readings that it was awake for, from 0 to 1.
-  pub readonly awake_part: F64 = 1.0,
+  change: IdleChange? = none,
   // The part of recent time that it has spent in each phase. Averaging these and not its use lets a
   // rate that's learned correct the past too.
   share_resumed: Average = Average {},
@@ -125,9 +126,9 @@ fn Profile.with_earlier_runs(self, latest: (F64, F64), from: Moment, to: Moment)
 pub fn Profile.observe(edit self, from: Moment, to: Moment, weight: F64) {
   @earlier.retain(run => run.stopped > from)
   (resumed, steady) = @hours_running(from, to)
-  @share_resumed.add(@awake_part * resumed / hours(to - from), weight)
-  @share_steady.add(@awake_part * steady / hours(to - from), weight)
-  @changing.add(@has_changed, weight)
+  @share_resumed.add(@awake_part() * resumed / hours(to - from), weight)
+  @share_steady.add(@awake_part() * steady / hours(to - from), weight)
+  @changing.add(@has_changed(), weight)
   if @stopped is some(stopped) and to - stopped >= doubt_after {
     @revise_steady((edit own) => own.doubt())
     @resumed.doubt()
@@ -137,7 +138,7 @@ pub fn Profile.observe(edit self, from: Moment, to: Moment, weight: F64) {
 // Whether any of a rebound can have shown on the meter between the last two readings.
 pub fn Profile.has_rebound(self, from: Moment, to: Moment) -> Bool {
   if from - @started >= @rebound_time { return false }
-  (@has_changed or not @is_idle) and @hours_running(from, to).0 > 0.0
+  (@has_changed() or not @is_idle) and @hours_running(from, to).0 > 0.0
 }
 
 // Its rate over the recent past, by what's known of it now.
@@ -172,14 +173,38 @@ pub fn Profile.note_switch(edit self, now: Moment) {
 // A load starts awake unless it's said not to, so one that the first list names hasn't changed. But
 // one that started idle has woken, and mustn't be measured against a time when it may not have.
 pub fn Profile.note_idle(edit self, is_idle: Bool, from: Moment, is_first: Bool) {
-  @has_changed = is_idle != @is_idle and not @has_stopped(from) and not (is_first and is_idle)
+  has_changed = is_idle != @is_idle and not @has_stopped(from) and not (is_first and is_idle)
+  @change = if has_changed {
+    IdleChange { awake_part: if is_idle { 0.0 } else { 1.0 } }
+  } else {
+    none
+  }
+
   @is_idle = is_idle
-  @awake_part = if is_idle { 0.0 } else { 1.0 }
 }
 
 // Notes how much it was really awake for, if it has gone idle or woken.
 pub fn Profile.place_change(edit self, awake_part: F64) {
-  if @has_changed { @awake_part = awake_part }
+  if @has_changed() { @change = IdleChange { awake_part } }
+}
+
+pub fn Profile.has_changed(self) -> Bool { @change is not none }
+
+// The part of its `use` between the last two readings that it was awake for, from 0 to 1.
+pub fn Profile.awake_part(self) -> F64 {
+  @change?.awake_part else if @is_idle { 0.0 } else { 1.0 }
+}
+
+// Whether the meter has shown how active its latest run is, by the reading at `read_at`. It says
+// nothing of a run until some of that has been read, nor of a load that's idle or has only just
+// woken.
+pub fn Profile.is_shown_by(self, read_at: Moment) -> Bool {
+  @started < read_at and not @has_missed_use()
+}
+
+// Whether being idle cost it any of its `use` between the last two readings.
+fn Profile.has_missed_use(self) -> Bool {
+  if @change is some(change) { change.awake_part < 1.0 } else { @is_idle }
 }
 
 // The phase that a running load is in at a time.

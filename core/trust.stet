@@ -34,7 +34,7 @@ pub fn Trust.observe(edit self, profiles: [Profile], weight: F64, has_rebound: B
   @blurred.add(has_rebound, weight)
 
   // When a load goes idle or wakes, other use is taken to be as it was, and isn't shown afresh.
-  if matters(@stale.value) and not profiles.any(each => each.has_changed) {
+  if matters(@stale.value) and not profiles.any(each => each.has_changed()) {
     @stale.add(false, weight)
   }
 }
@@ -80,7 +80,7 @@ pub fn Trust.scope(self, switches: [Switch], profiles: [Profile], now: Moment) -
 // being switched.
 fn Trust.would_mislead(self, load: Profile, is_switched: Bool, now: Moment) -> Bool {
   // When a load went idle or woke is only a guess.
-  if load.has_changed { return true }
+  if load.has_changed() { return true }
   if not is_switched {
     return @is_recent(load, now) and Phase.all.any(phase => load.is_guess(phase))
   }
