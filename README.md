@@ -1,10 +1,18 @@
 # peaklimiter
-Keeps the use in each billing window under a cap, for electricity, bandwidth or anything else that's
-billed by its busiest quarter hour or the like. You pass in meter totals. It projects the window's
-total, says which loads to pause or resume, and warns when the cap can't be met. It reads no clock
-and does no I/O.
+Electricity and bandwidth are often billed by their busiest quarter hour, or some other fixed
+window. This Stet package keeps each window's use under a cap, by pausing loads that can wait, such
+as a car charger or a heat pump.
 
-Add it with `stet add PATH/TO/peaklimiter energy/peaklimiter`, and then:
+You pass in the meter's totals. It projects what the window will use, says which loads to pause or
+resume, and warns when the cap can't be met. It learns what each load really draws as it goes. It
+reads no clock and does no I/O, so reading the meter and switching the loads are up to you.
+
+Minimum on and off times, priorities and the counting of units are proved. Staying under the cap is
+only tested, and only in simulated buildings. Read "Limits" before you rely on it.
+
+## Using it
+In your project, run `stet add PATH/TO/peaklimiter energy/peaklimiter`. Put this in src/main.stet,
+and run it with `stet run src/main.stet`:
 
 ```stet
 import energy/peaklimiter { Limiter, Load, Settings }
@@ -22,7 +30,8 @@ fn main() {
   }
 
   loads = [
-    Load { name: "car", priority: 1, draw: 7000.0, min_on: 2m, min_off: 2m },
+    // Lower numbers are paused first. Each draw is a guess, which the limiter goes on to measure.
+    Load { name: "car", priority: 1, draw: 7000.0, min_on: 2m, min_off: 2m, rebound_time: 0s },
     Load { name: "heat pump", priority: 2, draw: 2500.0, min_on: 10m, min_off: 5m },
   ]
 
@@ -47,37 +56,71 @@ fn main() {
   }
 }
 ```
-At 12 kW the window is headed for 3000 Wh, and the car gets to charge for eight minutes before
-`pause car`. That keeps room for the heat pump, in case it wakes during its minimum on time.
+It prints this:
 
-demo/main.stet runs a simulated evening in a house: `stet run demo/main.stet`.
+```text
+used 200, headed for 3000
+used 400, headed for 3000
+used 600, headed for 3000
+used 800, headed for 3000
+used 1000, headed for 3000
+used 1200, headed for 3000
+used 1400, headed for 3000
+used 1600, headed for 2183
+pause car
+```
+At 12 kW the window is headed for 3000 Wh, and the car gets to charge for eight minutes before it's
+paused. That keeps room for the heat pump, in case it wakes during its minimum on time.
+
+**Set `rebound_time` to 0 for a load that has no rebound,** as the example does for the car. A
+rebound is the extra that a load draws just after it's resumed, as a heat pump does to catch up. By
+default the limiter allows 5 minutes for one, and can't measure any load's draw in that time. In
+the owner's noisy simulated houses, 132 windows went over the cap with the default, and 44 with 0.
+With the default, a 7000 W car once stayed learned as 8667 W for over two days.
+
+The example leaves one more setting at its default. `smoothing` is the time that the limiter
+averages the meter's rate over, which is 30 seconds. It's also how long a switch is watched to
+measure it. A longer one suits a meter that counts few units in that time, but follows a change in
+use more slowly. core/settings.stet describes each field of `Settings` and `Load`.
 
 | Call | What it does |
 |-|-|
-| `Limiter.new(settings, loads, at, total)` | Starts from a first reading. Add `used_so_far` if you know what the open window has used. |
-| `update(at, total)` | Takes a reading, and returns orders, warnings, the projection and the windows that have ended. Add `idle` to name the loads that are idle, and `is_vouched: true` to accept one after an outage. |
-| `loads()` | Returns the loads with their state and what's been learned. Save them whenever they change, and pass them to `new` after a restart. |
-| `set_cap(cap, margin)` | Changes the cap. |
-| `reset_counter(total)` | Carries on after the meter was reset or replaced. |
+| `Limiter.new(settings, loads, at, total)` | It starts from a first reading. Add `used_so_far` if you know what the open window has used. |
+| `update(at, total)` | It takes a reading, and returns orders, warnings, the projection and the windows that have ended. Add `idle` to name the loads that are idle, and `is_vouched: true` to accept a reading after an outage. |
+| `loads()` | It returns the loads with their state and what's been learned, for you to save. |
+| `set_cap(cap, margin)` | It changes the cap and the margin. |
+| `reset_counter(total)` | It carries on after the meter was reset or replaced. |
 
-core/settings.stet describes each field of `Settings` and `Load`.
+To watch a simulated evening in a house, run `stet run demo/main.stet` in this folder.
 
-## Idle loads
+### How it decides
+"Other use" is whatever the meter shows beyond the loads that you list.
+- **Projecting.** Other use is expected to go on at its recent rate. The limiter aims for the cap
+  less the margin, so size the margin for the largest surprise late in a window.
+- **Pausing.** Lower priority numbers go first. A load runs until the last reading at which pausing
+  it is enough to spare every higher load.
+- **Resuming.** A load comes back when there's room for its minimum on time and its rebound, in this
+  window and each later one that they reach. If its run will fit later, even if only across a
+  window's end, that's its turn, and lower loads leave it the room. If it can never fit, they don't
+  wait for it. After any order, resumes wait for that load's `delay` and `smoothing`, so that it can
+  be measured. Only a load that has had its `max_pause` comes back regardless.
+- **Learning.** A load's `draw` starts as your guess, and is measured by how the meter answers a
+  pause, or just after a rebound while it's still a guess. Its `rebound` is measured as the average
+  extra draw over the `rebound_time` after a resume.
+
+### Idle loads
 A load is idle if it would draw nothing even if it were allowed to run, like a car that's unplugged.
 List those with every reading, since any load that isn't listed is awake. A name that no load has
 refuses the reading with `unknown_load`. Set `is_idle` for a load that starts so, as `loads()` does.
+
+List a paused load only if you know that it wouldn't draw. A charger that shows 0 W because it's
+paused isn't idle. If it's listed, lower loads take its room, and it isn't measured.
 
 An idle load counts for nothing in the projection and the warning, and isn't measured. But it can
 wake at any moment, so it gets the orders that it would if it woke now. While it may run, room is
 kept for what it would use before a pause could stop it.
 
-There are limits:
-- **A change that's undone between two readings looks like other use.**
-- **Room that's kept may go unused.** A long `min_on` or `delay` keeps a lot of it from other loads.
-- **List a paused load only if you know that it wouldn't draw.** A charger that shows 0 W because
-  it's paused isn't idle. If it's listed, lower loads take its room, and it isn't measured.
-
-## A longest pause
+### A longest pause
 A load that doesn't fit stays paused for as long as the peak lasts. If that would cost more than the
 peak, give it a `max_pause`:
 
@@ -90,25 +133,20 @@ runs from `since`, or else from the start, and `loads()` carries it across a res
 an ordinary one, so the load can be paused again after its `min_on`. `new` refuses a `max_pause`
 that's shorter than a window.
 
-Room is kept for that run beforehand, so other loads may be paused sooner, even higher ones. If it
-will break the cap all the same, the early warning says so. `projected` counts it once it's ordered.
+Room is kept for that forced run beforehand, so other loads may be paused sooner, even higher ones.
+If it will break the cap all the same, the early warning says so. `projected` counts it once it's
+ordered.
 
-There are limits:
-- **A pause can overrun.** Orders only come with readings, so it can last an `interval` longer, or
-  for as long as readings are missing or refused.
-- **`min_off` comes first.** If that's the longer of the two, the load is accepted, and is resumed
-  when it's over.
-- **Only `min_on` keeps the load running.** With none, it can be paused again at the next reading.
-
-## After a restart
-The loads that `loads()` returns carry their guesses and finished measurements in `learned`, so save
-every field, and don't round the rates. A measurement finishes some time after its order, so look
-for a change after every reading, and not only after those with orders.
+### After a restart
+Save what `loads()` returns whenever it changes, and pass it to `new` after a restart. The loads
+carry their guesses and finished measurements in `learned`, so save every field, and don't round the
+rates. A measurement finishes some time after its order, so look for a change after every reading,
+and not only after those with orders.
 
 To overrule what's been learned, change a saved load's `draw` or `rebound`. Both are then fresh
 guesses, and its measurements are dropped.
 
-## After an outage
+### After an outage
 With `max_gap` set, a reading that comes more than that after the last accepted one is refused with
 `gap_too_long`, unless there's another reason to refuse it. If the clock was only wrong for a
 moment, the next true reading is accepted as usual. But after a real outage all are refused, and
@@ -120,69 +158,108 @@ there are no orders, until you step in:
 3. Pass one reading as `limiter.update(at, total, is_vouched: true)`. That waives `max_gap` for that
    reading, and nothing else. It closes every window of the outage, and no unit is lost.
 
+Don't vouch for a reading just because it was refused, since that's the same as having no `max_gap`.
+
 If a reset falls in a gap that's longer than `interval`, the limiter no longer knows other use. So
 nothing is measured, and only a `max_pause` resumes a load, until later readings have shown it. That
 takes one reading if they're at least `smoothing` apart, and up to five times `smoothing` if they're
 closer. Pauses don't wait.
 
-Don't vouch for a reading just because it was refused, since that's the same as having no `max_gap`.
+## Limits
+The figures here are from simulated buildings, with quarter hours, a cap of 2500 Wh and a margin of
+100 Wh.
 
-These still get through:
-- **A wrong time within `max_gap`.** If it's ahead, true readings are refused as out of order until
-  the clock has caught up with it.
-- **A wrong time that's given to `new`.** Start again from a true one.
-- **A reset that a wrap could explain within `max_gap`.** It's counted as a wrap. That can happen
-  when the counter was within about `max_rate` times `max_gap` of `counter_max`, or anywhere below
-  it if there's no `max_rate`.
+### What it takes on trust
+- **Every order has to be carried out.** Orders only come with readings, so decide what your loads
+  should do if the meter goes silent.
+- **The times have to be true.** One that's ahead is accepted if it's within `max_gap`, if there's
+  no `max_gap`, or if it's given to `new`. True readings are then refused as out of order until the
+  clock has caught up. Until then there are no orders, and units go to the wrong windows. Start
+  again from a true time.
+- **So does each load's `since`.** A load that was switched while the clock was a year ahead stays
+  as it is for that year, whatever its `max_pause`, even after a restart with the true time. Correct
+  its saved `since` too.
+- **A total that goes down may be counted as a wrap.** With `counter_max` set, a reset that you
+  don't report is taken for a wrap, unless `max_rate` or `max_gap` refuses it. It gets past them if
+  the counter was within about `max_rate` times `max_gap` of `counter_max`, or anywhere below it if
+  there's no `max_rate`. Without `max_gap`, `max_rate` only refuses it until enough time has passed
+  for a wrap to explain it.
+- **A wrapping counter has to be read before it has gone all the way around,** or a whole turn of it
+  is missed.
+- **Idle loads have to be listed.** It can't tell them from the meter, so it counts on a pause that
+  saves nothing. A higher load can then be paused too late, and the cap missed with little warning.
+  A change that's undone between two readings looks like other use.
 
-## How it decides
-- **Projecting.** Other use is expected to go on at its recent rate. The limiter aims for the cap
-  less the margin, so size the margin for the largest surprise late in a window.
-- **Pausing.** Lower priority numbers go first. A load runs until the last reading at which pausing
-  it is enough to spare every higher load.
-- **Resuming.** A load comes back when there's room for its minimum on time and its rebound, in this
-  window and each later one that they reach, or else when it has had its `max_pause`. If its run
-  will fit later, even if only across a window's end, lower loads leave it that room. If it can
-  never fit, they don't wait for it.
-- **Learning.** A load's `draw` starts as your guess, and is measured by how the meter answers a
-  pause, or just after a rebound while it's still a guess. Its `rebound` is measured as the average
-  extra draw over the `rebound_time` after a resume. See "What the meter can't settle".
+### Starts, resets and outages
+- **Use before a start is only assumed.** Without `used_so_far`, the first window is taken to have
+  kept to the allowed pace until the start or restart. That steers the orders but isn't counted, so
+  the window can go over the cap with no warning.
+- **`set_cap` doesn't revise that assumption.** Lowering the cap in the first window can cause a
+  needless pause or a false warning.
+- **A reset loses what the old counter added after its last reading.** Those units are neither
+  counted nor allowed for. Losing 59 seconds' worth let a window use 2580 Wh with no warning.
+- **After an outage, loads are resumed by its average use,** unless the meter was reset in it. If
+  use was low for most of the outage and is high now, a load may come back with no room. That took a
+  window to 3250 Wh. Restarting from `loads()`, in place of vouching, keeps the load off.
 
-It relies on you to carry out every order, to pass true times, and to read a wrapping counter before
-it has gone all the way around. Orders only come with readings, so decide what your loads should do
-if the meter goes silent. If it's reset, call `reset_counter`: without `max_gap`, `max_rate` only
-refuses its readings until enough time has passed for a wrap to explain them.
+### Wrong guesses
+- **A high guess can cost the cap until it's measured,** since the pause comes too late. A 4800 W
+  car that was guessed at 9600 W took a window to 2680 Wh.
+- **So can a low guess,** since the load is resumed for a minimum on time that doesn't fit. A 7200 W
+  load that was guessed at 3000 W took a window to 2850 Wh.
+- **A low guess can come back.** If a single measurement says that a load is too large to fit, it's
+  judged by its guess again after 24 hours of pause, even if the measurement was right. A 7200 W
+  load that was guessed at 2000 W was tried on two days, and those windows used 3180 and 2820 Wh.
+- **Runs that end within `rebound_time` don't correct a `draw`.** A wrong guess then looks just like
+  a rebound, and is learned as one. It takes `smoothing` and a reading beyond that time to measure
+  the draw.
+- **No `draw` is measured during any load's rebound,** since that may be uneven. With readings
+  closer together than `smoothing`, this lasts for up to five times `smoothing` after it. So where
+  rebounds keep overlapping, a wrong guess can stay.
+- **An order isn't measured just after a start,** or just after a reset in an outage.
+- **Changing just a saved `draw` keeps the saved `rebound`,** which may have been making up for the
+  wrong draw. `new` refuses the load if the two add up to less than 0, so correct both.
 
-It can't tell from the meter that a load is idle. If you don't list one, it may count on a pause
-that saves nothing, and miss the cap with little warning.
-
-## What the meter can't settle
-In these cases a load keeps the `draw` that it had. Until that's measured, a guess that's too high
-can cost the cap.
-- **Runs that end within `rebound_time`.** A wrong guess then looks just like a rebound, and is
-  learned as one. It takes `smoothing` and a reading beyond that to measure the draw. If a load has
-  no rebound, set `rebound_time` to 0, and short runs will measure it.
-- **Any load's rebound, just before or after the order.** A rebound may be uneven, so no draw is
-  measured against one. With readings closer together than `smoothing`, that lasts for up to five
-  times `smoothing` after it. So where rebounds keep overlapping, a wrong guess can stay.
-- **An order just after a start,** or after a reset in an outage.
-
-What it does measure has limits too:
-- **The meter has to show the load well.** Rounding can put a measurement out by two units in
+### What the meter can show
+- **The meter has to show a load well.** Rounding can put a measurement out by two units in
   `smoothing`, which is 240 W with whole watt-hours and the default, and by more if a run or a pause
   is about that short. For 5%, a load should use at least 40 units in that time. It also has to
   stand out from the changes in other use.
-- **A load that only just fits may get no turn,** if it fits by less than that error.
-- **Loads that are always switched together can't be told apart,** so keep the guesses in
+- **Loads that are always switched together can't be told apart,** so keep their guesses in
   proportion.
 - **An uneven rebound looks like a change in other use while it lasts,** so leave a margin for it. A
   run that ends early measures just the part of the rebound that it had.
 
+### Loads that wait
+- **Equal loads don't take turns.** The one that's listed first always gives way, and may get no
+  time at all.
+- **A load that only just fits may get no turn,** if it fits by less than the meter's rounding.
+- **Room that's kept for an idle load may go unused.** A long `min_on` or `delay` keeps a lot of it
+  from other loads.
+- **Room is kept for a forced run even if it never comes,** and that comes before every priority. A
+  running pump that has a `max_pause`, and is never paused, can keep a higher load off for good,
+  though both would fit.
+- **A string of forced resumes holds up all the others, even with room for everything.** Each one
+  starts a new wait to be measured. With thirty loads that were forced on two minutes apart, the
+  highest load came back after 63 minutes, and not after 3. This is a known bug.
+
+### Longest pauses
+- **A pause can overrun.** It can last an `interval` longer than its `max_pause`, or for as long as
+  readings are missing or refused.
+- **`min_off` comes first.** If that's the longer of the two, the load is accepted, and is resumed
+  when it's over.
+- **Only `min_on` keeps a forced run going.** With none, the load can be paused again at the next
+  reading, which may be too soon to be of use.
+- **Forced runs can fall together.** No pause or resume is moved to steer one into a window with
+  more room. Two of 4800 W in the same window took it to 3100 Wh.
+
 ## What's proved
-These hold whatever the readings are, vouched for or not, whichever loads are listed as idle, and
-however wrong the estimates. Keeping under the cap isn't among them, and nor are the early warning
-or resuming a load when there's room: a limiter that never paused anything would meet every rule
-here. See "What's only tested".
+The compiler has proved the rules below. They hold whatever the readings are, vouched for or not,
+whichever loads are listed as idle, and however wrong the estimates. They're about the orders, times
+and totals that pass through the limiter, so "What it takes on trust" applies to them too.
+
+Keeping under the cap isn't among them, and nor are the early warning or resuming a load when
+there's room. A limiter that never paused anything would meet every rule here.
 
 **Orders**
 - No load is ordered to switch before it has had its minimum on or off time.
@@ -221,8 +298,8 @@ here. See "What's only tested".
      `max_rate`, or it would overflow the open window's count.
   2. It comes after more than `max_gap`, and isn't vouched for.
   3. It lists a name that no load has.
-- The reason is `gap_too_long` exactly when 2 holds and 1 doesn't. It's `unknown_load`, with the
-  first such name, exactly when only 3 holds.
+- Those reasons are given in that order. So it's `gap_too_long` exactly when the gap is the first
+  that holds, and `unknown_load`, with the first such name, exactly when nothing else is wrong.
 - With `max_gap` set, a reading that isn't vouched for moves the limiter's time on by at most that.
   With `max_rate` too, it adds no more units than that rate allows in `max_gap`, rounded up.
 - If use stays within `max_rate`, and each total is the one at the time that you give, no reading
@@ -234,65 +311,57 @@ here. See "What's only tested".
   above `counter_max`.
 - A call that's refused changes nothing. No call panics, short of running out of memory.
 
-**What the proofs take on trust**
-- **That each order is carried out.**
-- **The times that you pass in,** including each load's `since`. A load that was paused while the
-  clock was a year ahead stays paused for that year, whatever its `max_pause`, even after a restart
-  with the true time. Correct its saved `since` too.
-- **The totals.** With `counter_max` set, a total that has gone down and isn't refused counts as one
-  wrap, even if the meter was reset. A whole turn of the counter between two readings is missed.
-- **What was used before a start.** Without `used_so_far`, the first window counts only what comes
-  after the start or restart, so it can go over the cap with no warning. Nor is anything counted
-  that the old counter added between its last reading and a `reset_counter`.
-
 ## What's only tested
-Everything that rests on estimates, and so the cap itself. It hasn't been tried on a real meter.
+Everything that rests on estimates is only tested, and that includes the cap itself. The package
+hasn't been tried on a real meter.
 
-These are tested on generated buildings, with readings that come unevenly and miss the boundaries,
-and mostly with no margin. There, other use is steady, the loads are as described, and readings are
-never more than `interval` apart. Until readings cover `smoothing` after a start, resumes wait, and
-so may a pause or a warning that turns on a single unit.
+**The cap, the orders and the warnings** are tested on generated buildings, where other use is
+steady and the loads are as described. Readings there come unevenly, but at most `interval` apart,
+and there's mostly no margin.
 - Each window ends within the cap less the margin, or else as low as any orders could have kept it.
-- No load is paused that could safely have waited another `interval` at no cost to a higher one,
-  including one that's waiting for its run to fit.
+- No load is paused that could safely have waited another `interval`, at no cost to a higher load or
+  to room that has to be kept.
 - With room for everything, nothing is paused, and each load comes back at its first chance.
 - There's a warning whenever the cap can no longer be met, and none while it surely can.
 - The projection is right to within a unit, plus any that were counted in the window from before its
-  start. A restart in the first window doesn't change that.
+  start.
 
-The first and third are also tested with delays of up to three windows. All five, but for the
-restart, are tested with loads that go idle and wake, and are listed truly, once a reading has shown
-other use. There, a pause that's needed to keep room isn't too soon, and only the first is tested
-with several loads changing between the same two readings. On other generated sites, an idle load
-gets just the order that it would if it woke at that reading.
+Those buildings include loads with longest pauses, whose forced runs are taken as they fell. They
+also include loads that go idle or wake once a reading has shown other use, and are listed truly.
+Until the readings after a start cover `smoothing`, resumes wait, and so may a pause or a warning
+that turns on a single unit.
 
-All five, but for the restart, are also tested with longest pauses, and all but the second with long
-delays too. There, forced runs are taken as they fell: the limiter doesn't move a pause or a resume
-to steer one into a better window. A pause that's needed to keep room for one isn't too soon.
+Some conditions are tested less. With delays of up to three windows, nothing checks that a pause
+comes as late as it could. With several loads going idle or waking between the same two readings,
+only the cap is checked. Through a restart, generated buildings check only the projection and the
+wait before a resume.
 
-With true, awake loads and no longest pauses, the highest load is tested to go on getting runs
-beside lower ones if it does alone. With even readings, one that gets none changes nothing for the
-others. A middle load has no such test, since its chances also depend on when the higher ones happen
-to run.
+**Turns** are tested with true, awake loads and no longest pauses. The highest load goes on getting
+runs beside lower ones if it does alone. With even readings, one that gets none changes nothing for
+the others. A middle load has no such test, since its chances also depend on when the higher ones
+happen to run.
 
-Other generated tests have up to three loads and steady other use:
-- Readings that come very soon after a start cause no needless order or warning, and a pause at one
-  leaves a true draw within 5%.
-- Truly described loads keep their draws to within 5%, whatever shape their rebounds have, through
-  restarts, outages and resets. So does a lone one whose rebound is left to be learned.
-- A lone load that keeps being switched is learned, from any guess. Its `draw` is, if it has no
-  `rebound_time` or a run outlasts that, and otherwise its `draw` and `rebound` together are.
+**Learning** is tested on generated buildings with up to three loads and steady other use.
+- A truly described load keeps its draw to within 5%, whatever shape its rebound has, through
+  restarts, outages and resets, and however soon after a start it's paused. A lone load keeps it too
+  while its rebound is being learned.
+- A lone load that keeps being switched is learned, from any guess. If all its runs end within
+  `rebound_time`, only the sum of its `draw` and `rebound` is.
 - A wrong guess moves the measurement of the next load to be paused by a tenth at most.
 - A load that one bad measurement made too large is tried again 24 hours after its pause, whenever
   the restarts come.
 - A load that's paused soon after it wakes is measured well or not at all. If readings are closer
   together than `smoothing`, a hundredth of the error in its guess can get through.
-- A counter's reset doesn't move the projected rate or what's been learned. If it falls in an
-  outage, no load is resumed or measured by what other use was before that.
 
-Learning rebounds or several loads at once, and changes in other use, are tested on fixed examples
-and one noisy day. Which measurements an idle load spoils has only fixed examples, and so does a
-refusal's reason, other than the gap or an unknown name.
-
-Generated readings get the same reports with `max_gap` as without it, apart from those that it
+**Odd readings** are generated too. Those that come very soon after a start cause no needless order
+or warning. A counter's reset doesn't move the projected rate or what's been learned, and after one
+in an outage, no load is resumed or measured by the use from before it. An idle load gets just the
+order that it would if it woke at that reading. `max_gap` changes no report but those that it
 refuses.
+
+**The rest has only fixed examples.** That goes for changes in other use, and for learning rebounds
+or several loads at once, which also have one noisy simulated day. It goes too for which
+measurements an idle load spoils, and for the reason that a refusal gives, other than the gap or an
+unknown name.
+
+To check it all yourself, run `stet prove --thorough` and `stet test --thorough` in this folder.
