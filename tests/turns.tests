@@ -180,7 +180,7 @@ fn run_only(building: Building, is_there: fn(Appliance) -> Bool) -> List<Applian
 
 fn runs_in_hour(load: Appliance, nth: Int) -> Bool { load.use(nth * hour, (nth + 1) * hour) > 0 }
 
-// Rule 16. The first two hours are left for the lower loads to get out of its way.
+// Rule 7. The first two hours are left for the lower loads to get out of its way.
 fn check_its_turns(building: Building) {
   alone = run_only(building, each => each.name == "high")[0]
   if not runs_in_hour(alone, 2) or not runs_in_hour(alone, 3) { return }
